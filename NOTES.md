@@ -1,0 +1,23 @@
+# Notes
+
+## Open questions
+- **How large can the details be?** SPEC.md gives no ranges, and a code of a fixed length needs
+  some. README.md lists the ones chosen. Check them against the inventory before printing stickers,
+  above all that a batch is a plain number no greater than 24,388.
+- **Is the "warranty month" the month in which the warranty ends?** It's taken to be. The library
+  only carries a year and a month, so a starting month would work as well.
+- **Which look-alikes are "listed"?** SPEC.md has no list, so README.md gives one.
+- **How many question marks may a code have?** SPEC.md doesn't say. Rules 2 and 3 hold with up to
+  three. Four, such as a whole group, are filled in only if nothing else is wrong, since correcting
+  a character as well would break rule 3.
+
+## Rules that must always hold
+1. A code that I copy correctly gives back exactly the details that it was made from.
+2. If I get any one character wrong, it's located and corrected.
+3. If I get any two characters wrong, the code is refused, with or without question marks. I'm never
+   shown another computer's details for it.
+4. Case, spaces and the listed look-alike letters never change the result.
+5. A repaired code is always reported as repaired, with the position of each repair, and a code that
+   needed none never is.
+6. Nothing that I type, and no details that the workshop enters, can crash the workshop program.
+7. A sticker that has been printed keeps its meaning in every later version.
