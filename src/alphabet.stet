@@ -1,0 +1,41 @@
+// The characters that a code is written in, and what each character that someone types stands for.
+
+// There are 29, which is a prime, so the check characters need only arithmetic modulo 29.
+const characters = "0123456789ACDEFGHJKMNPQRTVWXY"
+pub const radix = 29
+
+// A character of the alphabet, as its index.
+pub type Symbol = Int where 0 <= it < radix
+
+// What was typed in one place of a code. A stray is a character that no code has, such as `#`.
+pub type Mark = symbol(Symbol) | unreadable | stray
+
+// Returns the character that's printed for a symbol.
+pub fn printed(symbol: Symbol) -> u8 { characters[symbol] }
+
+// Returns a mark for each character, apart from spaces and hyphens.
+pub fn marks_in(typed: [Char]) -> List<Mark> { typed.filter_map(char => mark_of(char)) }
+
+// Returns none for a space or a hyphen, which takes up no place in a code.
+pub fn mark_of(typed: Char) -> Mark? {
+  if typed.is_space() or typed == '-' { return none }
+  if typed == '?' { return :unreadable }
+
+  meant = resolve_look_alike(typed.upper_ascii())
+  for symbol in 0..radix {
+    if Char(printed(symbol)) == meant { return :symbol(symbol) }
+  }
+
+  :stray
+}
+
+// The seven letters that the alphabet leaves out are read as the characters that they resemble.
+table resolve_look_alike(upper_case: Char) -> Char {
+  'O'        => '0'
+  'I' or 'L' => '1'
+  'Z'        => '2'
+  'S'        => '5'
+  'B'        => '8'
+  'U'        => 'V'
+  else       => upper_case
+}
