@@ -1,0 +1,72 @@
+// Packs a computer's details into ten symbols, and unpacks them. Printed stickers depend on this
+// layout, so it must never change.
+import ./alphabet { Symbol, radix }
+
+// What a sticker says about a computer. The fields are plain numbers, so that one that's out of
+// range gives the C program a failure to report, and doesn't abort it.
+pub data Details {
+  // From 0 to 24,388.
+  batch: Int,
+  // From 0 to 215,040 (210 GB), in steps of 256.
+  memory_mb: Int,
+  // From 0 to 24,388.
+  disk_gb: Int,
+  // The year in which the warranty ends, from 2010 to 2079.
+  warranty_year: Int,
+  // The month in which it ends, from 1 to 12.
+  warranty_month: Int,
+}
+
+// The detail that a code can't hold. Nothing is rounded to make it fit.
+pub type BadDetail = batch | memory | disk | warranty_year | warranty_month
+
+// The batch takes three symbols, the memory two, the disk three and the warranty two. Each is a
+// number in base 29, with its highest digit first.
+pub const payload_size = 10
+pub type Payload = [Symbol; payload_size]
+
+type TwoDigits = Int where 0 <= it < radix * radix
+type ThreeDigits = Int where 0 <= it < radix * radix * radix
+
+const memory_step_mb = 256
+const first_year = 2010
+const last_year = 2079
+
+pub fn pack(details: Details) -> Payload fails BadDetail {
+  batch = ThreeDigits.of(details.batch) else fail :batch
+  if details.memory_mb % memory_step_mb != 0 { fail :memory }
+  memory = TwoDigits.of(details.memory_mb / memory_step_mb) else fail :memory
+  disk = ThreeDigits.of(details.disk_gb) else fail :disk
+  if not first_year <= details.warranty_year <= last_year { fail :warranty_year }
+  if not 1 <= details.warranty_month <= 12 { fail :warranty_month }
+
+  // Months count from 1, so that a row of zeros, whose check characters are right, isn't a code.
+  months = (details.warranty_year - first_year) * 12 + details.warranty_month
+
+  [
+    batch / (radix * radix),
+    batch / radix % radix,
+    batch % radix,
+    memory / radix,
+    memory % radix,
+    disk / (radix * radix),
+    disk / radix % radix,
+    disk % radix,
+    months / radix,
+    months % radix,
+  ]
+}
+
+// Returns none for a payload that `pack` never gives.
+pub fn unpack(payload: Payload) -> Details? {
+  months = payload[8] * radix + payload[9]
+  if months == 0 { return none }
+
+  Details {
+    batch: (payload[0] * radix + payload[1]) * radix + payload[2],
+    memory_mb: (payload[3] * radix + payload[4]) * memory_step_mb,
+    disk_gb: (payload[5] * radix + payload[6]) * radix + payload[7],
+    warranty_year: first_year + (months - 1) / 12,
+    warranty_month: (months - 1) % 12 + 1,
+  }
+}
