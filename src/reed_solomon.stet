@@ -1,0 +1,73 @@
+// A Reed-Solomon code modulo 29, with ten symbols of payload and six of check.
+//
+// Each place in a word has a number of its own, its locator. A word is a codeword if the sum of
+// `symbol * locator^k` over its places is 0, for each k from 0 to 5. Two codewords then differ in
+// at least seven places, and any six places can be worked out from the other ten.
+import ./alphabet { Symbol }
+import ./details { Payload, payload_size }
+import ./field { divide, multiply, reduce }
+
+const check_size = 6
+pub const word_size = payload_size + check_size
+
+pub type Word = [Symbol; word_size]
+pub type Place = Int where 0 <= it < word_size
+
+// The cubes of 1 to 16. With the usual 1, 2, 3… or 1, 2, 4…, a code that begins with 0 would be
+// another computer's code after that 0 was moved to the end. Printed stickers depend on these.
+const locators: Word = [1, 8, 27, 6, 9, 13, 24, 19, 4, 14, 26, 17, 22, 18, 11, 7]
+
+const check_places: [Place; check_size] = [10, 11, 12, 13, 14, 15]
+
+// Returns the codeword that begins with `payload`.
+pub fn add_checks(payload: Payload) -> Word {
+  var word: Word = [0; word_size]
+  for place in 0..payload_size { word[place] = payload[place] }
+  fill_in(word, check_places)
+}
+
+fn is_codeword(word: Word) -> Bool {
+  var terms = word
+  for _ in 0..check_size {
+    if reduce(terms.sum()) != 0 { return false }
+    for place in 0..word_size { terms[place] = multiply(terms[place], locators[place]) }
+  }
+
+  true
+}
+
+// Works out the `unknown` places from the rest. If a codeword agrees with `word` everywhere else,
+// this returns it.
+fn fill_in(word: Word, unknown: [Place]) -> Word {
+  require unknown.size <= check_size
+
+  var filled = word
+  for place in unknown {
+    filled[place] = solve(word, place, unknown.filter(other => other != place))
+  }
+
+  filled
+}
+
+// Works out the symbol at `place`, without relying on those at the `ignored` places.
+//
+// The weights are a polynomial in the locator, of degree 5 at most, so a codeword's weighted sum
+// is 0. They're 0 at the ignored places, which leaves one equation with one unknown.
+fn solve(word: Word, place: Place, ignored: [Place]) -> Symbol {
+  var rest = 0
+  for other in 0..word_size {
+    if other != place { rest += multiply(word[other], weight(other, ignored)) }
+  }
+
+  divide(reduce(-rest), weight(place, ignored))
+}
+
+// This is 0 at the ignored places, and nowhere else.
+fn weight(place: Place, ignored: [Place]) -> Symbol {
+  var product: Symbol = 1
+  for other in ignored {
+    product = multiply(product, reduce(locators[place] - locators[other]))
+  }
+
+  product
+}
