@@ -26,7 +26,7 @@ pub fn add_checks(payload: Payload) -> Word {
   fill_in(word, check_places)
 }
 
-fn is_codeword(word: Word) -> Bool {
+pub fn is_codeword(word: Word) -> Bool {
   var terms = word
   for _ in 0..check_size {
     if reduce(terms.sum()) != 0 { return false }
@@ -38,7 +38,7 @@ fn is_codeword(word: Word) -> Bool {
 
 // Works out the `unknown` places from the rest. If a codeword agrees with `word` everywhere else,
 // this returns it.
-fn fill_in(word: Word, unknown: [Place]) -> Word {
+pub fn fill_in(word: Word, unknown: [Place]) -> Word {
   require unknown.size <= check_size
 
   var filled = word
