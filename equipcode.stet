@@ -1,8 +1,9 @@
 // Turns a donated computer's details into a short code for copying by hand, and reads such a code
 // back, repairing a slip.
-import ./src/alphabet
+import ./src/alphabet { Mark }
 import ./src/details { BadDetail, Details }
 import ./src/reed_solomon { Word, word_size }
+import ./src/repair
 
 const group_size = 4
 
@@ -12,9 +13,67 @@ export const code_size = word_size + word_size / group_size
 // A code as it's printed, such as "16X1 30J7 7MG2 3XRH". Its text is a C string.
 pub data Code { text: [u8; code_size] }
 
+// Which character of a code, from 1 to 16. Spaces and hyphens aren't counted.
+pub type Position = Int where 1 <= it <= word_size
+
+// Why a place was repaired: it had a question mark, or the wrong character.
+pub type Damage = unreadable | wrong
+
+// One repaired place, and the character that belongs there.
+pub data Repair { position: Position, damage: Damage, character: u8 }
+
+// What a damaged code stands for, with the code as it should read and its repairs from left to
+// right. Have someone confirm the repairs before the details are used.
+pub data Repaired { details: Details, code: Code, repairs: List<Repair> }
+
+// The two cases are kept apart so that a caller can't use repaired details without noticing.
+pub type Reading = exact(Details) | repaired(Repaired)
+
+pub type Refusal =
+  // It has this many characters in place of 16, counting question marks.
+  | wrong_length(Size)
+  // It has more than four question marks.
+  | too_many_unreadable
+  // It has two or more wrong characters, or one beside four question marks.
+  | too_many_mistakes
+  // Its check characters are right, but no computer is ever given this code.
+  | never_issued
+
 // Returns the code for a computer's sticker, or fails with the first detail that doesn't fit.
 export fn encode(computer: Details) -> Code fails BadDetail {
   print(reed_solomon.add_checks(details.pack(computer)))
+}
+
+// Reads a code that someone typed, with a question mark for each place that they couldn't read.
+// It takes bytes, which are read as UTF-8, so that invalid text can't abort the C program.
+export fn decode(typed: [u8]) -> Reading fails Refusal {
+  read_marks(alphabet.marks_in(typed.utf8_lossy().char_list()))
+}
+
+fn read_marks(marks: [Mark]) -> Reading fails Refusal {
+  if marks.size != word_size { fail :wrong_length(marks.size) }
+  if marks.count(mark => mark is :unreadable) > repair.max_repairs { fail :too_many_unreadable }
+
+  word = repair.find_codeword(marks) else fail :too_many_mistakes
+  computer = details.unpack(reed_solomon.payload_of(word)) else fail :never_issued
+  repairs = list_repairs(marks, word)
+  if repairs.is_empty() { return :exact(computer) }
+
+  :repaired(Repaired { details: computer, code: print(word), repairs })
+}
+
+fn list_repairs(marks: [Mark], word: Word) -> List<Repair> {
+  require marks.size == word_size
+
+  var repairs = List<Repair>()
+  for place in 0..word_size {
+    if marks[place] == :symbol(word[place]) { continue }
+
+    damage: Damage = if marks[place] is :unreadable { :unreadable } else { :wrong }
+    repairs.push(Repair { position: place + 1, damage, character: alphabet.printed(word[place]) })
+  }
+
+  repairs
 }
 
 fn print(word: Word) -> Code {

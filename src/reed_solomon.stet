@@ -26,6 +26,12 @@ pub fn add_checks(payload: Payload) -> Word {
   fill_in(word, check_places)
 }
 
+pub fn payload_of(word: Word) -> Payload {
+  var payload: Payload = [0; payload_size]
+  for place in 0..payload_size { payload[place] = word[place] }
+  payload
+}
+
 pub fn is_codeword(word: Word) -> Bool {
   var terms = word
   for _ in 0..check_size {

@@ -24,7 +24,7 @@ pub fn find_codeword(marks: [Mark]) -> Word? {
 
   // Each place is suspected in turn. If none is wrong, the first suspect comes back as it was.
   for suspect in 0..word_size {
-    candidate = fill_in(word, [suspect] + unreadable)
+    candidate = fill_in(word, [suspect] + copy unreadable)
     wrong = count_wrong(marks, candidate)
     if is_codeword(candidate) and wrong <= 1 and unreadable.size + wrong <= max_repairs {
       return candidate
