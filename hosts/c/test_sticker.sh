@@ -1,0 +1,51 @@
+#!/bin/sh
+# Tests the sticker program, whose path is the argument.
+set -eu
+
+sticker=$1
+answer=
+
+# Takes the exit status and the output that are expected, and then the program's arguments.
+check() {
+  expected="$1: $2"
+  shift 2
+  status=0
+  output=$(printf '%s' "$answer" | "$sticker" "$@" 2>&1) || status=$?
+  if [ "$status: $output" != "$expected" ]; then
+    printf 'sticker %s\nexpected %s\nbut got  %s\n' "$*" "$expected" "$status: $output"
+    exit 1
+  fi
+}
+
+check 0 '16X1 30J7 7MG2 3XRH' make 1042 8192 500 2028 6
+check 1 'The batch must be from 0 to 24388.' make 24389 8192 500 2028 6
+check 1 'The memory must be a multiple of 256 MB, from 0 to 215040.' make 1042 8 500 2028 6
+check 1 'The disk must be from 0 to 24388 GB.' make 1042 8192 -1 2028 6
+check 1 'The year must be from 2010 to 2079.' make 1042 8192 500 28 6
+check 1 'The month must be from 1 to 12.' make 1042 8192 500 2028 13
+
+usage="usage: sticker make BATCH MEMORY_MB DISK_GB YEAR MONTH
+       sticker read 'CODE'"
+check 2 "$usage"
+check 2 "$usage" make 1042 8GB 500 2028 6
+check 2 "$usage" make 99999999999999999999 8192 500 2028 6
+
+laptop='Batch 1042, 8192 MB of memory, 500 GB disk, warranty until 2028-06'
+check 0 "$laptop" read 'l6xi 3oj7 7mgz 3xrh'
+
+check 1 "A code has 16 characters, and this has 4. Type ? for each one that can't be read." read 16X1
+check 1 'No more than four characters can be unreadable.' read '16X1 ???? ?MG2 3XRH'
+check 1 'There are too many mistakes to repair. Ask for the code again.' read '61X1 30J7 7MG2 3XRH'
+check 1 'No computer has this code.' read '0000 0000 0000 0000'
+
+# Repaired details are shown only after a yes.
+question='Character 3 was unreadable, and should be X.
+Character 10 was wrong, and should be M.
+Could the sticker say 16X1 30J7 7MG2 3XRH? [y/N]'
+answer=y
+check 0 "$question
+$laptop" read '16?1 30J7 7NG2 3XRH'
+for answer in n ''; do
+  check 1 "$question
+The repairs weren't confirmed. Ask for the code again." read '16?1 30J7 7NG2 3XRH'
+done
