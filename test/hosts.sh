@@ -11,3 +11,6 @@ compile() {
 
 compile sticker
 sh hosts/c/test_sticker.sh $out/sticker
+
+compile test_library
+$out/test_library

@@ -1,0 +1,128 @@
+// Tests the built library as the workshop program calls it, on far more slips than the Stet tests.
+#include <stdio.h>
+#include <stdlib.h>
+#include <string.h>
+
+#include "equipcode.h"
+
+enum { PLACES = 16, MAX_REPAIRS = 4 };
+
+// Every character of the alphabet, and one that's outside it.
+static const char typeable[] = "0123456789ACDEFGHJKMNPQRTVWXY#";
+
+static const equipcode_Details laptop = {
+  .batch = 1042, .memory_mb = 8192, .disk_gb = 500, .warranty_year = 2028, .warranty_month = 6,
+};
+static const char laptop_code[] = "16X130J77MG23XRH";
+
+static void expect(bool is_true, const char *what, const char *typed) {
+  if (is_true) return;
+  printf("FAILED: %s, for %s\n", what, typed);
+  exit(1);
+}
+
+static equipcode_ReadingOrRefusal decode(const char *typed, size_t size) {
+  return equipcode_decode((equipcode_Bytes){(const uint8_t *)typed, size});
+}
+
+static bool is_laptop(const equipcode_Details *details) {
+  return memcmp(details, &laptop, sizeof laptop) == 0;
+}
+
+// Works out what a damaged copy of the laptop's code should give, just by comparing the two.
+static void check_copy(const char *typed) {
+  size_t unreadable = 0, wrong = 0;
+  for (int i = 0; i < PLACES; i++) {
+    if (typed[i] == '?') unreadable++;
+    else if (typed[i] != laptop_code[i]) wrong++;
+  }
+
+  equipcode_ReadingOrRefusal result = decode(typed, PLACES);
+  bool is_refused = result.kind == equipcode_ReadingOrRefusal_failed;
+  expect(is_refused == (wrong > 1 || unreadable + wrong > MAX_REPAIRS), "what's refused", typed);
+  if (is_refused) {
+    int reason = unreadable > MAX_REPAIRS ? equipcode_Refusal_too_many_unreadable
+                                          : equipcode_Refusal_too_many_mistakes;
+    expect(result.failed.kind == reason, "the reason", typed);
+  } else if (unreadable + wrong == 0) {
+    expect(result.ok.kind == equipcode_Reading_exact && is_laptop(&result.ok.exact), "exact", typed);
+  } else {
+    const equipcode_Repaired *repaired = &result.ok.repaired;
+    expect(result.ok.kind == equipcode_Reading_repaired, "reported as repaired", typed);
+    expect(is_laptop(&repaired->details), "the details", typed);
+    expect(repaired->repairs.size == unreadable + wrong, "the number of repairs", typed);
+
+    const equipcode_Repair *next = repaired->repairs.data;
+    for (int i = 0; i < PLACES; i++) {
+      if (typed[i] == laptop_code[i]) continue;
+      expect(next->position == i + 1 && next->character == laptop_code[i], "a repair", typed);
+      expect((next->damage == equipcode_Damage_unreadable) == (typed[i] == '?'), "its kind", typed);
+      next++;
+    }
+  }
+
+  if (!is_refused) equipcode_drop_Reading(&result.ok);
+}
+
+// Checks `typed`, and every way to get up to `slips` more of its characters wrong from `start` on.
+static void check_slips(char *typed, int start, int slips) {
+  check_copy(typed);
+  if (slips == 0) return;
+
+  for (int i = start; i < PLACES; i++) {
+    if (typed[i] == '?') continue;
+    for (const char *slip = typeable; *slip; slip++) {
+      if (*slip == laptop_code[i]) continue;
+      typed[i] = *slip;
+      check_slips(typed, i + 1, slips - 1);
+    }
+    typed[i] = laptop_code[i];
+  }
+}
+
+// The bits of `unreadable` are the places that get a question mark.
+static void check_damage(unsigned unreadable, int slips) {
+  char typed[PLACES + 1] = "";
+  for (int i = 0; i < PLACES; i++) typed[i] = unreadable >> i & 1 ? '?' : laptop_code[i];
+  check_slips(typed, 0, slips);
+}
+
+static void check_odd_input(void) {
+  equipcode_ReadingOrRefusal result = decode(NULL, 0);
+  expect(result.kind == equipcode_ReadingOrRefusal_failed && result.failed.wrong_length == 0,
+         "refused", "nothing");
+
+  check_copy("16\xff" "130J77MG23XRH");
+
+  size_t size = 10 * 1000 * 1000;
+  char *huge = malloc(size);
+  memset(huge, '7', size);
+  result = decode(huge, size);
+  expect(result.kind == equipcode_ReadingOrRefusal_failed &&
+         result.failed.wrong_length == (int64_t)size, "refused", "10 MB of sevens");
+
+  memset(huge, ' ', size);
+  memcpy(huge + size / 2, laptop_code, PLACES);
+  result = decode(huge, size);
+  expect(result.kind == equipcode_ReadingOrRefusal_ok && is_laptop(&result.ok.exact),
+         "read", "a code in 10 MB of spaces");
+  free(huge);
+
+  equipcode_Details absurd = laptop;
+  absurd.warranty_year = INT64_MIN;
+  expect(equipcode_encode(&absurd).kind == equipcode_CodeOrBadDetail_failed, "refused", "a year");
+}
+
+int main(void) {
+  check_odd_input();
+
+  // Every one or two wrong characters: alone, beside three question marks, and beside a lost group.
+  check_damage(0, 2);
+  check_damage(0x8081, 2);
+  check_damage(0x00f0, 2);
+
+  // Every set of question marks, and beside each set of up to two, every one wrong character.
+  for (unsigned unreadable = 0; unreadable < 1u << PLACES; unreadable++) {
+    check_damage(unreadable, __builtin_popcount(unreadable) <= 2 ? 1 : 0);
+  }
+}
