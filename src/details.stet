@@ -32,7 +32,20 @@ const memory_step_mb = 256
 const first_year = 2010
 const last_year = 2079
 
+// The ranges that README.md promises, in its own numbers.
+pub spec fn fits(details: Details) -> Bool {
+  0 <= details.batch <= 24_388
+    and 0 <= details.memory_mb <= 215_040
+    and details.memory_mb % 256 == 0
+    and 0 <= details.disk_gb <= 24_388
+    and 2010 <= details.warranty_year <= 2079
+    and 1 <= details.warranty_month <= 12
+}
+
 pub fn pack(details: Details) -> Payload fails BadDetail {
+  claim succeeds == fits(details)
+  claim if succeeds { unpack(result) == some(details) }
+
   batch = ThreeDigits.of(details.batch) else fail :batch
   if details.memory_mb % memory_step_mb != 0 { fail :memory }
   memory = TwoDigits.of(details.memory_mb / memory_step_mb) else fail :memory
