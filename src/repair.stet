@@ -1,18 +1,54 @@
 // Finds the codeword that was meant by what someone typed.
+part proofs/repair
+
 import ./alphabet { Mark }
-import ./reed_solomon { Place, Word, fill_in, is_codeword, word_size }
+import ./reed_solomon { Place, Word, agree_outside, fill_in, is_codeword, passes_checks, word_size }
 
 // The most places that are ever repaired in one code, whether unreadable or wrong. Codewords differ
 // in seven places, so the three that are left over keep two wrong characters from passing for one.
 pub const max_repairs = 4
 
+pub spec fn unreadable_count(marks: [Mark]) -> Int { marks.count(mark => mark is :unreadable) }
+
+pub spec fn wrong_count(marks: [Mark], word: Word) -> Int {
+  range_list(0, word_size).count(place => is_wrong(marks, word, place))
+}
+
+pub spec fn is_wrong(marks: [Mark], word: Word, place: Int) -> Bool {
+  0 <= place < word_size
+    and place < marks.size
+    and marks[place] != :unreadable
+    and marks[place] != :symbol(word[place])
+}
+
+pub spec fn is_repairable(marks: [Mark], word: Word) -> Bool {
+  wrong_count(marks, word) <= 1 and unreadable_count(marks) + wrong_count(marks, word) <= 4
+}
+
 // Returns the codeword that `marks` show with at most one wrong character, if there is one and it
 // takes no more than `max_repairs`.
 pub fn find_codeword(marks: [Mark]) -> Word? {
   require marks.size == word_size
+  claim if result is some(found) { passes_checks(found) and is_repairable(marks, found) }
+
+  // Up to two wrong characters never lead to a different codeword.
+  claim every meant: Word {
+    if passes_checks(meant) and wrong_count(marks, meant) <= 2 {
+      result == if is_repairable(marks, meant) { some(meant) } else { none }
+    }
+  }
 
   var word: Word = [0; word_size], unreadable = List<Place>()
   for place in 0..word_size {
+    invariant unreadable.size == unreadable_count(marks[..place])
+    invariant every done in 0..place {
+      if marks[done] is :symbol(symbol) { word[done] == symbol }
+    }
+
+    invariant every done in 0..place {
+      if marks[done] is :unreadable { unreadable.has(done) }
+    }
+
     match marks[place] {
       :symbol(symbol) => word[place] = symbol
       :unreadable => unreadable.push(place)
@@ -24,10 +60,31 @@ pub fn find_codeword(marks: [Mark]) -> Word? {
 
   // Each place is suspected in turn. If none is wrong, the first suspect comes back as it was.
   for suspect in 0..word_size {
+    invariant every meant: Word {
+      if passes_checks(meant) and is_repairable(marks, meant) {
+        every tried in 0..suspect { not agree_outside(word, meant, [tried] + unreadable) }
+      }
+    }
+
     candidate = fill_in(word, [suspect] + copy unreadable)
     wrong = count_wrong(marks, candidate)
     if is_codeword(candidate) and wrong <= 1 and unreadable.size + wrong <= max_repairs {
+      prove every meant: Word {
+        if passes_checks(meant) and wrong_count(marks, meant) <= 2 { meant == candidate }
+      } by {
+        no_other_is_near(marks, candidate, meant)
+      }
+
       return candidate
+    }
+  }
+
+  prove every meant: Word {
+    if passes_checks(meant) { not is_repairable(marks, meant) }
+  } by {
+    if is_repairable(marks, meant) {
+      spec suspect = culprit(marks, meant)
+      prove agree_outside(word, meant, [suspect] + unreadable)
     }
   }
 
@@ -35,8 +92,13 @@ pub fn find_codeword(marks: [Mark]) -> Word? {
 }
 
 fn count_wrong(marks: [Mark], word: Word) -> Int {
+  require marks.size == word_size
+  claim result == wrong_count(marks, word)
+
   var count = 0
   for place in 0..word_size {
+    invariant count == range_list(0, place).count(done => is_wrong(marks, word, done))
+
     if marks[place] != :unreadable and marks[place] != :symbol(word[place]) { count += 1 }
   }
 
