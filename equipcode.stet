@@ -1,5 +1,8 @@
 // Turns a donated computer's details into a short code for copying by hand, and reads such a code
 // back, repairing a slip.
+
+part proved, src/proofs/laws
+
 import ./src/alphabet { Mark }
 import ./src/details { BadDetail, Details }
 import ./src/reed_solomon { Word, word_size }
@@ -41,14 +44,18 @@ pub type Refusal =
 
 // Returns the code for a computer's sticker, or fails with the first detail that doesn't fit.
 export fn encode(computer: Details) -> Code fails BadDetail {
+  claim succeeds == details.fits(computer)
+
   print(reed_solomon.add_checks(details.pack(computer)))
 }
 
 // Reads a code that someone typed, with a question mark for each place that they couldn't read.
 // It takes bytes, which are read as UTF-8, so that invalid text can't abort the C program.
-export fn decode(typed: [u8]) -> Reading fails Refusal {
-  read_marks(alphabet.marks_in(typed.utf8_lossy().char_list()))
-}
+export fn decode(typed: [u8]) -> Reading fails Refusal { read_marks(marks_of(typed)) }
+
+fn characters_of(typed: [u8]) -> List<Char> { typed.utf8_lossy().char_list() }
+
+fn marks_of(typed: [u8]) -> List<Mark> { alphabet.marks_in(characters_of(typed)) }
 
 fn read_marks(marks: [Mark]) -> Reading fails Refusal {
   if marks.size != word_size { fail :wrong_length(marks.size) }
@@ -64,9 +71,12 @@ fn read_marks(marks: [Mark]) -> Reading fails Refusal {
 
 fn list_repairs(marks: [Mark], word: Word) -> List<Repair> {
   require marks.size == word_size
+  claim lists_damage(result, marks, word, word_size)
 
   var repairs = List<Repair>()
   for place in 0..word_size {
+    invariant lists_damage(repairs, marks, word, place)
+
     if marks[place] == :symbol(word[place]) { continue }
 
     damage: Damage = if marks[place] is :unreadable { :unreadable } else { :wrong }
@@ -77,6 +87,8 @@ fn list_repairs(marks: [Mark], word: Word) -> List<Repair> {
 }
 
 fn print(word: Word) -> Code {
+  claim shows(result, word)
+
   var text: [u8; code_size] = [' '; code_size]
   for place in 0..word_size {
     text[place + place / group_size] = alphabet.printed(word[place])

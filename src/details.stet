@@ -72,6 +72,8 @@ pub fn pack(details: Details) -> Payload fails BadDetail {
 
 // Returns none for a payload that `pack` never gives.
 pub fn unpack(payload: Payload) -> Details? {
+  claim if result is some(details) { fits(details) }
+
   months = payload[8] * radix + payload[9]
   if months == 0 { return none }
 
@@ -82,4 +84,9 @@ pub fn unpack(payload: Payload) -> Details? {
     warranty_year: first_year + (months - 1) / 12,
     warranty_month: (months - 1) % 12 + 1,
   }
+}
+
+// No two payloads have the same details.
+pub proof fn pack_undoes_unpack(payload: Payload) {
+  claim if unpack(payload) is some(details) { pack(details) == payload }
 }

@@ -212,3 +212,10 @@ pub proof fn close_codewords_are_equal(a: Word, b: Word, places: [Place]) {
     one_solution(a, b, place, ignored, a[place])
   }
 }
+
+pub proof fn payload_decides_checks(codeword: Word) {
+  require passes_checks(codeword)
+  claim add_checks(payload_of(codeword)) == codeword
+
+  close_codewords_are_equal(add_checks(payload_of(codeword)), codeword, check_places)
+}
