@@ -2,6 +2,17 @@
 // printed code, character by character. A place counts from 0, and a position from 1.
 part of equipcode
 
+// Rule 1. The text of a code, up to its zero byte, gives back its details.
+pub proof fn a_code_reads_back(computer: Details) {
+  require details.fits(computer)
+
+  claim decode(encode(computer).text[..19]) == :exact(computer)
+
+  word = reed_solomon.add_checks(details.pack(computer))
+  printed_code_reads_back(encode(computer), word)
+  clean_marks_are_exact(marks_of(encode(computer).text[..19]), computer)
+}
+
 // Rule 2. Any one wrong character is corrected, and question marks are filled in, up to four
 // repairs in all.
 pub proof fn a_slip_is_repaired(computer: Details, typed: [u8]) {
@@ -41,6 +52,33 @@ pub proof fn never_another_computer(computer: Details, typed: [u8]) {
   if marks.size == 16 { compare_as_symbols(marks, computer) }
 }
 
+// Rule 4. Changing the case of letters, or swapping look-alikes, never changes the result.
+pub proof fn case_and_look_alikes_are_ignored(a: [u8], b: [u8]) {
+  spec first = characters_of(a)
+  spec second = characters_of(b)
+
+  require first.size == second.size
+  require every i in 0..first.size { are_alike(first[i].upper_ascii(), second[i].upper_ascii()) }
+
+  claim if decode(a) returns reading { decode(b) == reading }
+  claim if decode(a) fails refusal { decode(b) fails refusal }
+
+  alike_characters_give_same_marks(first, second)
+}
+
+// Rule 4. Nor does a space or a hyphen, wherever it's put.
+pub proof fn spaces_are_ignored(spaced: [u8], plain: [u8], at: Size) {
+  spec characters = characters_of(spaced)
+
+  require characters.get(at) is some(extra) and (extra.is_space() or extra == '-')
+  require characters_of(plain) == characters.without(at)
+
+  claim if decode(plain) returns reading { decode(spaced) == reading }
+  claim if decode(plain) fails refusal { decode(spaced) fails refusal }
+
+  separator_gives_no_mark(characters, characters_of(plain), at)
+}
+
 // Rule 5. Whatever is typed, it's called exact only if it's the very code of the details returned.
 pub proof fn exact_means_unchanged(typed: [u8], computer: Details) {
   spec marks = marks_of(typed)
@@ -74,6 +112,13 @@ pub proof fn repairs_are_all_reported(typed: [u8], repaired: Repaired) {
   claim every i in 1..repairs.size { repairs[i - 1].position < repairs[i].position }
 
   reading_is_of_a_codeword(marks)
+}
+
+spec fn are_alike(a: Char, b: Char) -> Bool {
+  a == b
+    or ["0O", "1IL", "2Z", "5S", "8B", "VU"].any(
+      alike => alike.bytes.any(x => Char(x) == a) and alike.bytes.any(x => Char(x) == b)
+    )
 }
 
 spec fn character_at(code: Code, place: Int) -> u8 {

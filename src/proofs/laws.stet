@@ -63,3 +63,98 @@ proof fn reading_is_of_a_codeword(marks: [Mark]) {
     characters_match_symbols(marks, print(word), word)
   }
 }
+
+proof fn ascii_code_points(text: [u8]) {
+  require every byte in text { byte < 128 }
+  claim utf8_chars(text).size == text.size
+  claim every i in 0..text.size { utf8_chars(text)[i] == text[i] }
+
+  if text.size > 0 { ascii_code_points(text[1..]) }
+}
+
+proof fn ascii_characters(text: [u8]) {
+  require text.size <= code_size, every byte in text { byte < 128 }
+  claim characters_of(text).size == text.size
+  claim every i in 0..text.size { characters_of(text)[i] == Char(text[i]) }
+
+  utf8_ascii(text)
+  ascii_code_points(text)
+}
+
+proof fn symbol_reads_back(symbol: alphabet.Symbol) {
+  claim alphabet.printed(symbol) < 128
+  claim alphabet.mark_of(Char(alphabet.printed(symbol))) == some(:symbol(symbol))
+}
+
+proof fn groups_read_back(characters: [Char], word: Word, end: Int) {
+  require characters.size == 19, 0 <= end <= 19
+  require every i in 0..19 {
+    alphabet.mark_of(characters[i])
+      == if i % 5 == 4 { none } else { some(:symbol(word[i - i / 5])) }
+  }
+
+  spec marks = alphabet.marks_in(characters[..end])
+  claim marks.size == end - end / 5
+  claim every place in 0..marks.size { marks[place] == :symbol(word[place]) }
+
+  if end > 0 { groups_read_back(characters, word, end - 1) }
+}
+
+proof fn printed_code_reads_back(code: Code, word: Word) {
+  require shows(code, word)
+
+  spec marks = marks_of(code.text[..19])
+  claim marks.size == word_size
+  claim every place in 0..word_size { marks[place] == :symbol(word[place]) }
+
+  prove every i in 0..19 {
+    code.text[i] < 128
+      and alphabet.mark_of(Char(code.text[i]))
+        == if i % 5 == 4 { none } else { some(:symbol(word[i - i / 5])) }
+  } by {
+    if i % 5 != 4 {
+      prove character_at(code, i - i / 5) == code.text[i]
+      symbol_reads_back(word[i - i / 5])
+    }
+  }
+
+  ascii_characters(code.text[..19])
+  groups_read_back(characters_of(code.text[..19]), word, 19)
+}
+
+proof fn clean_marks_are_exact(marks: [Mark], computer: Details) {
+  require details.fits(computer), marks.size == word_size
+
+  spec word = reed_solomon.add_checks(details.pack(computer))
+
+  require every place in 0..word_size { marks[place] == :symbol(word[place]) }
+
+  claim read_marks(marks) == :exact(computer)
+
+  prove repair.wrong_count(marks, word) == 0 and repair.unreadable_count(marks) == 0
+}
+
+proof fn alike_character_gives_same_mark(a: Char, b: Char) {
+  require are_alike(a.upper_ascii(), b.upper_ascii())
+  claim alphabet.mark_of(a) == alphabet.mark_of(b)
+}
+
+proof fn alike_characters_give_same_marks(a: [Char], b: [Char]) {
+  require a.size == b.size,
+    every i in 0..a.size { are_alike(a[i].upper_ascii(), b[i].upper_ascii()) }
+  claim alphabet.marks_in(a) == alphabet.marks_in(b)
+
+  if a.size > 0 {
+    alike_characters_give_same_marks(a[..a.size - 1], b[..b.size - 1])
+    alike_character_gives_same_mark(a[a.size - 1], b[b.size - 1])
+  }
+}
+
+proof fn separator_gives_no_mark(spaced: [Char], plain: [Char], at: Size) {
+  require at < spaced.size, alphabet.mark_of(spaced[at]) is none, plain == spaced.without(at)
+  claim alphabet.marks_in(spaced) == alphabet.marks_in(plain)
+
+  if at < plain.size {
+    separator_gives_no_mark(spaced[..spaced.size - 1], plain[..plain.size - 1], at)
+  }
+}
