@@ -3,6 +3,9 @@
 
 part proved, src/proofs/laws
 
+// Rule 6 in NOTES.md. A panic would abort the C program.
+must not panic
+
 import ./src/alphabet { Mark }
 import ./src/details { BadDetail, Details }
 import ./src/reed_solomon { Word, word_size }
@@ -45,6 +48,8 @@ pub type Refusal =
 // Returns the code for a computer's sticker, or fails with the first detail that doesn't fit.
 export fn encode(computer: Details) -> Code fails BadDetail {
   claim succeeds == details.fits(computer)
+  claim never panics
+  claim terminates
 
   print(reed_solomon.add_checks(details.pack(computer)))
 }

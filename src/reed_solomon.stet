@@ -58,11 +58,14 @@ pub fn is_codeword(word: Word) -> Bool {
 fn syndrome(word: Word, k: Int) -> Symbol {
   require 0 <= k < check_size
   claim result == weighted_sum(word, [], k, word_size).floor_mod(radix)
+  claim never panics
 
   var sum = 0
   for place in 0..word_size {
     invariant sum == weighted_sum(word, [], k, place)
+    invariant 0 <= sum <= place * radix.power(check_size)
 
+    prove 0 <= locators[place].power(k) <= radix.power(check_size - 1) by { cases k }
     sum += word[place] * locators[place].pow(k)
   }
 
