@@ -58,7 +58,9 @@ pub proof fn case_and_look_alikes_are_ignored(a: [u8], b: [u8]) {
   spec second = characters_of(b)
 
   require first.size == second.size
-  require every i in 0..first.size { are_alike(first[i].upper_ascii(), second[i].upper_ascii()) }
+  require every i in 0..first.size {
+    alphabet.are_alike(first[i].upper_ascii(), second[i].upper_ascii())
+  }
 
   claim if decode(a) returns reading { decode(b) == reading }
   claim if decode(a) fails refusal { decode(b) fails refusal }
@@ -112,13 +114,6 @@ pub proof fn repairs_are_all_reported(typed: [u8], repaired: Repaired) {
   claim every i in 1..repairs.size { repairs[i - 1].position < repairs[i].position }
 
   reading_is_of_a_codeword(marks)
-}
-
-spec fn are_alike(a: Char, b: Char) -> Bool {
-  a == b
-    or ["0O", "1IL", "2Z", "5S", "8B", "VU"].any(
-      alike => alike.bytes.any(x => Char(x) == a) and alike.bytes.any(x => Char(x) == b)
-    )
 }
 
 spec fn character_at(code: Code, place: Int) -> u8 {

@@ -18,6 +18,12 @@ pub fn marks_in(typed: [Char]) -> List<Mark> { typed.filter_map(char => mark_of(
 
 // Returns none for a space or a hyphen, which takes up no place in a code.
 pub fn mark_of(typed: Char) -> Mark? {
+  claim (result is none) == (typed.is_space() or typed == '-')
+  claim (result == some(:unreadable)) == (typed == '?')
+  claim every symbol in 0..radix {
+    (result == some(:symbol(symbol))) == are_alike(typed.upper_ascii(), Char(printed(symbol)))
+  }
+
   if typed.is_space() or typed == '-' { return none }
   if typed == '?' { return :unreadable }
 
@@ -38,4 +44,12 @@ table resolve_look_alike(upper_case: Char) -> Char {
   'B'        => '8'
   'U'        => 'V'
   else       => upper_case
+}
+
+// The look-alikes as README.md lists them, for claims.
+pub spec fn are_alike(a: Char, b: Char) -> Bool {
+  a == b
+    or ["0O", "1IL", "2Z", "5S", "8B", "VU"].any(
+      alike => alike.bytes.any(x => Char(x) == a) and alike.bytes.any(x => Char(x) == b)
+    )
 }

@@ -135,13 +135,13 @@ proof fn clean_marks_are_exact(marks: [Mark], computer: Details) {
 }
 
 proof fn alike_character_gives_same_mark(a: Char, b: Char) {
-  require are_alike(a.upper_ascii(), b.upper_ascii())
+  require alphabet.are_alike(a.upper_ascii(), b.upper_ascii())
   claim alphabet.mark_of(a) == alphabet.mark_of(b)
 }
 
 proof fn alike_characters_give_same_marks(a: [Char], b: [Char]) {
   require a.size == b.size,
-    every i in 0..a.size { are_alike(a[i].upper_ascii(), b[i].upper_ascii()) }
+    every i in 0..a.size { alphabet.are_alike(a[i].upper_ascii(), b[i].upper_ascii()) }
   claim alphabet.marks_in(a) == alphabet.marks_in(b)
 
   if a.size > 0 {
