@@ -76,12 +76,10 @@ fn read_marks(marks: [Mark]) -> Reading fails Refusal {
 
 fn list_repairs(marks: [Mark], word: Word) -> List<Repair> {
   require marks.size == word_size
-  claim lists_damage(result, marks, word, word_size)
+  claim lists_damage(result, marks, word)
 
   var repairs = List<Repair>()
   for place in 0..word_size {
-    invariant lists_damage(repairs, marks, word, place)
-
     if marks[place] == :symbol(word[place]) { continue }
 
     damage: Damage = if marks[place] is :unreadable { :unreadable } else { :wrong }

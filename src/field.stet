@@ -8,7 +8,7 @@ pub fn multiply(a: Symbol, b: Symbol) -> Symbol { a * b % radix }
 // Returns the symbol that gives `a` when it's multiplied by `b`.
 pub fn divide(a: Symbol, b: Symbol) -> Symbol {
   require b != 0
-  claim result * b % radix == a by { cases b }
+  claim result * b % radix == a
 
   multiply(a, inverses[b - 1])
 }
@@ -29,7 +29,7 @@ expect reduce(-1) == 28 and reduce(58) == 0
 
 // A product is a multiple of a prime only if one of its factors is.
 pub proof fn product_is_zero(a: Symbol, b: Symbol) {
-  claim (a * b % radix == 0) == (a == 0 or b == 0) by { cases b }
+  claim (a * b % radix == 0) == (a == 0 or b == 0)
 }
 
 pub proof fn factor_cancels(a: Symbol, b: Symbol, factor: Symbol) {

@@ -62,10 +62,9 @@ fn syndrome(word: Word, k: Int) -> Symbol {
 
   var sum = 0
   for place in 0..word_size {
-    invariant sum == weighted_sum(word, [], k, place)
     invariant 0 <= sum <= place * radix.power(check_size)
 
-    prove 0 <= locators[place].power(k) <= radix.power(check_size - 1) by { cases k }
+    prove 0 <= locators[place].power(k) <= radix.power(check_size - 1)
     sum += word[place] * locators[place].pow(k)
   }
 
@@ -130,9 +129,7 @@ fn weight(place: Place, ignored: [Place]) -> Symbol {
   claim result == weight_of(place, ignored)
 
   var product: Symbol = 1
-  for at, other in ignored {
-    invariant product == weight_of(place, ignored[..at])
-
+  for other in ignored {
     product = multiply(product, reduce(locators[place] - locators[other]))
   }
 

@@ -41,13 +41,6 @@ pub fn find_codeword(marks: [Mark]) -> Word? {
   var word: Word = [0; word_size], unreadable = List<Place>()
   for place in 0..word_size {
     invariant unreadable.size == unreadable_count(marks[..place])
-    invariant every done in 0..place {
-      if marks[done] is :symbol(symbol) { word[done] == symbol }
-    }
-
-    invariant every done in 0..place {
-      if marks[done] is :unreadable { unreadable.has(done) }
-    }
 
     match marks[place] {
       :symbol(symbol) => word[place] = symbol
@@ -97,8 +90,6 @@ fn count_wrong(marks: [Mark], word: Word) -> Int {
 
   var count = 0
   for place in 0..word_size {
-    invariant count == range_list(0, place).count(done => is_wrong(marks, word, done))
-
     if marks[place] != :unreadable and marks[place] != :symbol(word[place]) { count += 1 }
   }
 

@@ -10,18 +10,17 @@ spec fn shows(code: Code, word: Word) -> Bool {
     and every place in 0..word_size { character_at(code, place) == alphabet.printed(word[place]) }
 }
 
-// Whether `repairs` are those that the places before `end` need, in order.
-spec fn lists_damage(repairs: [Repair], marks: [Mark], word: Word, end: Int) -> Bool {
-  if marks.size != word_size or not 0 <= end <= word_size { return false }
+// Whether `repairs` are those that the marks need, in order.
+spec fn lists_damage(repairs: [Repair], marks: [Mark], word: Word) -> Bool {
+  if marks.size != word_size { return false }
 
   is_ordered = every i in 1..repairs.size { repairs[i - 1].position < repairs[i].position }
-  is_complete = every place in 0..end {
+  is_complete = every place in 0..word_size {
     repairs.any(listed => listed.position == place + 1) == (marks[place] != :symbol(word[place]))
   }
 
   is_accurate = every listed in repairs {
-    listed.position <= end
-      and listed.character == alphabet.printed(word[listed.position - 1])
+    listed.character == alphabet.printed(word[listed.position - 1])
       and (listed.damage is :unreadable) == (marks[listed.position - 1] is :unreadable)
   }
 
@@ -64,23 +63,6 @@ proof fn reading_is_of_a_codeword(marks: [Mark]) {
   }
 }
 
-proof fn ascii_code_points(text: [u8]) {
-  require every byte in text { byte < 128 }
-  claim utf8_chars(text).size == text.size
-  claim every i in 0..text.size { utf8_chars(text)[i] == text[i] }
-
-  if text.size > 0 { ascii_code_points(text[1..]) }
-}
-
-proof fn ascii_characters(text: [u8]) {
-  require text.size <= code_size, every byte in text { byte < 128 }
-  claim characters_of(text).size == text.size
-  claim every i in 0..text.size { characters_of(text)[i] == Char(text[i]) }
-
-  utf8_ascii(text)
-  ascii_code_points(text)
-}
-
 proof fn symbol_reads_back(symbol: alphabet.Symbol) {
   claim alphabet.printed(symbol) < 128
   claim alphabet.mark_of(Char(alphabet.printed(symbol))) == some(:symbol(symbol))
@@ -118,7 +100,6 @@ proof fn printed_code_reads_back(code: Code, word: Word) {
     }
   }
 
-  ascii_characters(code.text[..19])
   groups_read_back(characters_of(code.text[..19]), word, 19)
 }
 

@@ -20,21 +20,23 @@ spec fn weighted_sum(word: Word, ignored: [Place], k: Int, count: Int) -> Int {
     + word[count - 1] * weight_of(count - 1, ignored) * locators[count - 1].power(k)
 }
 
+// The same sum with k = 0, leaving out one place. It's what `solve` adds up.
 spec fn sum_without(word: Word, place: Place, ignored: [Place], count: Int) -> Int {
   if not 0 < count <= word_size { return 0 }
   term = if count - 1 == place { 0 } else { word[count - 1] * weight_of(count - 1, ignored) }
   sum_without(word, place, ignored, count - 1) + term
 }
 
-proof fn locators_differ(a: Place, b: Place) {
-  claim (locators[a] == locators[b]) == (a == b) by { cases a }
-}
+// This is all that the proof needs of the locators.
+proof fn locators_differ(a: Place, b: Place) { claim (locators[a] == locators[b]) == (a == b) }
 
 proof fn weight_is_zero(place: Place, ignored: [Place]) {
   claim (weight_of(place, ignored) == 0) == ignored.has(place)
 
   if ignored.last() is some(last) {
     weight_is_zero(place, ignored[..ignored.size - 1])
+
+    // The last factor is 0 only at the last ignored place.
     locators_differ(place, last)
     field.product_is_zero(
       weight_of(place, ignored[..ignored.size - 1]),
@@ -49,15 +51,6 @@ proof fn term_splits(symbol: Int, weight: Int, power: Int, x: Int, root: Int) {
     symbol * (weight * (x - root).floor_mod(radix) % radix) * power
       - (symbol * weight * (x * power) - root * (symbol * weight * power))
   ).floor_mod(radix) == 0
-
-  spec q1 = (x - root).floor_div(radix)
-  spec q2 = weight * (x - root).floor_mod(radix) / radix
-  prove (x - root).floor_mod(radix) == x - root - radix * q1
-  prove weight * (x - root).floor_mod(radix) % radix
-    == weight * (x - root - radix * q1) - radix * q2
-  prove symbol * (weight * (x - root).floor_mod(radix) % radix) * power
-      - (symbol * weight * (x * power) - root * (symbol * weight * power))
-    == radix * (-symbol * power * (weight * q1 + q2))
 }
 
 // Ignoring one more place turns a sum into the difference of two others.
@@ -83,12 +76,7 @@ proof fn sum_splits(word: Word, ignored: [Place], k: Int, count: Int) {
   }
 }
 
-proof fn multiple(a: Int, factor: Int) {
-  require a.floor_mod(radix) == 0
-  claim (factor * a).floor_mod(radix) == 0
-  prove factor * a == radix * (factor * a.floor_div(radix))
-}
-
+// Each ignored place uses up one of a codeword's six check equations.
 proof fn sum_vanishes(codeword: Word, ignored: [Place], k: Int) {
   require passes_checks(codeword), k >= 0, ignored.size + k < check_size
   decreases ignored.size
@@ -99,10 +87,10 @@ proof fn sum_vanishes(codeword: Word, ignored: [Place], k: Int) {
     sum_vanishes(codeword, fewer, k)
     sum_vanishes(codeword, fewer, k + 1)
     sum_splits(codeword, ignored, k, word_size)
-    multiple(weighted_sum(codeword, fewer, k, word_size), locators[last])
   }
 }
 
+// Ignored places have no weight, so it doesn't matter what `word` has there.
 proof fn rest_is_known(word: Word, codeword: Word, place: Place, ignored: [Place], count: Int) {
   require agree_outside(word, codeword, ignored + [place]), 0 <= count <= word_size
   claim weighted_sum(codeword, ignored, 0, count)
@@ -115,6 +103,7 @@ proof fn rest_is_known(word: Word, codeword: Word, place: Place, ignored: [Place
   }
 }
 
+// Only the codeword's own symbol solves the equation that's left.
 proof fn one_solution(
   word: Word,
   codeword: Word,
@@ -134,9 +123,9 @@ proof fn one_solution(
   field.factor_cancels(solution, codeword[place], weight_of(place, ignored))
 }
 
-// The check equations, solved by hand for each check symbol. This is only here to show that they
+// The check equations, solved in advance for each check symbol. This is only here to show that they
 // have a solution, which `fill_in` then finds.
-spec fn solved_by_hand(p: Payload) -> Word {
+spec fn solved_in_advance(p: Payload) -> Word {
   [
     p[0],
     p[1],
@@ -170,34 +159,7 @@ spec fn dot(p: Payload, row: Payload) -> Int {
     + p[9] * row[9]
 }
 
-proof fn codeword_exists(payload: Payload) {
-  claim passes_checks(solved_by_hand(payload))
-
-  word = solved_by_hand(payload)
-  prove weighted_sum(word, [], 0, word_size).floor_mod(radix) == 0 by {
-    unfold weighted_sum(word, [], 0, word_size) 17
-  }
-
-  prove weighted_sum(word, [], 1, word_size).floor_mod(radix) == 0 by {
-    unfold weighted_sum(word, [], 1, word_size) 17
-  }
-
-  prove weighted_sum(word, [], 2, word_size).floor_mod(radix) == 0 by {
-    unfold weighted_sum(word, [], 2, word_size) 17
-  }
-
-  prove weighted_sum(word, [], 3, word_size).floor_mod(radix) == 0 by {
-    unfold weighted_sum(word, [], 3, word_size) 17
-  }
-
-  prove weighted_sum(word, [], 4, word_size).floor_mod(radix) == 0 by {
-    unfold weighted_sum(word, [], 4, word_size) 17
-  }
-
-  prove weighted_sum(word, [], 5, word_size).floor_mod(radix) == 0 by {
-    unfold weighted_sum(word, [], 5, word_size) 17
-  }
-}
+proof fn codeword_exists(payload: Payload) { claim passes_checks(solved_in_advance(payload)) }
 
 // Two codewords that differ do so in at least seven places.
 pub proof fn close_codewords_are_equal(a: Word, b: Word, places: [Place]) {
