@@ -14,7 +14,11 @@ pub type Mark = symbol(Symbol) | unreadable | stray
 pub fn printed(symbol: Symbol) -> u8 { characters[symbol] }
 
 // Returns a mark for each character, apart from spaces and hyphens.
-pub fn marks_in(typed: [Char]) -> List<Mark> { typed.filter_map(char => mark_of(char)) }
+pub fn marks_in(typed: [Char]) -> List<Mark> {
+  claim result.size == typed.count(char => not char.is_space() and char != '-')
+
+  typed.filter_map(char => mark_of(char))
+}
 
 // Returns none for a space or a hyphen, which takes up no place in a code.
 pub fn mark_of(typed: Char) -> Mark? {
