@@ -21,3 +21,12 @@
    needed none never is.
 6. Nothing that I type, and no details that the workshop enters, can crash the workshop program.
 7. A sticker that has been printed keeps its meaning in every later version.
+
+## Other rules
+- A repair's position counts the code's characters from 1 to 16, and not spaces or hyphens.
+- Two characters that are swapped are two wrong characters, so the code is refused.
+- A code whose ninth and tenth characters are both 0, such as a row of zeros, is never issued. It's
+  refused even if its check characters are right.
+- If several details don't fit, the first is named, in the order batch, memory, disk, year, month.
+- The sticker program shows repaired details only after a yes. It exits with 1 for a refusal or a
+  repair that isn't confirmed, and with 2 for bad arguments.

@@ -1,4 +1,105 @@
 # equipcode
 
-Turns a donated computer's details into a short code for copying by hand, with check characters
-that locate and repair a slip. It's a library for a program in C.
+Turns a donated computer's batch, memory, disk and warranty month into a code such as
+`16X1 30J7 7MG2 3XRH`, for copying by hand or reading over the phone. Its check characters locate
+and repair a slip. It's a library for a program in C.
+
+## Try it
+
+    stet release equipcode.stet --lib c -o out
+    cc -O2 -iquote out hosts/c/sticker.c out/libequipcode.a -o out/sticker
+
+```
+$ out/sticker make 1042 8192 500 2028 6
+16X1 30J7 7MG2 3XRH
+$ out/sticker read 'l6?1 3oj7 7ng2 3xrh'
+Character 3 was unreadable, and should be X.
+Character 10 was wrong, and should be M.
+Could the sticker say 16X1 30J7 7MG2 3XRH? [y/N]
+y
+Batch 1042, 8192 MB of memory, 500 GB disk, warranty until 2028-06
+```
+
+## Call it from C
+
+```c
+#include <stdio.h>
+#include <string.h>
+#include "equipcode.h"
+
+int main(void) {
+  equipcode_Details laptop = {
+    .batch = 1042, .memory_mb = 8192, .disk_gb = 500, .warranty_year = 2028, .warranty_month = 6,
+  };
+  equipcode_CodeOrBadDetail made = equipcode_encode(&laptop);
+  if (made.kind == equipcode_CodeOrBadDetail_failed) return 1;  // made.failed names the detail.
+  puts((const char *)made.ok.text.data);
+
+  const char *typed = "16X1 30J7 7NG2 3XRH";
+  equipcode_ReadingOrRefusal read =
+      equipcode_decode((equipcode_Bytes){(const uint8_t *)typed, strlen(typed)});
+  if (read.kind == equipcode_ReadingOrRefusal_failed) return 1;  // read.failed says why.
+
+  if (read.ok.kind == equipcode_Reading_exact) {
+    printf("Batch %d\n", (int)read.ok.exact.batch);
+  } else {
+    // Have someone confirm read.ok.repaired.repairs before you use read.ok.repaired.details.
+    printf("Did you mean %s?\n", (const char *)read.ok.repaired.code.text.data);
+  }
+  equipcode_drop_Reading(&read.ok);
+}
+```
+
+Compile it as you would hosts/c/sticker.c, which is a complete caller. out/equipcode.h describes
+each type. A reading is the only thing to free, and the library keeps no state.
+
+## The code
+
+A code has 16 characters from `0123456789ACDEFGHJKMNPQRTVWXY`, which are the digits of base 29.
+
+| Characters | Hold | Range |
+|-|-|-|
+| 1 to 3 | Batch | 0 to 24,388 |
+| 4 and 5 | Memory | 0 to 215,040 MB (210 GB), in steps of 256 MB |
+| 6 to 8 | Disk | 0 to 24,388 GB |
+| 9 and 10 | Month in which the warranty ends | January 2010 to December 2079 |
+| 11 to 16 | Reed-Solomon checks | |
+
+Details outside those ranges are refused, and never rounded.
+
+When a code is read, case, spaces and hyphens are ignored. These look-alikes are the same character,
+and aren't reported as repairs: `0 O`, `1 I L`, `2 Z`, `5 S`, `8 B` and `V U`. A `?` stands for one
+unreadable place. Any other character, such as `#`, counts as a wrong one.
+
+| Question marks | No wrong character | One wrong | Two wrong |
+|-|-|-|-|
+| None | Exact | Repaired | Refused |
+| One to three | Repaired | Repaired | Refused |
+| Four | Repaired | Refused | Refused |
+| More | Refused | Refused | Refused |
+
+A code with a character missing or added is refused for its length, as is one with a space or a
+hyphen in place of a character. Three or more wrong characters can pass for another computer's code.
+Beside three question marks, that happens about once in 70 times, which is why repairs are to be
+confirmed.
+
+## What's proved
+
+These hold for every computer and every input. The laws are in proved.stet.
+- All details in the ranges above get a code, no others do, and the code gives them back exactly.
+- One wrong character is corrected and question marks are filled in, up to four repairs in all.
+- Two wrong characters are refused, however many question marks there are. So a code with at most
+  two wrong characters never gives another computer's details.
+- Case, spaces, hyphens and the look-alikes never change the result.
+- A code is called exact only if it's the code of the details returned. Otherwise the repairs list
+  just the places that differ, each with its position and the right character.
+- Neither call panics or hangs. Running out of memory would still abort the program.
+
+## What's only tested
+
+- Which reason a refusal gives, and that a code needing more than four repairs is refused.
+- That the layout and the alphabet are the ones above, so that printed stickers keep their meaning.
+- Splitting the typed bytes into characters, where the laws begin. A byte that isn't valid UTF-8
+  counts as a wrong character.
+- The C interface and the sticker program. test/hosts.sh runs both, and tries every one or two wrong
+  characters of one code through the built library.
