@@ -105,8 +105,8 @@ test "a refusal says why" {
   expect decode("16X1 30J7 007K CEFN") fails :never_issued
 }
 
-// These change more than two places, so nothing promises to catch them. But with locators that
-// follow a pattern, the first two would be read as another computer every time.
+// These change more than two places, so nothing promises to catch them. But with the locators
+// 1, 2, 3…, the first two would pass the checks every time.
 test "a code that's shifted, backward or has its groups out of order is refused" {
   code = encode(computer(each(0..40), 4096, 250, 2027, 12)).as_text().replace(" ", "")
   expect decode(code[1..] + each("0", "?")) fails :too_many_mistakes
