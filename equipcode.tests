@@ -23,6 +23,54 @@ test "printed codes never change" {
   expect encode(computer(24_388, 215_040, 24_388, 2079, 12)).as_text() == "YYYY YYYY YYNC FDHT"
 }
 
+// Between them, these have each character of the alphabet in each of the 16 places. They too were
+// worked out apart from the library.
+const stickers: List<(Text, Details)> = [
+  ("0369 DGKP TXX8 6Y5R", computer(93, 69888, 13158, 2070, 3)),
+  ("147A EHMQ VY7W PHKY", computer(964, 77568, 14029, 2072, 9)),
+  ("258C FJNR W0HG 7424", computer(1835, 85248, 14900, 2072, 10)),
+  ("369D GKPT X1V4 QPG9", computer(2706, 92928, 15771, 2075, 4)),
+  ("47AE HMQV Y25Q 89YF", computer(3577, 100608, 16642, 2077, 10)),
+  ("58CF JNRW 03FC RWDM", computer(4448, 108288, 17513, 2010, 3)),
+  ("69DG KPTX 14R0 9FVT", computer(5319, 115968, 18384, 2012, 9)),
+  ("7AEH MQVY 253K T290", computer(6190, 123648, 19255, 2015, 3)),
+  ("8CFJ NRW0 36D7 AMQ5", computer(7061, 131328, 20097, 2017, 9)),
+  ("9DGK PTX1 47PV V76A", computer(7932, 139008, 20968, 2020, 3)),
+  ("AEHM QVY2 581F CTMG", computer(8803, 146688, 21839, 2022, 9)),
+  ("CFJN RW03 69A3 WD3N", computer(9674, 154368, 21869, 2025, 3)),
+  ("DGKP TX14 7AMP D0HV", computer(10545, 162048, 22740, 2027, 9)),
+  ("EHMQ VY25 8CYA XJ01", computer(11416, 169728, 23611, 2030, 3)),
+  ("FJNR W036 9D8Y E5E6", computer(12287, 177408, 93, 2032, 9)),
+  ("GKPT X147 AEJJ YQWC", computer(13158, 185088, 964, 2035, 3)),
+  ("HMQV Y258 CFW6 FAAH", computer(14029, 192768, 1835, 2037, 9)),
+  ("JNRW 0369 DG6T 0XRP", computer(14900, 193024, 2706, 2040, 3)),
+  ("KPTX 147A EHGE GG7W", computer(15771, 200704, 3577, 2042, 9)),
+  ("MQVY 258C FJT2 13N2", computer(16642, 208384, 4448, 2045, 3)),
+  ("NRW0 369D GK4N HN47", computer(17513, 768, 5319, 2047, 9)),
+  ("PTX1 47AE HME9 28JD", computer(18384, 8448, 6190, 2050, 3)),
+  ("QVY2 58CF JNQX JV1J", computer(19255, 16128, 7061, 2052, 9)),
+  ("RW03 69DG KP2H 3EFQ", computer(20097, 23808, 7932, 2055, 3)),
+  ("TX14 7AEH MQC5 K1XX", computer(20968, 31488, 8803, 2057, 9)),
+  ("VY25 8CFJ NRNR 4KC3", computer(21839, 39168, 9674, 2060, 3)),
+  ("W036 9DGK PT0D M6T8", computer(21869, 46848, 10545, 2062, 9)),
+  ("X147 AEHM QV91 5R8E", computer(22740, 54528, 11416, 2065, 3)),
+  ("Y258 CFJN RWKM NCPK", computer(23611, 62208, 12287, 2067, 9)),
+]
+
+test "a sticker with any character in any place keeps its meaning" {
+  for (code, original) in stickers {
+    expect encode(original).as_text() == code
+    expect decode(code) == :exact(original)
+  }
+}
+
+test "those stickers leave out no character" {
+  codes = stickers.map(sticker => sticker.0.replace(" ", ""))
+  for place in 0..16 {
+    expect codes.map(code => code[place]).sorted() == "0123456789ACDEFGHJKMNPQRTVWXY".bytes
+  }
+}
+
 test "a code ends with a zero byte, for C" { expect encode(laptop).text[19] == 0 }
 
 test "details that don't fit get no code" {
