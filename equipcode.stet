@@ -48,6 +48,7 @@ pub type Refusal =
 // Returns the code for a computer's sticker, or fails with the first detail that doesn't fit.
 export fn encode(computer: Details) -> Code fails BadDetail {
   claim succeeds == details.fits(computer)
+  claim if fails named { details.first_misfit(computer) == some(named) }
   claim never panics
   claim terminates
 

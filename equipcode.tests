@@ -77,6 +77,14 @@ test "details that don't fit get no code" {
   expect encode(Details { ..laptop, memory_mb: 8000 }) fails :memory
 }
 
+test "if several details don't fit, the first is named" {
+  expect encode(computer(-1, each(8, -256), -1, 28, 0)) fails :batch
+  expect encode(computer(1042, each(8, -256), -1, 28, 0)) fails :memory
+  expect encode(computer(1042, 8192, -1, 28, 0)) fails :disk
+  expect encode(computer(1042, 8192, 500, 28, 0)) fails :warranty_year
+  expect encode(computer(1042, 8192, 500, 2028, 0)) fails :warranty_month
+}
+
 fn laptop_with(repairs: [Repair]) -> Reading {
   :repaired(Repaired { details: laptop, code: encode(laptop), repairs })
 }

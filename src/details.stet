@@ -42,6 +42,16 @@ pub spec fn fits(details: Details) -> Bool {
     and 1 <= details.warranty_month <= 12
 }
 
+// The detail that's to be named, in the order that NOTES.md gives.
+pub spec fn first_misfit(details: Details) -> BadDetail? {
+  if not 0 <= details.batch <= 24_388 { return :batch }
+  if not 0 <= details.memory_mb <= 215_040 or details.memory_mb % 256 != 0 { return :memory }
+  if not 0 <= details.disk_gb <= 24_388 { return :disk }
+  if not 2010 <= details.warranty_year <= 2079 { return :warranty_year }
+  if not 1 <= details.warranty_month <= 12 { return :warranty_month }
+  none
+}
+
 pub fn pack(details: Details) -> Payload fails BadDetail {
   claim succeeds == fits(details)
   claim if succeeds { unpack(result) == some(details) }
