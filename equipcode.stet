@@ -57,7 +57,12 @@ export fn encode(computer: Details) -> Code fails BadDetail {
 
 // Reads a code that someone typed, with a question mark for each place that they couldn't read.
 // It takes bytes, which are read as UTF-8, so that invalid text can't abort the C program.
-export fn decode(typed: [u8]) -> Reading fails Refusal { read_marks(marks_of(typed)) }
+export fn decode(typed: [u8]) -> Reading fails Refusal {
+  claim never panics
+  claim terminates
+
+  read_marks(marks_of(typed))
+}
 
 fn characters_of(typed: [u8]) -> List<Char> { typed.utf8_lossy().char_list() }
 
