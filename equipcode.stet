@@ -1,7 +1,7 @@
 // Turns a donated computer's details into a short code for copying by hand, and reads such a code
 // back, repairing a slip.
 
-part proved, src/proofs/laws
+part proved, src/proofs/laws, src/proofs/stickers
 
 // Rule 6 in NOTES.md. A panic would abort the C program.
 must not panic
@@ -10,6 +10,7 @@ import ./src/alphabet { Mark }
 import ./src/details { BadDetail, Details }
 import ./src/reed_solomon { Word, word_size }
 import ./src/repair
+import ./src/sticker_format { is_sticker_for }
 
 const group_size = 4
 

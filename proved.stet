@@ -116,6 +116,25 @@ pub proof fn repairs_are_all_reported(typed: [u8], repaired: Repaired) {
   reading_is_of_a_codeword(marks)
 }
 
+// Rule 7. Every code is printed in the format that README.md describes.
+pub proof fn a_code_is_in_the_format(computer: Details) {
+  require details.fits(computer)
+
+  claim is_sticker_for(encode(computer).text[..19], computer) and encode(computer).text[19] == 0
+
+  text_holds_word(encode(computer), reed_solomon.add_checks(details.pack(computer)))
+}
+
+// Rule 7. A sticker in that format gives its details, whichever version printed it.
+pub proof fn a_sticker_keeps_its_meaning(sticker: [u8], computer: Details) {
+  require is_sticker_for(sticker, computer)
+
+  claim decode(sticker) == :exact(computer)
+
+  only_one_sticker(sticker, computer)
+  a_code_reads_back(computer)
+}
+
 spec fn character_at(code: Code, place: Int) -> u8 {
   if 0 <= place < 16 { code.text[place + place / 4] } else { 0 }
 }

@@ -8,6 +8,7 @@ part proofs/reed_solomon
 import ./alphabet { Symbol, radix }
 import ./details { Payload, payload_size }
 import ./field { divide, multiply, reduce }
+import ./sticker_format
 
 const check_size = 6
 pub const word_size = payload_size + check_size

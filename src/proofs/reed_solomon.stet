@@ -181,3 +181,26 @@ pub proof fn payload_decides_checks(codeword: Word) {
 
   close_codewords_are_equal(add_checks(payload_of(codeword)), codeword, check_places)
 }
+
+// The check equations are those of the sticker format.
+pub proof fn checks_are_the_formats(word: Word, text: [u8]) {
+  require every place in 0..word_size { word[place] == sticker_format.digit(text, place) }
+  claim passes_checks(word) == sticker_format.has_right_checks(text)
+
+  prove every k in 0..check_size {
+    weighted_sum(word, [], k, word_size) == sticker_format.check_sum(text, k, word_size)
+  } by {
+    sum_is_the_formats(word, text, k, word_size)
+  }
+}
+
+proof fn sum_is_the_formats(word: Word, text: [u8], k: Int, count: Int) {
+  require every place in 0..word_size { word[place] == sticker_format.digit(text, place) }
+  require k >= 0, 0 <= count <= word_size
+  claim weighted_sum(word, [], k, count) == sticker_format.check_sum(text, k, count)
+
+  if count > 0 {
+    sum_is_the_formats(word, text, k, count - 1)
+    prove locators[count - 1] == count * count * count % 29 by { cases count }
+  }
+}

@@ -1,0 +1,61 @@
+// Why the codes that the library prints are just the stickers that sticker_format.stet describes.
+part of equipcode
+
+proof fn symbol_is_its_digit(symbol: alphabet.Symbol) {
+  claim sticker_format.digit_of(alphabet.printed(symbol)) == some(symbol) by { cases symbol }
+}
+
+proof fn digit_is_its_symbol(character: u8) {
+  claim if sticker_format.digit_of(character) is some(digit) {
+    0 <= digit < 29 and alphabet.printed(digit) == character
+  }
+}
+
+proof fn text_holds_word(code: Code, word: Word) {
+  require shows(code, word)
+
+  spec text = code.text[..19]
+  claim sticker_format.is_in_groups(text)
+  claim every place in 0..word_size { word[place] == sticker_format.digit(text, place) }
+  claim reed_solomon.passes_checks(word) == sticker_format.has_right_checks(text)
+
+  prove every place in 0..word_size {
+    sticker_format.digit_of(sticker_format.character_at(text, place)) == some(word[place])
+  } by {
+    prove sticker_format.character_at(text, place) == character_at(code, place)
+    symbol_is_its_digit(word[place])
+  }
+
+  reed_solomon.checks_are_the_formats(word, text)
+}
+
+// The first `count` digits of a text, and then zeros.
+spec fn word_in(text: [u8], count: Int) -> Word {
+  claim every place in 0..word_size {
+    if place < count <= word_size { result[place] == sticker_format.digit(text, place) }
+  }
+
+  if not 0 < count <= word_size { return [0; word_size] }
+  var word = word_in(text, count - 1)
+  word[count - 1] = sticker_format.digit(text, count - 1)
+  word
+}
+
+proof fn only_one_sticker(text: [u8], computer: Details) {
+  require is_sticker_for(text, computer)
+  claim details.fits(computer) and text == encode(computer).text[..19]
+
+  spec word = word_in(text, word_size)
+  prove details.unpack(reed_solomon.payload_of(word)) == some(computer)
+  details.pack_undoes_unpack(reed_solomon.payload_of(word))
+  reed_solomon.checks_are_the_formats(word, text)
+  reed_solomon.payload_decides_checks(word)
+  prove encode(computer) == print(word)
+  prove every i in 0..19 { text[i] == print(word).text[i] } by {
+    if i % 5 != 4 {
+      prove character_at(print(word), i - i / 5) == print(word).text[i]
+      prove sticker_format.character_at(text, i - i / 5) == text[i]
+      digit_is_its_symbol(text[i])
+    }
+  }
+}
