@@ -10,7 +10,11 @@ import ./src/alphabet { Mark }
 import ./src/details { BadDetail, Details }
 import ./src/reed_solomon { Word, word_size }
 import ./src/repair
-import ./src/sticker_format { is_sticker_for }
+import ./src/sticker_format { character_at, is_sticker_for }
+import ./src/typed_text {
+  are_alike, characters_in, is_as_printed, is_separator, places_in, question_marks,
+  wrong_characters,
+}
 
 const group_size = 4
 

@@ -1,5 +1,8 @@
 // The rules in NOTES.md, as laws about `encode` and `decode`. Each compares what was typed with the
 // printed code, character by character. A place counts from 0, and a position from 1.
+//
+// They count characters by src/typed_text.stet and describe a sticker by src/sticker_format.stet,
+// which share no code with the library. Only the steps below a law's claims name its helpers.
 part of equipcode
 
 // Rule 1. The text of a code, up to its zero byte, gives back its details.
@@ -16,104 +19,107 @@ pub proof fn a_code_reads_back(computer: Details) {
 // Rule 2. Any one wrong character is corrected, and question marks are filled in, up to four
 // repairs in all.
 pub proof fn a_slip_is_repaired(computer: Details, typed: [u8]) {
-  spec marks = marks_of(typed)
+  spec places = places_in(typed)
 
-  require details.fits(computer), marks.size == 16
+  require details.fits(computer), places.size == 16
 
-  spec wrong = wrong_characters(marks, encode(computer))
+  spec wrong = wrong_characters(places, encode(computer).text)
 
-  require wrong <= 1, 1 <= wrong + question_marks(marks) <= 4
+  require wrong <= 1, 1 <= wrong + question_marks(places) <= 4
 
   claim decode(typed) is :repaired(repaired) and repaired.details == computer
 
-  compare_as_symbols(marks, computer)
+  compare_as_symbols(typed, computer)
 }
 
 // Rule 3. Any two wrong characters are refused, however many question marks there are.
 pub proof fn two_slips_are_refused(computer: Details, typed: [u8]) {
-  spec marks = marks_of(typed)
+  spec places = places_in(typed)
 
-  require details.fits(computer), marks.size == 16
-  require wrong_characters(marks, encode(computer)) == 2
+  require details.fits(computer), places.size == 16
+  require wrong_characters(places, encode(computer).text) == 2
 
   claim decode(typed) fails _
 
-  compare_as_symbols(marks, computer)
+  compare_as_symbols(typed, computer)
 }
 
 // The harm behind rules 2 and 3: a slip or two never gives another computer's details.
 pub proof fn never_another_computer(computer: Details, typed: [u8]) {
-  spec marks = marks_of(typed)
+  spec places = places_in(typed)
 
-  require details.fits(computer), wrong_characters(marks, encode(computer)) <= 2
+  require details.fits(computer), wrong_characters(places, encode(computer).text) <= 2
 
   claim if decode(typed) returns reading { details_in(reading) == computer }
 
-  if marks.size == 16 { compare_as_symbols(marks, computer) }
+  marks_match_places(typed)
+  if places.size == 16 { compare_as_symbols(typed, computer) }
 }
 
 // Rule 4. Changing the case of letters, or swapping look-alikes, never changes the result.
 pub proof fn case_and_look_alikes_are_ignored(a: [u8], b: [u8]) {
-  spec first = characters_of(a)
-  spec second = characters_of(b)
+  spec first = characters_in(a)
+  spec second = characters_in(b)
 
   require first.size == second.size
-  require every i in 0..first.size {
-    alphabet.are_alike(first[i].upper_ascii(), second[i].upper_ascii())
-  }
+  require every i in 0..first.size { are_alike(first[i], second[i]) }
 
   claim if decode(a) returns reading { decode(b) == reading }
   claim if decode(a) fails refusal { decode(b) fails refusal }
 
-  alike_characters_give_same_marks(first, second)
+  characters_are_the_same(a)
+  characters_are_the_same(b)
+  alike_characters_give_same_marks(characters_of(a), characters_of(b))
 }
 
 // Rule 4. Nor does a space or a hyphen, wherever it's put.
 pub proof fn spaces_are_ignored(spaced: [u8], plain: [u8], at: Size) {
-  spec characters = characters_of(spaced)
+  spec characters = characters_in(spaced)
 
-  require characters.get(at) is some(extra) and (extra.is_space() or extra == '-')
-  require characters_of(plain) == characters.without(at)
+  require characters.get(at) is some(extra) and is_separator(extra)
+  require characters_in(plain) == characters.without(at)
 
   claim if decode(plain) returns reading { decode(spaced) == reading }
   claim if decode(plain) fails refusal { decode(spaced) fails refusal }
 
-  separator_gives_no_mark(characters, characters_of(plain), at)
+  characters_are_the_same(spaced)
+  characters_are_the_same(plain)
+  separator_gives_no_mark(characters_of(spaced), characters_of(plain), at)
 }
 
 // Rule 5. Whatever is typed, it's called exact only if it's the very code of the details returned.
 pub proof fn exact_means_unchanged(typed: [u8], computer: Details) {
-  spec marks = marks_of(typed)
+  spec places = places_in(typed)
 
   require decode(typed) returns :exact(found) and found == computer
 
-  claim marks.size == 16
-  claim every place in 0..16 { is_as_printed(marks, encode(computer), place) }
+  claim places.size == 16
+  claim every place in 0..16 { is_as_printed(places, encode(computer).text, place) }
 
-  reading_is_of_a_codeword(marks)
+  reading_is_of_a_codeword(typed)
 }
 
 // Rule 5. Otherwise the repairs are just the places that differ from that code, in order.
 pub proof fn repairs_are_all_reported(typed: [u8], repaired: Repaired) {
-  spec marks = marks_of(typed)
+  spec places = places_in(typed)
   spec repairs = repaired.repairs
 
   require decode(typed) returns :repaired(found) and found == repaired
 
-  claim marks.size == 16 and repaired.code == encode(repaired.details) and not repairs.is_empty()
+  claim places.size == 16 and repaired.code == encode(repaired.details) and not repairs.is_empty()
   claim every place in 0..16 {
     repairs.any(listed => listed.position == place + 1)
-      == not is_as_printed(marks, repaired.code, place)
+      == not is_as_printed(places, repaired.code.text, place)
   }
 
   claim every listed in repairs {
-    listed.character == character_at(repaired.code, listed.position - 1)
-      and (listed.damage is :unreadable) == (marks[listed.position - 1] is :unreadable)
+    listed.character == character_at(repaired.code.text, listed.position - 1)
+      and (listed.damage is :unreadable) == (places[listed.position - 1] == '?')
   }
 
   claim every i in 1..repairs.size { repairs[i - 1].position < repairs[i].position }
 
-  reading_is_of_a_codeword(marks)
+  reading_is_of_a_codeword(typed)
 }
 
 // Rule 7. Every code is printed in the format that README.md describes.
@@ -134,22 +140,6 @@ pub proof fn a_sticker_keeps_its_meaning(sticker: [u8], computer: Details) {
   only_one_sticker(sticker, computer)
   a_code_reads_back(computer)
 }
-
-spec fn character_at(code: Code, place: Int) -> u8 {
-  if 0 <= place < 16 { code.text[place + place / 4] } else { 0 }
-}
-
-spec fn is_as_printed(marks: [Mark], code: Code, place: Int) -> Bool {
-  marks.get(place) is some(:symbol(symbol))
-    and alphabet.printed(symbol) == character_at(code, place)
-}
-
-spec fn wrong_characters(marks: [Mark], code: Code) -> Int {
-  range_list(0, marks.size)
-    .count(place => marks.get(place) != some(:unreadable) and not is_as_printed(marks, code, place))
-}
-
-spec fn question_marks(marks: [Mark]) -> Int { marks.count(mark => mark is :unreadable) }
 
 spec fn details_in(reading: Reading) -> Details {
   match reading {

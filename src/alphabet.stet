@@ -1,4 +1,5 @@
 // The characters that a code is written in, and what each character that someone types stands for.
+import ./typed_text { are_alike }
 
 // There are 29, which is a prime, so the check characters need only arithmetic modulo 29.
 const characters = "0123456789ACDEFGHJKMNPQRTVWXY"
@@ -25,7 +26,7 @@ pub fn mark_of(typed: Char) -> Mark? {
   claim (result is none) == (typed.is_space() or typed == '-')
   claim (result == some(:unreadable)) == (typed == '?')
   claim every symbol in 0..radix {
-    (result == some(:symbol(symbol))) == are_alike(typed.upper_ascii(), Char(printed(symbol)))
+    (result == some(:symbol(symbol))) == are_alike(typed, Char(printed(symbol)))
   }
 
   if typed.is_space() or typed == '-' { return none }
@@ -48,12 +49,4 @@ table resolve_look_alike(upper_case: Char) -> Char {
   'B'        => '8'
   'U'        => 'V'
   else       => upper_case
-}
-
-// The look-alikes as README.md lists them, for claims.
-pub spec fn are_alike(a: Char, b: Char) -> Bool {
-  a == b
-    or ["0O", "1IL", "2Z", "5S", "8B", "VU"].any(
-      alike => alike.bytes.any(x => Char(x) == a) and alike.bytes.any(x => Char(x) == b)
-    )
 }

@@ -7,7 +7,9 @@ spec fn shows(code: Code, word: Word) -> Bool {
     and code.text[9] == ' '
     and code.text[14] == ' '
     and code.text[19] == 0
-    and every place in 0..word_size { character_at(code, place) == alphabet.printed(word[place]) }
+    and every place in 0..word_size {
+      character_at(code.text, place) == alphabet.printed(word[place])
+    }
 }
 
 // Whether `repairs` are those that the marks need, in order.
@@ -27,39 +29,82 @@ spec fn lists_damage(repairs: [Repair], marks: [Mark], word: Word) -> Bool {
   is_ordered and is_complete and is_accurate
 }
 
-proof fn characters_match_symbols(marks: [Mark], code: Code, word: Word) {
-  require marks.size == word_size, shows(code, word)
+proof fn characters_are_the_same(typed: [u8]) { claim characters_of(typed) == characters_in(typed) }
+
+proof fn each_place_has_its_mark(characters: [Char]) {
+  spec places = characters.filter(char => not is_separator(char))
+  spec marks = alphabet.marks_in(characters)
+  claim marks.size == places.size
+  claim every place in 0..places.size { alphabet.mark_of(places[place]) == some(marks[place]) }
+  claim repair.unreadable_count(marks) == question_marks(places)
+
+  if characters.size > 0 { each_place_has_its_mark(characters[..characters.size - 1]) }
+}
+
+// `decode` sees the very characters that the laws count.
+proof fn marks_match_places(typed: [u8]) {
+  spec places = places_in(typed)
+  spec marks = marks_of(typed)
+  claim marks.size == places.size
+  claim every place in 0..places.size { alphabet.mark_of(places[place]) == some(marks[place]) }
+  claim repair.unreadable_count(marks) == question_marks(places)
+
+  characters_are_the_same(typed)
+  each_place_has_its_mark(characters_of(typed))
+}
+
+proof fn characters_match_symbols(typed: [u8], code: Code, word: Word) {
+  spec places = places_in(typed)
+  spec marks = marks_of(typed)
+
+  require places.size == word_size, shows(code, word)
+
+  claim marks.size == word_size
   claim every place in 0..word_size {
-    is_as_printed(marks, code, place) == (marks[place] == :symbol(word[place]))
+    is_as_printed(places, code.text, place) == (marks[place] == :symbol(word[place]))
+      and (places[place] == '?') == (marks[place] is :unreadable)
   }
 
-  claim wrong_characters(marks, code) == repair.wrong_count(marks, word)
+  claim wrong_characters(places, code.text) == repair.wrong_count(marks, word)
+
+  marks_match_places(typed)
 }
 
-proof fn compare_as_symbols(marks: [Mark], computer: Details) {
-  require details.fits(computer), marks.size == word_size
+proof fn compare_as_symbols(typed: [u8], computer: Details) {
+  spec places = places_in(typed)
+  spec marks = marks_of(typed)
+
+  require details.fits(computer), places.size == word_size
 
   spec word = reed_solomon.add_checks(details.pack(computer))
-  claim wrong_characters(marks, encode(computer)) == repair.wrong_count(marks, word)
+  claim marks.size == word_size and question_marks(places) == repair.unreadable_count(marks)
+  claim wrong_characters(places, encode(computer).text) == repair.wrong_count(marks, word)
 
-  characters_match_symbols(marks, encode(computer), word)
+  marks_match_places(typed)
+  characters_match_symbols(typed, encode(computer), word)
 }
 
-proof fn reading_is_of_a_codeword(marks: [Mark]) {
-  require read_marks(marks) succeeds
+proof fn reading_is_of_a_codeword(typed: [u8]) {
+  spec places = places_in(typed)
+  spec marks = marks_of(typed)
 
-  spec code = encode(details_in(read_marks(marks)))
-  claim marks.size == word_size
+  require decode(typed) succeeds
+
+  spec code = encode(details_in(decode(typed)))
+  claim places.size == word_size
+    and marks.size == word_size
     and repair.find_codeword(marks) is some(word)
     and code == print(word)
     and every place in 0..word_size {
-      is_as_printed(marks, code, place) == (marks[place] == :symbol(word[place]))
+      is_as_printed(places, code.text, place) == (marks[place] == :symbol(word[place]))
+        and (places[place] == '?') == (marks[place] is :unreadable)
     }
 
+  marks_match_places(typed)
   if repair.find_codeword(marks) is some(word) {
     details.pack_undoes_unpack(reed_solomon.payload_of(word))
     reed_solomon.payload_decides_checks(word)
-    characters_match_symbols(marks, print(word), word)
+    characters_match_symbols(typed, print(word), word)
   }
 }
 
@@ -95,7 +140,7 @@ proof fn printed_code_reads_back(code: Code, word: Word) {
         == if i % 5 == 4 { none } else { some(:symbol(word[i - i / 5])) }
   } by {
     if i % 5 != 4 {
-      prove character_at(code, i - i / 5) == code.text[i]
+      prove character_at(code.text, i - i / 5) == code.text[i]
       symbol_reads_back(word[i - i / 5])
     }
   }
@@ -116,13 +161,12 @@ proof fn clean_marks_are_exact(marks: [Mark], computer: Details) {
 }
 
 proof fn alike_character_gives_same_mark(a: Char, b: Char) {
-  require alphabet.are_alike(a.upper_ascii(), b.upper_ascii())
+  require are_alike(a, b)
   claim alphabet.mark_of(a) == alphabet.mark_of(b)
 }
 
 proof fn alike_characters_give_same_marks(a: [Char], b: [Char]) {
-  require a.size == b.size,
-    every i in 0..a.size { alphabet.are_alike(a[i].upper_ascii(), b[i].upper_ascii()) }
+  require a.size == b.size, every i in 0..a.size { are_alike(a[i], b[i]) }
   claim alphabet.marks_in(a) == alphabet.marks_in(b)
 
   if a.size > 0 {

@@ -20,9 +20,9 @@ proof fn text_holds_word(code: Code, word: Word) {
   claim reed_solomon.passes_checks(word) == sticker_format.has_right_checks(text)
 
   prove every place in 0..word_size {
-    sticker_format.digit_of(sticker_format.character_at(text, place)) == some(word[place])
+    sticker_format.digit_of(character_at(text, place)) == some(word[place])
   } by {
-    prove sticker_format.character_at(text, place) == character_at(code, place)
+    prove character_at(text, place) == character_at(code.text, place)
     symbol_is_its_digit(word[place])
   }
 
@@ -53,8 +53,8 @@ proof fn only_one_sticker(text: [u8], computer: Details) {
   prove encode(computer) == print(word)
   prove every i in 0..19 { text[i] == print(word).text[i] } by {
     if i % 5 != 4 {
-      prove character_at(print(word), i - i / 5) == print(word).text[i]
-      prove sticker_format.character_at(text, i - i / 5) == text[i]
+      prove character_at(print(word).text, i - i / 5) == print(word).text[i]
+      prove character_at(text, i - i / 5) == text[i]
       digit_is_its_symbol(text[i])
     }
   }
