@@ -56,6 +56,19 @@ pub proof fn never_another_computer(computer: Details, typed: [u8]) {
   if places.size == 16 { compare_as_symbols(typed, computer) }
 }
 
+// Rules 1 and 5. A copy with nothing wrong or unreadable is exact, however it's spaced or spelled.
+pub proof fn a_right_copy_is_exact(computer: Details, typed: [u8]) {
+  spec places = places_in(typed)
+
+  require details.fits(computer), places.size == 16
+  require wrong_characters(places, encode(computer).text) == 0, question_marks(places) == 0
+
+  claim decode(typed) == :exact(computer)
+
+  compare_as_symbols(typed, computer)
+  clean_marks_are_exact(marks_of(typed), computer)
+}
+
 // Rule 4. Changing the case of letters, or swapping look-alikes, never changes the result.
 pub proof fn case_and_look_alikes_are_ignored(a: [u8], b: [u8]) {
   spec first = characters_in(a)
@@ -120,6 +133,51 @@ pub proof fn repairs_are_all_reported(typed: [u8], repaired: Repaired) {
   claim every i in 1..repairs.size { repairs[i - 1].position < repairs[i].position }
 
   reading_is_of_a_codeword(typed)
+}
+
+// The harm behind a repair that goes too far. Whatever is typed, the details returned are those of
+// a code that it differs from by at most one wrong character, and by four places in all.
+pub proof fn no_repair_goes_further(typed: [u8], reading: Reading) {
+  spec places = places_in(typed)
+
+  require decode(typed) returns found and found == reading
+
+  claim places.size == 16 and details.fits(details_in(reading))
+  claim wrong_characters(places, encode(details_in(reading)).text) <= 1
+  claim wrong_characters(places, encode(details_in(reading)).text) + question_marks(places) <= 4
+
+  reading_is_of_a_codeword(typed)
+  marks_match_places(typed)
+  if repair.find_codeword(marks_of(typed)) is some(word) {
+    characters_match_symbols(typed, print(word), word)
+  }
+}
+
+// A code is refused for its length or its question marks just when those are at fault.
+pub proof fn a_refusal_says_why(typed: [u8]) {
+  spec places = places_in(typed)
+
+  claim (decode(typed) fails :wrong_length(_)) == (places.size != 16)
+  claim if decode(typed) fails :wrong_length(size) { size == places.size }
+  claim (decode(typed) fails :too_many_unreadable)
+    == (places.size == 16 and question_marks(places) > 4)
+
+  marks_match_places(typed)
+}
+
+// Two wrong characters, or one beside four question marks, are called too many mistakes.
+pub proof fn too_many_mistakes_are_named(computer: Details, typed: [u8]) {
+  spec places = places_in(typed)
+
+  require details.fits(computer), places.size == 16, question_marks(places) <= 4
+
+  spec wrong = wrong_characters(places, encode(computer).text)
+
+  require wrong == 2 or wrong == 1 and question_marks(places) == 4
+
+  claim decode(typed) fails :too_many_mistakes
+
+  compare_as_symbols(typed, computer)
 }
 
 // Rule 7. Every code is printed in the format that README.md describes.
