@@ -69,9 +69,22 @@ export fn decode(typed: [u8]) -> Reading fails Refusal {
   read_marks(marks_of(typed))
 }
 
-fn characters_of(typed: [u8]) -> List<Char> { typed.utf8_lossy().char_list() }
+fn characters_of(typed: [u8]) -> List<Char> {
+  claim result == characters_in(typed)
 
-fn marks_of(typed: [u8]) -> List<Mark> { alphabet.marks_in(characters_of(typed)) }
+  typed.utf8_lossy().char_list()
+}
+
+fn marks_of(typed: [u8]) -> List<Mark> {
+  spec places = places_in(typed)
+
+  claim result.size == places.size and repair.unreadable_count(result) == question_marks(places)
+  claim every place in 0..places.size { alphabet.mark_of(places[place]) == some(result[place]) }
+
+  characters = characters_of(typed)
+  proof each_place_has_its_mark(characters)
+  alphabet.marks_in(characters)
+}
 
 fn read_marks(marks: [Mark]) -> Reading fails Refusal {
   if marks.size != word_size { fail :wrong_length(marks.size) }

@@ -52,7 +52,6 @@ pub proof fn never_another_computer(computer: Details, typed: [u8]) {
 
   claim if decode(typed) returns reading { details_in(reading) == computer }
 
-  marks_match_places(typed)
   if places.size == 16 { compare_as_symbols(typed, computer) }
 }
 
@@ -80,8 +79,6 @@ pub proof fn case_and_look_alikes_are_ignored(a: [u8], b: [u8]) {
   claim if decode(a) returns reading { decode(b) == reading }
   claim if decode(a) fails refusal { decode(b) fails refusal }
 
-  characters_are_the_same(a)
-  characters_are_the_same(b)
   alike_characters_give_same_marks(characters_of(a), characters_of(b))
 }
 
@@ -95,8 +92,6 @@ pub proof fn spaces_are_ignored(spaced: [u8], plain: [u8], at: Size) {
   claim if decode(plain) returns reading { decode(spaced) == reading }
   claim if decode(plain) fails refusal { decode(spaced) fails refusal }
 
-  characters_are_the_same(spaced)
-  characters_are_the_same(plain)
   separator_gives_no_mark(characters_of(spaced), characters_of(plain), at)
 }
 
@@ -147,7 +142,6 @@ pub proof fn no_repair_goes_further(typed: [u8], reading: Reading) {
   claim wrong_characters(places, encode(details_in(reading)).text) + question_marks(places) <= 4
 
   reading_is_of_a_codeword(typed)
-  marks_match_places(typed)
   if repair.find_codeword(marks_of(typed)) is some(word) {
     characters_match_symbols(typed, print(word), word)
   }
@@ -161,8 +155,6 @@ pub proof fn a_refusal_says_why(typed: [u8]) {
   claim if decode(typed) fails :wrong_length(size) { size == places.size }
   claim (decode(typed) fails :too_many_unreadable)
     == (places.size == 16 and question_marks(places) > 4)
-
-  marks_match_places(typed)
 }
 
 // Two wrong characters, or one beside four question marks, are called too many mistakes.

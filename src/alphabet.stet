@@ -1,4 +1,5 @@
 // The characters that a code is written in, and what each character that someone types stands for.
+import ./sticker_format
 import ./typed_text { are_alike }
 
 // There are 29, which is a prime, so the check characters need only arithmetic modulo 29.
@@ -12,7 +13,11 @@ pub type Symbol = Int where 0 <= it < radix
 pub type Mark = symbol(Symbol) | unreadable | stray
 
 // Returns the character that's printed for a symbol.
-pub fn printed(symbol: Symbol) -> u8 { characters[symbol] }
+pub fn printed(symbol: Symbol) -> u8 {
+  claim sticker_format.digit_of(result) == some(symbol)
+
+  characters[symbol]
+}
 
 // Returns a mark for each character, apart from spaces and hyphens.
 pub fn marks_in(typed: [Char]) -> List<Mark> {

@@ -29,8 +29,6 @@ spec fn lists_damage(repairs: [Repair], marks: [Mark], word: Word) -> Bool {
   is_ordered and is_complete and is_accurate
 }
 
-proof fn characters_are_the_same(typed: [u8]) { claim characters_of(typed) == characters_in(typed) }
-
 proof fn each_place_has_its_mark(characters: [Char]) {
   spec places = characters.filter(char => not is_separator(char))
   spec marks = alphabet.marks_in(characters)
@@ -39,18 +37,6 @@ proof fn each_place_has_its_mark(characters: [Char]) {
   claim repair.unreadable_count(marks) == question_marks(places)
 
   if characters.size > 0 { each_place_has_its_mark(characters[..characters.size - 1]) }
-}
-
-// `decode` sees the very characters that the laws count.
-proof fn marks_match_places(typed: [u8]) {
-  spec places = places_in(typed)
-  spec marks = marks_of(typed)
-  claim marks.size == places.size
-  claim every place in 0..places.size { alphabet.mark_of(places[place]) == some(marks[place]) }
-  claim repair.unreadable_count(marks) == question_marks(places)
-
-  characters_are_the_same(typed)
-  each_place_has_its_mark(characters_of(typed))
 }
 
 proof fn characters_match_symbols(typed: [u8], code: Code, word: Word) {
@@ -66,8 +52,6 @@ proof fn characters_match_symbols(typed: [u8], code: Code, word: Word) {
   }
 
   claim wrong_characters(places, code.text) == repair.wrong_count(marks, word)
-
-  marks_match_places(typed)
 }
 
 proof fn compare_as_symbols(typed: [u8], computer: Details) {
@@ -80,7 +64,6 @@ proof fn compare_as_symbols(typed: [u8], computer: Details) {
   claim marks.size == word_size and question_marks(places) == repair.unreadable_count(marks)
   claim wrong_characters(places, encode(computer).text) == repair.wrong_count(marks, word)
 
-  marks_match_places(typed)
   characters_match_symbols(typed, encode(computer), word)
 }
 
@@ -100,7 +83,6 @@ proof fn reading_is_of_a_codeword(typed: [u8]) {
         and (places[place] == '?') == (marks[place] is :unreadable)
     }
 
-  marks_match_places(typed)
   if repair.find_codeword(marks) is some(word) {
     details.pack_undoes_unpack(reed_solomon.payload_of(word))
     reed_solomon.payload_decides_checks(word)

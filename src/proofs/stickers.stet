@@ -1,10 +1,6 @@
 // Why the codes that the library prints are just the stickers that sticker_format.stet describes.
 part of equipcode
 
-proof fn symbol_is_its_digit(symbol: alphabet.Symbol) {
-  claim sticker_format.digit_of(alphabet.printed(symbol)) == some(symbol) by { cases symbol }
-}
-
 proof fn digit_is_its_symbol(character: u8) {
   claim if sticker_format.digit_of(character) is some(digit) {
     0 <= digit < 29 and alphabet.printed(digit) == character
@@ -23,7 +19,6 @@ proof fn text_holds_word(code: Code, word: Word) {
     sticker_format.digit_of(character_at(text, place)) == some(word[place])
   } by {
     prove character_at(text, place) == character_at(code.text, place)
-    symbol_is_its_digit(word[place])
   }
 
   reed_solomon.checks_are_the_formats(word, text)
