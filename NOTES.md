@@ -26,7 +26,8 @@
 - A repair's position counts the code's characters from 1 to 16, and not spaces or hyphens.
 - Two characters that are swapped are two wrong characters, so the code is refused.
 - A code whose ninth and tenth characters are both 0, such as a row of zeros, is never issued. It's
-  refused even if its check characters are right.
+  refused even if its check characters are right, or would be after a repair. But if a slip in a
+  real code put a 0 there, that's repaired like any other.
 - If several details don't fit, the first is named, in the order batch, memory, disk, year, month.
 - The sticker program shows repaired details only after a yes. It exits with 1 for a refusal or a
   repair that isn't confirmed, and with 2 for bad arguments.

@@ -69,7 +69,8 @@ Details outside those ranges are refused, and never rounded.
 
 When a code is read, case, spaces and hyphens are ignored. These look-alikes are the same character,
 and aren't reported as repairs: `0 O`, `1 I L`, `2 Z`, `5 S`, `8 B` and `V U`. A `?` stands for one
-unreadable place. Any other character, such as `#`, counts as a wrong one.
+unreadable place. Any other character, such as `#`, counts as a wrong one. So does a byte that isn't
+valid UTF-8, or a UTF-8 character that's cut short, however many of its bytes are left.
 
 | Question marks | No wrong character | One wrong | Two wrong |
 |-|-|-|-|

@@ -47,7 +47,7 @@ pub type Refusal =
   | too_many_unreadable
   // It has two or more wrong characters, or one beside four question marks.
   | too_many_mistakes
-  // Its check characters are right, but no computer is ever given this code.
+  // Its check characters are right, or would be after a repair, but no computer is given this code.
   | never_issued
 
 // Returns the code for a computer's sticker, or fails with the first detail that doesn't fit.

@@ -136,6 +136,17 @@ test "a byte that isn't UTF-8 is a wrong character" {
   expect decode(concat(["16", [u8(0xe9)], "1 30J7 7MG2 3XRH"])) == laptop_with([corrected(3, 'X')])
 }
 
+test "a UTF-8 character that's cut short takes one place, and swallows none" {
+  cut_short: List<u8> = [0xe2, 0x82]
+  expect decode(concat(["16", cut_short, "1 30J7 7MG2 3XRH"])) == laptop_with([corrected(3, 'X')])
+  expect decode(concat(["16", cut_short, " 30J7 7MG2 3XRH"])) fails :wrong_length(15)
+}
+
+test "a space or a hyphen in place of a character leaves the code too short" {
+  separator = each(" ", "-")
+  expect decode("16{separator}1 30J7 7MG2 3XRH") fails :wrong_length(15)
+}
+
 test "a question mark is reported, even where a 0 belongs" {
   expect decode("16X1 3?J7 7MG2 3XRH") == laptop_with([filled(6, '0')])
 }
@@ -159,6 +170,16 @@ test "a refusal says why" {
   expect decode("16X1 ???? 7NG2 3XRH") fails :too_many_mistakes
   expect decode("0000 0000 0000 0000") fails :never_issued
   expect decode("16X1 30J7 007K CEFN") fails :never_issued
+}
+
+test "a slip in a code that's never issued doesn't make it a computer's" {
+  expect decode(each("16X1 30J7 007K CEF?", "16X1 30J7 017K CEFN")) fails :never_issued
+}
+
+test "a slip that leaves zeros in the ninth and tenth places is repaired like any other" {
+  oldest = computer(0, 0, 0, 2010, 1)
+  repaired = Repaired { details: oldest, code: encode(oldest), repairs: [corrected(10, '1')] }
+  expect decode("0000 0000 00H9 AEGR") == :repaired(repaired)
 }
 
 // These change more than two places, so nothing promises to catch them. But with the locators
