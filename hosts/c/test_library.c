@@ -50,6 +50,8 @@ static void check_copy(const char *typed) {
     const equipcode_Repaired *repaired = &result.ok.repaired;
     expect(result.ok.kind == equipcode_Reading_repaired, "reported as repaired", typed);
     expect(is_laptop(&repaired->details), "the details", typed);
+    expect(strcmp((const char *)repaired->code.text.data, "16X1 30J7 7MG2 3XRH") == 0,
+           "the code as it should read", typed);
     expect(repaired->repairs.size == unreadable + wrong, "the number of repairs", typed);
 
     const equipcode_Repair *next = repaired->repairs.data;
@@ -87,6 +89,24 @@ static void check_damage(unsigned unreadable, int slips) {
   check_slips(typed, 0, slips);
 }
 
+// A terminal that isn't set to UTF-8 can send any byte. Two side by side may be read as a single
+// character, or even as a space, and still have to be refused.
+static void check_high_bytes(void) {
+  for (int i = 0; i < PLACES; i++) {
+    for (int first = 0x80; first <= 0xff; first++) {
+      char typed[PLACES + 1];
+      strcpy(typed, laptop_code);
+      typed[i] = (char)first;
+      check_copy(typed);
+
+      for (int second = 0x80; second <= 0xff && i + 1 < PLACES; second++) {
+        typed[i + 1] = (char)second;
+        expect(decode(typed, PLACES).kind == equipcode_ReadingOrRefusal_failed, "refused", typed);
+      }
+    }
+  }
+}
+
 static void check_odd_input(void) {
   equipcode_ReadingOrRefusal result = decode(NULL, 0);
   expect(result.kind == equipcode_ReadingOrRefusal_failed && result.failed.wrong_length == 0,
@@ -113,8 +133,38 @@ static void check_odd_input(void) {
   expect(equipcode_encode(&absurd).kind == equipcode_CodeOrBadDetail_failed, "refused", "a year");
 }
 
+// Counts the library's blocks, since a leak would in time crash a program that's left running.
+static long blocks_made, blocks_freed;
+
+static void *allocate(size_t size) {
+  blocks_made++;
+  return malloc(size);
+}
+
+static void *allocate_zeros(size_t size) {
+  blocks_made++;
+  return calloc(1, size);
+}
+
+static void *resize(void *block, size_t size) {
+  if (block == NULL) blocks_made++;
+  return realloc(block, size);
+}
+
+static void release(void *block) {
+  if (block != NULL) blocks_freed++;
+  free(block);
+}
+
 int main(void) {
+  static const equipcode_Allocator counting = {
+    .allocate = allocate, .allocate_zeros = allocate_zeros, .resize = resize, .release = release,
+  };
+  equipcode_use_allocator(&counting);
+
+  expect(equipcode_encode(&laptop).kind == equipcode_CodeOrBadDetail_ok, "a code", "the laptop");
   check_odd_input();
+  check_high_bytes();
 
   // Every one or two wrong characters: alone, beside three question marks, and beside a lost group.
   check_damage(0, 2);
@@ -125,4 +175,6 @@ int main(void) {
   for (unsigned unreadable = 0; unreadable < 1u << PLACES; unreadable++) {
     check_damage(unreadable, __builtin_popcount(unreadable) <= 2 ? 1 : 0);
   }
+
+  expect(blocks_made > 0 && blocks_freed == blocks_made, "nothing leaked", "all of those calls");
 }

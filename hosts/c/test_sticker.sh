@@ -27,6 +27,10 @@ check 1 'The month must be from 1 to 12.' make 1042 8192 500 2028 13
 usage="usage: sticker make BATCH MEMORY_MB DISK_GB YEAR MONTH
        sticker read 'CODE'"
 check 2 "$usage"
+check 2 "$usage" make 1042 8192 500 2028
+check 2 "$usage" make '' 8192 500 2028 6
+check 2 "$usage" read
+check 2 "$usage" read 16X1 30J7 7MG2 3XRH
 check 2 "$usage" make 1042 8GB 500 2028 6
 check 2 "$usage" make 99999999999999999999 8192 500 2028 6
 
@@ -42,10 +46,14 @@ check 1 'No computer has this code.' read '0000 0000 0000 0000'
 question='Character 3 was unreadable, and should be X.
 Character 10 was wrong, and should be M.
 Could the sticker say 16X1 30J7 7MG2 3XRH? [y/N]'
-answer=y
-check 0 "$question
+for answer in y Y yes; do
+  check 0 "$question
 $laptop" read '16?1 30J7 7NG2 3XRH'
-for answer in n ''; do
+done
+
+just_enter='
+'
+for answer in n N no maybe "$just_enter" ''; do
   check 1 "$question
 The repairs weren't confirmed. Ask for the code again." read '16?1 30J7 7NG2 3XRH'
 done
