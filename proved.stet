@@ -30,6 +30,11 @@ pub proof fn a_slip_is_repaired(computer: Details, typed: [u8]) {
   claim decode(typed) is :repaired(repaired) and repaired.details == computer
 
   compare_as_symbols(typed, computer)
+
+  // The codeword is found, and a place differs from it, so it's reported as repaired.
+  spec word = reed_solomon.add_checks(details.pack(computer))
+  prove repair.find_codeword(marks_of(typed)) == some(word)
+  some_place_is_damaged(marks_of(typed), word)
 }
 
 // Rule 3. Any two wrong characters are refused, however many question marks there are.
@@ -64,6 +69,7 @@ pub proof fn a_right_copy_is_exact(computer: Details, typed: [u8]) {
 
   claim decode(typed) == :exact(computer)
 
+  // No mark differs from its symbol, so there's nothing to repair.
   compare_as_symbols(typed, computer)
   clean_marks_are_exact(marks_of(typed), computer)
 }

@@ -67,6 +67,12 @@ proof fn compare_as_symbols(typed: [u8], computer: Details) {
   characters_match_symbols(typed, encode(computer), word)
 }
 
+proof fn some_place_is_damaged(marks: [Mark], word: Word) {
+  require marks.size == word_size
+  require repair.wrong_count(marks, word) + repair.unreadable_count(marks) >= 1
+  claim any place in 0..word_size { marks[place] != :symbol(word[place]) }
+}
+
 proof fn reading_is_of_a_codeword(typed: [u8]) {
   spec places = places_in(typed)
   spec marks = marks_of(typed)
@@ -86,6 +92,8 @@ proof fn reading_is_of_a_codeword(typed: [u8]) {
   if repair.find_codeword(marks) is some(word) {
     details.pack_undoes_unpack(reed_solomon.payload_of(word))
     reed_solomon.payload_decides_checks(word)
+
+    // So the code of the details returned is the codeword that was found.
     characters_match_symbols(typed, print(word), word)
   }
 }

@@ -1,12 +1,6 @@
 // Why the codes that the library prints are just the stickers that sticker_format.stet describes.
 part of equipcode
 
-proof fn digit_is_its_symbol(character: u8) {
-  claim if sticker_format.digit_of(character) is some(digit) {
-    0 <= digit < 29 and alphabet.printed(digit) == character
-  }
-}
-
 proof fn text_holds_word(code: Code, word: Word) {
   require shows(code, word)
 
@@ -14,12 +8,6 @@ proof fn text_holds_word(code: Code, word: Word) {
   claim sticker_format.is_in_groups(text)
   claim every place in 0..word_size { word[place] == sticker_format.digit(text, place) }
   claim reed_solomon.passes_checks(word) == sticker_format.has_right_checks(text)
-
-  prove every place in 0..word_size {
-    sticker_format.digit_of(character_at(text, place)) == some(word[place])
-  } by {
-    prove character_at(text, place) == character_at(code.text, place)
-  }
 
   reed_solomon.checks_are_the_formats(word, text)
 }
@@ -36,6 +24,7 @@ spec fn word_in(text: [u8], count: Int) -> Word {
   word
 }
 
+// The details decide the first ten digits, and those decide the checks.
 proof fn only_one_sticker(text: [u8], computer: Details) {
   require is_sticker_for(text, computer)
   claim details.fits(computer) and text == encode(computer).text[..19]
@@ -45,12 +34,10 @@ proof fn only_one_sticker(text: [u8], computer: Details) {
   details.pack_undoes_unpack(reed_solomon.payload_of(word))
   reed_solomon.checks_are_the_formats(word, text)
   reed_solomon.payload_decides_checks(word)
-  prove encode(computer) == print(word)
   prove every i in 0..19 { text[i] == print(word).text[i] } by {
     if i % 5 != 4 {
       prove character_at(print(word).text, i - i / 5) == print(word).text[i]
       prove character_at(text, i - i / 5) == text[i]
-      digit_is_its_symbol(text[i])
     }
   }
 }
