@@ -10,6 +10,9 @@
 - **How many question marks may a code have?** SPEC.md doesn't say. Rules 2 and 3 hold with up to
   three. Four, such as a whole group, are filled in only if nothing else is wrong, since correcting
   a character as well would break rule 3.
+- **Is a hyphen a wrong character?** SPEC.md only has spaces ignored. Hyphens are too, so that
+  `16X1-30J7-7MG2-3XRH` reads. The price is an exception to rule 2: a hyphen, like a space, that's
+  typed in place of a character is refused for its length, and not repaired.
 
 ## Rules that must always hold
 1. A code that I copy correctly gives back exactly the details that it was made from.

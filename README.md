@@ -65,6 +65,9 @@ A code has 16 characters from `0123456789ACDEFGHJKMNPQRTVWXY`, which are the dig
 | 9 and 10 | Month in which the warranty ends | January 2010 to December 2079 |
 | 11 to 16 | Reed-Solomon checks | |
 
+Each detail is a number with its highest digit first, and January 2010 is month 1. The checks make
+the sum of `digit * position^(3k)` over positions 1 to 16 a multiple of 29, for each k from 0 to 5.
+
 Details outside those ranges are refused, and never rounded.
 
 When a code is read, case, spaces and hyphens are ignored. These look-alikes are the same character,
@@ -86,21 +89,42 @@ confirmed.
 
 ## What's proved
 
-These hold for every computer and every input. The laws are in proved.stet.
+These hold for every computer and every input. The laws are in proved.stet, and on `encode` and
+`decode` themselves.
 - All details in the ranges above get a code, no others do, and the code gives them back exactly.
-- One wrong character is corrected and question marks are filled in, up to four repairs in all.
+  If some don't fit, the first of those is named.
+- Every code has the alphabet, layout and checks above, and any sticker that has them gives its
+  details. So a change to the library can't alter what a printed sticker means and still be proved.
+- In a copy with 16 characters, one wrong character is corrected and question marks are filled in,
+  up to four repairs in all. Nothing that's typed is ever repaired further than that.
 - Two wrong characters are refused, however many question marks there are. So a code with at most
   two wrong characters never gives another computer's details.
 - Case, spaces, hyphens and the look-alikes never change the result.
-- A code is called exact only if it's the code of the details returned. Otherwise the repairs list
-  just the places that differ, each with its position and the right character.
-- Neither call panics or hangs. Running out of memory would still abort the program.
+- A code is called exact when it's the code of the details returned, and only then. Otherwise the
+  repairs list just the places that differ, each with its position and the right character.
+- A code is refused for its length just when that isn't 16, and the length reported is right.
+  Otherwise it's refused for its question marks just when it has more than four. The table's other
+  refusals are for too many mistakes.
+- Neither call panics or hangs.
+
+## Where the proofs stop
+
+- The laws describe a sticker by src/sticker_format.stet, and count what's typed by
+  src/typed_text.stet. Neither uses any of the library's code. That they say what this page says is
+  for a reader to check, and an edit to either changes what's proved.
+- What UTF-8, a space and upper case are comes from Stet's standard library, which is trusted, as
+  is the compiler.
+- Three or more wrong characters aren't promised to be caught. Nor is a code in which one character
+  is left out and another added, which can shift many places.
+- Running out of memory would abort the program. `decode` takes about 15 bytes for each byte that
+  it's given, so a caller that reads from a file or a network should limit the size.
 
 ## What's only tested
 
-- Which reason a refusal gives, and that a code needing more than four repairs is refused.
-- That the layout and the alphabet are the ones above, so that printed stickers keep their meaning.
-- Splitting the typed bytes into characters, where the laws begin. A byte that isn't valid UTF-8
-  counts as a wrong character.
-- The C interface and the sticker program. test/hosts.sh runs both, and tries every one or two wrong
-  characters of one code through the built library.
+- That 29 fixed stickers, with every character in every place, keep their meaning. They were worked
+  out apart from the library, and would catch a change made to both the code and its description.
+- When a code is refused as never issued.
+- How many characters invalid UTF-8 counts as.
+- That 40 sample codes are refused when shifted, backward or with their first two groups swapped.
+- The C interface and the sticker program. test/hosts.sh runs both. It tries every one or two wrong
+  characters of one code through the built library, and checks that no memory leaks.
