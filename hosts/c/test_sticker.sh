@@ -57,3 +57,9 @@ for answer in n N no maybe "$just_enter" ''; do
   check 1 "$question
 The repairs weren't confirmed. Ask for the code again." read '16?1 30J7 7NG2 3XRH'
 done
+
+# Someone who doubts a repair may type the code again, and a code can begin with Y.
+answer='Y258 CFJN RWKM NCPX'
+check 1 "Character 16 was unreadable, and should be K.
+Could the sticker say Y258 CFJN RWKM NCPK? [y/N]
+The repairs weren't confirmed. Ask for the code again." read 'Y258 CFJN RWKM NCP?'
