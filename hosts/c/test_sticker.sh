@@ -12,7 +12,8 @@ check() {
   status=0
   output=$(printf '%s' "$answer" | "$sticker" "$@" 2>&1) || status=$?
   if [ "$status: $output" != "$expected" ]; then
-    printf 'sticker %s\nexpected %s\nbut got  %s\n' "$*" "$expected" "$status: $output"
+    printf 'sticker %s, answering "%s"\n' "$*" "$answer"
+    printf 'expected %s\nbut got  %s\n' "$expected" "$status: $output"
     exit 1
   fi
 }
@@ -46,7 +47,7 @@ check 1 'No computer has this code.' read '0000 0000 0000 0000'
 question='Character 3 was unreadable, and should be X.
 Character 10 was wrong, and should be M.
 Could the sticker say 16X1 30J7 7MG2 3XRH? [y/N]'
-for answer in y Y yes; do
+for answer in y Y yes YES Yes 'yes ' "$(printf 'y\r')"; do
   check 0 "$question
 $laptop" read '16?1 30J7 7NG2 3XRH'
 done
@@ -56,6 +57,17 @@ just_enter='
 for answer in n N no maybe "$just_enter" ''; do
   check 1 "$question
 The repairs weren't confirmed. Ask for the code again." read '16?1 30J7 7NG2 3XRH'
+done
+
+# The whole line has to be a yes, so nothing that's added to one leaves it a yes.
+far=$(printf '%300s' '')
+for yes in y Y yes; do
+  for extra in 0 9 A x Y '?' '#' é no; do
+    for answer in "$yes$extra" "$yes $extra" "$yes$far$extra" "$extra$yes" "$extra $yes"; do
+      check 1 "$question
+The repairs weren't confirmed. Ask for the code again." read '16?1 30J7 7NG2 3XRH'
+    done
+  done
 done
 
 # Someone who doubts a repair may type the code again, and a code can begin with Y.
