@@ -32,5 +32,5 @@
   refused even if its check characters are right, or would be after a repair. But if a slip in a
   real code put a 0 there, that's repaired like any other.
 - If several details don't fit, the first is named, in the order batch, memory, disk, year, month.
-- The sticker program shows repaired details only after a yes. It exits with 1 for a refusal or a
-  repair that isn't confirmed, and with 2 for bad arguments.
+- The sticker program shows repaired details only after an answer of just `y` or `yes`, in any case.
+- It exits with 1 for a refusal or a repair that isn't confirmed, and with 2 for bad arguments.

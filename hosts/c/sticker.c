@@ -4,6 +4,7 @@
 #include <stdio.h>
 #include <stdlib.h>
 #include <string.h>
+#include <strings.h>
 
 #include "equipcode.h"
 
@@ -75,6 +76,17 @@ static void explain_refusal(equipcode_Refusal refusal) {
   }
 }
 
+// Returns whether the next line is just "y" or "yes". Its first letter isn't enough, since someone
+// may answer with a code, which can begin with Y.
+static bool read_yes(void) {
+  char *line = NULL, word[sizeof "yes"], extra;
+  size_t capacity = 0;
+  bool is_one_word = getline(&line, &capacity, stdin) > 0 &&
+                     sscanf(line, "%3s %c", word, &extra) == 1;
+  free(line);
+  return is_one_word && (strcasecmp(word, "y") == 0 || strcasecmp(word, "yes") == 0);
+}
+
 // Shows the repairs, and returns whether the person at the keyboard accepts them.
 static bool confirm_repairs(const equipcode_Repaired *repaired) {
   for (size_t i = 0; i < repaired->repairs.size; i++) {
@@ -84,9 +96,7 @@ static bool confirm_repairs(const equipcode_Repaired *repaired) {
   }
   printf("Could the sticker say %s? [y/N]\n", (const char *)repaired->code.text.data);
   fflush(stdout);
-
-  int answer = getchar();
-  return answer == 'y' || answer == 'Y';
+  return read_yes();
 }
 
 static int read_code(const char *typed) {
