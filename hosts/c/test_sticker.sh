@@ -18,6 +18,18 @@ check() {
   fi
 }
 
+# Takes the program's arguments, and runs it with an output that can't be written.
+check_lost_output() {
+  status=0
+  errors=$(printf '%s' "$answer" | "$sticker" "$@" 2>&1 >&-) || status=$?
+  if [ "$status: $errors" != "3: The output couldn't be written." ]; then
+    printf 'sticker %s lost its output, but gave %s\n' "$*" "$status: $errors"
+    exit 1
+  fi
+}
+
+check_lost_output make 1042 8192 500 2028 6
+
 check 0 '16X1 30J7 7MG2 3XRH' make 1042 8192 500 2028 6
 check 1 'The batch must be from 0 to 24388.' make 24389 8192 500 2028 6
 check 1 'The memory must be a multiple of 256 MB, from 0 to 215040.' make 1042 8 500 2028 6
