@@ -16,6 +16,11 @@ check() {
     printf 'expected %s\nbut got  %s\n' "$expected" "$status: $output"
     exit 1
   fi
+
+  # Any case that prints something has to fail when that's lost.
+  if [ -n "$(printf '%s' "$answer" | "$sticker" "$@" 2>/dev/null)" ]; then
+    check_lost_output "$@"
+  fi
 }
 
 # Takes the program's arguments, and runs it with an output that can't be written.
@@ -27,8 +32,6 @@ check_lost_output() {
     exit 1
   fi
 }
-
-check_lost_output make 1042 8192 500 2028 6
 
 check 0 '16X1 30J7 7MG2 3XRH' make 1042 8192 500 2028 6
 check 1 'The batch must be from 0 to 24388.' make 24389 8192 500 2028 6
