@@ -33,4 +33,5 @@
   real code put a 0 there, that's repaired like any other.
 - If several details don't fit, the first is named, in the order batch, memory, disk, year, month.
 - The sticker program shows repaired details only after an answer of just `y` or `yes`, in any case.
-- It exits with 1 for a refusal or a repair that isn't confirmed, and with 2 for bad arguments.
+- It exits with 1 for a refusal or a repair that isn't confirmed, with 2 for bad arguments, and with
+  3 if it can't write its output.

@@ -8,12 +8,19 @@
 
 #include "equipcode.h"
 
-enum { DONE = 0, REFUSED = 1, BAD_USAGE = 2 };
+enum { DONE = 0, REFUSED = 1, BAD_USAGE = 2, OUTPUT_LOST = 3 };
 
 static int usage(void) {
   fputs("usage: sticker make BATCH MEMORY_MB DISK_GB YEAR MONTH\n"
         "       sticker read 'CODE'\n", stderr);
   return BAD_USAGE;
+}
+
+// Ends the program if anything that it printed was lost, as on a full disk.
+static void flush_or_exit(void) {
+  if (fflush(stdout) == 0 && !ferror(stdout)) return;
+  fputs("The output couldn't be written.\n", stderr);
+  exit(OUTPUT_LOST);
 }
 
 static bool parse_number(const char *text, int64_t *number) {
@@ -95,7 +102,7 @@ static bool confirm_repairs(const equipcode_Repaired *repaired) {
            repair.damage == equipcode_Damage_wrong ? "wrong" : "unreadable", repair.character);
   }
   printf("Could the sticker say %s? [y/N]\n", (const char *)repaired->code.text.data);
-  fflush(stdout);
+  flush_or_exit();
   return read_yes();
 }
 
@@ -121,8 +128,14 @@ static int read_code(const char *typed) {
   return status;
 }
 
-int main(int argc, char **argv) {
+static int run(int argc, char **argv) {
   if (argc == 7 && strcmp(argv[1], "make") == 0) return make_code(argv + 2);
   if (argc == 3 && strcmp(argv[1], "read") == 0) return read_code(argv[2]);
   return usage();
+}
+
+int main(int argc, char **argv) {
+  int status = run(argc, argv);
+  flush_or_exit();
+  return status;
 }
