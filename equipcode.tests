@@ -142,9 +142,13 @@ test "a UTF-8 character that's cut short takes one place, and swallows none" {
   expect decode(concat(["16", cut_short, " 30J7 7MG2 3XRH"])) fails :wrong_length(15)
 }
 
-test "a space or a hyphen in place of a character leaves the code too short" {
-  separator = each(" ", "-")
-  expect decode("16{separator}1 30J7 7MG2 3XRH") fails :wrong_length(15)
+test "a space in place of a character leaves the code too short" {
+  expect decode("16 1 30J7 7MG2 3XRH") fails :wrong_length(15)
+}
+
+test "a hyphen in place of a character is a wrong character" {
+  typed = each("16X1 3-J7 7MG2 3XRH", "16X1-3-J7-7MG2-3XRH")
+  expect decode(typed) == laptop_with([corrected(6, '0')])
 }
 
 test "a question mark is reported, even where a 0 belongs" {
