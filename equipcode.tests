@@ -151,6 +151,36 @@ test "a hyphen in place of a character is a wrong character" {
   expect decode(typed) == laptop_with([corrected(6, '0')])
 }
 
+// The laptop's code with one character replaced, and with `gap` between its groups.
+fn mistyped(place: Int, slip: Char, gap: Str) -> Text {
+  code = laptop_code.replace(" ", "")
+  var typed = ""
+  for at in 0..16 {
+    if at > 0 and at % 4 == 0 { typed.add(gap) }
+    typed.push_char(if at == place { slip } else { Char(code[at]) })
+  }
+
+  typed
+}
+
+test "every key but a space gives the right computer, in any place, however the groups are joined" {
+  gap = each("", " ", "-", " - ")
+  for place in 0..16 {
+    for key in 0..128 {
+      slip = Char(u8(key))
+      if slip.is_space() { continue }
+
+      match decode(mistyped(place, slip, gap)) {
+        :exact(found) => expect found == laptop
+        :repaired(repaired) => {
+          expect repaired.details == laptop
+          expect repaired.repairs.map(listed => Int(listed.position)) == [place + 1]
+        }
+      }
+    }
+  }
+}
+
 test "a question mark is reported, even where a 0 belongs" {
   expect decode("16X1 3?J7 7MG2 3XRH") == laptop_with([filled(6, '0')])
 }

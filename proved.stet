@@ -37,6 +37,19 @@ pub proof fn a_slip_is_repaired(computer: Details, typed: [u8]) {
   some_place_is_damaged(marks_of(typed), word)
 }
 
+// Rule 2 as SPEC.md has it, where only spaces are ignored. It doesn't use `places_in`, so a wrong
+// character can't escape the rule by being called a separator there.
+pub proof fn any_character_can_be_the_slip(computer: Details, typed: [u8]) {
+  spec written = characters_in(typed).filter(char => not char.is_space())
+
+  require details.fits(computer), written.size == 16
+  require wrong_characters(written, encode(computer).text) == 1, question_marks(written) <= 3
+
+  claim decode(typed) is :repaired(repaired) and repaired.details == computer
+
+  a_slip_is_repaired(computer, typed)
+}
+
 // Rule 3. Any two wrong characters are refused, however many question marks there are.
 pub proof fn two_slips_are_refused(computer: Details, typed: [u8]) {
   spec places = places_in(typed)
