@@ -10,9 +10,8 @@
 - **How many question marks may a code have?** SPEC.md doesn't say. Rules 2 and 3 hold with up to
   three. Four, such as a whole group, are filled in only if nothing else is wrong, since correcting
   a character as well would break rule 3.
-- **Is a hyphen a wrong character?** SPEC.md only has spaces ignored. Hyphens are too, so that
-  `16X1-30J7-7MG2-3XRH` reads. The price is an exception to rule 2: a hyphen, like a space, that's
-  typed in place of a character is refused for its length, and not repaired.
+- **Is a space in place of a character a wrong character?** Rules 2 and 4 disagree. Rule 4 is
+  followed, so the code is refused for its length.
 
 ## Rules that must always hold
 1. A code that I copy correctly gives back exactly the details that it was made from.
@@ -26,7 +25,8 @@
 7. A sticker that has been printed keeps its meaning in every later version.
 
 ## Other rules
-- A repair's position counts the code's characters from 1 to 16, and not spaces or hyphens.
+- A repair's position counts the code's characters from 1 to 16, and not the spaces or hyphens
+  between them.
 - Two characters that are swapped are two wrong characters, so the code is refused.
 - A code whose ninth and tenth characters are both 0, such as a row of zeros, is never issued. It's
   refused even if its check characters are right, or would be after a repair. But if a slip in a

@@ -70,10 +70,14 @@ the sum of `digit * position^(3k)` over positions 1 to 16 a multiple of 29, for 
 
 Details outside those ranges are refused, and never rounded.
 
-When a code is read, case, spaces and hyphens are ignored. These look-alikes are the same character,
-and aren't reported as repairs: `0 O`, `1 I L`, `2 Z`, `5 S`, `8 B` and `V U`. A `?` stands for one
+When a code is read, case and spaces are ignored. These look-alikes are the same character, and
+aren't reported as repairs: `0 O`, `1 I L`, `2 Z`, `5 S`, `8 B` and `V U`. A `?` stands for one
 unreadable place. Any other character, such as `#`, counts as a wrong one. So does a byte that isn't
 valid UTF-8, or a UTF-8 character that's cut short, however many of its bytes are left.
+
+Hyphens are ignored too, unless the code is one character short without them. Then a hyphen counts
+as a wrong character if it's the only one, as in `16X1 3-J7 7MG2 3XRH`, or the only one besides the
+three that join the groups, as in `16X1-3-J7-7MG2-3XRH`.
 
 | Question marks | No wrong character | One wrong | Two wrong |
 |-|-|-|-|
@@ -82,10 +86,9 @@ valid UTF-8, or a UTF-8 character that's cut short, however many of its bytes ar
 | Four | Repaired | Refused | Refused |
 | More | Refused | Refused | Refused |
 
-A code with a character missing or added is refused for its length, as is one with a space or a
-hyphen in place of a character. Three or more wrong characters can pass for another computer's code.
-Beside three question marks, that happens about once in 70 times, which is why repairs are to be
-confirmed.
+A code that doesn't come to 16 characters is refused for its length, as when a space is typed in
+place of one. Three or more wrong characters can pass for another computer's code. Beside three
+question marks, that happens about once in 70 times, which is why repairs are to be confirmed.
 
 ## What's proved
 
@@ -96,10 +99,12 @@ These hold for every computer and every input. The laws are in proved.stet, and 
 - Every code has the alphabet, layout and checks above, and any sticker that has them gives its
   details. So a change to the library can't alter what a printed sticker means and still be proved.
 - In a copy with 16 characters, one wrong character is corrected and question marks are filled in,
-  up to four repairs in all. Nothing that's typed is ever repaired further than that.
+  up to four repairs in all. The wrong one can be anything but a space. Nothing that's typed is ever
+  repaired further than that.
 - Two wrong characters are refused, however many question marks there are. So a code with at most
   two wrong characters never gives another computer's details.
-- Case, spaces, hyphens and the look-alikes never change the result.
+- Case, spaces and the look-alikes never change the result. Nor do hyphens, unless the code has just
+  15 other characters.
 - A code is called exact when it's the code of the details returned, and only then. Otherwise the
   repairs list just the places that differ, each with its position and the right character.
 - A code is refused for its length just when that isn't 16, and the length reported is right.

@@ -10,10 +10,11 @@ import ./src/alphabet { Mark }
 import ./src/details { BadDetail, Details }
 import ./src/reed_solomon { Word, word_size }
 import ./src/repair
+import ./src/separators
 import ./src/sticker_format { character_at, is_sticker_for }
 import ./src/typed_text {
-  are_alike, characters_in, is_as_printed, is_separator, places_in, question_marks,
-  wrong_characters,
+  are_alike, characters_in, is_as_printed, places_among, places_in, question_marks,
+  without_separators, without_spaces, wrong_characters,
 }
 
 const group_size = 4
@@ -24,7 +25,7 @@ export const code_size = word_size + word_size / group_size
 // A code as it's printed, such as "16X1 30J7 7MG2 3XRH". Its text is a C string.
 pub data Code { text: [u8; code_size] }
 
-// Which character of a code, from 1 to 16. Spaces and hyphens aren't counted.
+// Which character of a code, from 1 to 16. Spaces and hyphens between characters aren't counted.
 pub type Position = Int where 1 <= it <= word_size
 
 // Why a place was repaired: it had a question mark, or the wrong character.
@@ -79,11 +80,9 @@ fn marks_of(typed: [u8]) -> List<Mark> {
   spec places = places_in(typed)
 
   claim result.size == places.size and repair.unreadable_count(result) == question_marks(places)
-  claim every place in 0..places.size { alphabet.mark_of(places[place]) == some(result[place]) }
+  claim every place in 0..places.size { alphabet.mark_of(places[place]) == result[place] }
 
-  characters = characters_of(typed)
-  proof each_place_has_its_mark(characters)
-  alphabet.marks_in(characters)
+  separators.remove(characters_of(typed)).map(char => alphabet.mark_of(char))
 }
 
 fn read_marks(marks: [Mark]) -> Reading fails Refusal {

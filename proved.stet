@@ -37,16 +37,20 @@ pub proof fn a_slip_is_repaired(computer: Details, typed: [u8]) {
   some_place_is_damaged(marks_of(typed), word)
 }
 
-// Rule 2 as SPEC.md has it, where only spaces are ignored. It doesn't use `places_in`, so a wrong
-// character can't escape the rule by being called a separator there.
+// Rule 2 as SPEC.md has it, where only spaces are ignored. Its claim doesn't use `places_in`, so a
+// wrong character can't escape the rule by being called a separator there.
 pub proof fn any_character_can_be_the_slip(computer: Details, typed: [u8]) {
-  spec written = characters_in(typed).filter(char => not char.is_space())
+  spec written = without_spaces(characters_in(typed))
 
   require details.fits(computer), written.size == 16
   require wrong_characters(written, encode(computer).text) == 1, question_marks(written) <= 3
 
   claim decode(typed) is :repaired(repaired) and repaired.details == computer
 
+  // There's at most one hyphen, so it takes up a place.
+  hyphens_are_wrong(written, encode(computer), reed_solomon.add_checks(details.pack(computer)), 16)
+  separators_are_spaces_and_hyphens(characters_in(typed))
+  prove places_in(typed) == written
   a_slip_is_repaired(computer, typed)
 }
 
@@ -98,20 +102,23 @@ pub proof fn case_and_look_alikes_are_ignored(a: [u8], b: [u8]) {
   claim if decode(a) returns reading { decode(b) == reading }
   claim if decode(a) fails refusal { decode(b) fails refusal }
 
-  alike_characters_give_same_marks(characters_of(a), characters_of(b))
+  alike_characters_give_alike_places(first, second)
+  alike_places_give_same_marks(a, b)
 }
 
-// Rule 4. Nor does a space or a hyphen, wherever it's put.
+// Rule 4. Nor does a space, wherever it's put, or a hyphen unless the code is one character short.
 pub proof fn spaces_are_ignored(spaced: [u8], plain: [u8], at: Size) {
   spec characters = characters_in(spaced)
 
-  require characters.get(at) is some(extra) and is_separator(extra)
+  require characters.get(at) is some(extra)
+    and (extra.is_space() or extra == '-' and without_separators(characters).size != 15)
   require characters_in(plain) == characters.without(at)
 
   claim if decode(plain) returns reading { decode(spaced) == reading }
   claim if decode(plain) fails refusal { decode(spaced) fails refusal }
 
-  separator_gives_no_mark(characters_of(spaced), characters_of(plain), at)
+  separator_is_dropped(characters, characters_in(plain), at)
+  alike_places_give_same_marks(spaced, plain)
 }
 
 // Rule 5. Whatever is typed, it's called exact only if it's the very code of the details returned.

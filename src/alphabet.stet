@@ -19,22 +19,13 @@ pub fn printed(symbol: Symbol) -> u8 {
   characters[symbol]
 }
 
-// Returns a mark for each character, apart from spaces and hyphens.
-pub fn marks_in(typed: [Char]) -> List<Mark> {
-  claim result.size == typed.count(char => not char.is_space() and char != '-')
-
-  typed.filter_map(char => mark_of(char))
-}
-
-// Returns none for a space or a hyphen, which takes up no place in a code.
-pub fn mark_of(typed: Char) -> Mark? {
-  claim (result is none) == (typed.is_space() or typed == '-')
-  claim (result == some(:unreadable)) == (typed == '?')
+// Returns what the character in one place of a code stands for.
+pub fn mark_of(typed: Char) -> Mark {
+  claim (result == :unreadable) == (typed == '?')
   claim every symbol in 0..radix {
-    (result == some(:symbol(symbol))) == are_alike(typed, Char(printed(symbol)))
+    (result == :symbol(symbol)) == are_alike(typed, Char(printed(symbol)))
   }
 
-  if typed.is_space() or typed == '-' { return none }
   if typed == '?' { return :unreadable }
 
   meant = resolve_look_alike(typed.upper_ascii())

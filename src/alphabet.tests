@@ -1,10 +1,10 @@
-fn marks(typed: Str) -> List<Mark> { marks_in(typed.char_list()) }
+fn marks(typed: Str) -> List<Mark> { typed.char_list().map(char => mark_of(char)) }
 
 test "each printed character is read as its own symbol, in either case" {
   symbol = each(0..radix)
   char = Char(printed(symbol))
-  expect mark_of(char) == some(:symbol(symbol))
-  expect mark_of(char.lower_ascii()) == some(:symbol(symbol))
+  expect mark_of(char) == :symbol(symbol)
+  expect mark_of(char.lower_ascii()) == :symbol(symbol)
 }
 
 test "a look-alike is read as the character that it resembles" {
@@ -16,10 +16,6 @@ test "every letter and digit stands for a symbol" {
   expect marks("0123456789ABCDEFGHIJKLMNOPQRSTUVWXYZ").all(mark => mark is :symbol(_))
 }
 
-test "spaces and hyphens take up no place" {
-  expect marks(" 7\t-A\u{a0}Y\r\n") == [:symbol(7), :symbol(10), :symbol(28)]
-}
-
-test "any other character takes up one place" {
-  expect marks("?#é\u{0}😀") == [:unreadable, :stray, :stray, :stray, :stray]
+test "a question mark is unreadable, and any other character is a stray" {
+  expect marks("?#-é\u{0}😀") == [:unreadable, :stray, :stray, :stray, :stray, :stray]
 }

@@ -11,11 +11,32 @@ pub spec fn characters_in(typed: [u8]) -> [Char] {
 
 spec fn character_for(point: Int) -> Char? { Char.of(try u32.of(point)) }
 
-pub spec fn is_separator(char: Char) -> Bool { char.is_space() or char == '-' }
+pub spec fn without_spaces(characters: [Char]) -> [Char] {
+  characters.filter(char => not char.is_space())
+}
+
+pub spec fn without_separators(characters: [Char]) -> [Char] {
+  characters.filter(char => not char.is_space() and char != '-')
+}
 
 // The characters that take up a place in a code.
-pub spec fn places_in(typed: [u8]) -> [Char] {
-  characters_in(typed).filter(char => not is_separator(char))
+pub spec fn places_in(typed: [u8]) -> [Char] { places_among(characters_in(typed)) }
+
+// A hyphen takes up a place only beside 15 other characters, as in "16X1 3-J7 7MG2 3XRH" or
+// "16X1-3-J7-7MG2-3XRH".
+pub spec fn places_among(characters: [Char]) -> [Char] {
+  others = without_separators(characters)
+  written = without_spaces(characters)
+  if others.size == 15 and written.size == 16 { return written }
+  if others.size == 15 and is_hyphenated(written) {
+    return written[..4] + written[5..9] + written[10..14] + written[15..]
+  }
+
+  others
+}
+
+spec fn is_hyphenated(written: [Char]) -> Bool {
+  written.size == 19 and written[4] == '-' and written[9] == '-' and written[14] == '-'
 }
 
 // Whether two characters differ only in case, or as the look-alikes that README.md lists.

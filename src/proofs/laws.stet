@@ -29,16 +29,6 @@ spec fn lists_damage(repairs: [Repair], marks: [Mark], word: Word) -> Bool {
   is_ordered and is_complete and is_accurate
 }
 
-proof fn each_place_has_its_mark(characters: [Char]) {
-  spec places = characters.filter(char => not is_separator(char))
-  spec marks = alphabet.marks_in(characters)
-  claim marks.size == places.size
-  claim every place in 0..places.size { alphabet.mark_of(places[place]) == some(marks[place]) }
-  claim repair.unreadable_count(marks) == question_marks(places)
-
-  if characters.size > 0 { each_place_has_its_mark(characters[..characters.size - 1]) }
-}
-
 proof fn characters_match_symbols(typed: [u8], code: Code, word: Word) {
   spec places = places_in(typed)
   spec marks = marks_of(typed)
@@ -99,20 +89,26 @@ proof fn reading_is_of_a_codeword(typed: [u8]) {
 }
 
 proof fn symbol_reads_back(symbol: alphabet.Symbol) {
-  claim alphabet.printed(symbol) < 128
-  claim alphabet.mark_of(Char(alphabet.printed(symbol))) == some(:symbol(symbol))
+  spec char = Char(alphabet.printed(symbol))
+  claim alphabet.printed(symbol) < 128 and not char.is_space() and char != '-'
+  claim alphabet.mark_of(char) == :symbol(symbol)
+}
+
+spec fn spells(characters: [Char], word: Word, at: Int) -> Bool {
+  if not 0 <= at < 19 or characters.size != 19 { return false }
+
+  char = characters[at]
+  if at % 5 == 4 { return char == ' ' }
+  not char.is_space() and char != '-' and alphabet.mark_of(char) == :symbol(word[at - at / 5])
 }
 
 proof fn groups_read_back(characters: [Char], word: Word, end: Int) {
   require characters.size == 19, 0 <= end <= 19
-  require every i in 0..19 {
-    alphabet.mark_of(characters[i])
-      == if i % 5 == 4 { none } else { some(:symbol(word[i - i / 5])) }
-  }
+  require every i in 0..19 { spells(characters, word, i) }
 
-  spec marks = alphabet.marks_in(characters[..end])
-  claim marks.size == end - end / 5
-  claim every place in 0..marks.size { marks[place] == :symbol(word[place]) }
+  spec places = without_separators(characters[..end])
+  claim places.size == end - end / 5
+  claim every place in 0..places.size { alphabet.mark_of(places[place]) == :symbol(word[place]) }
 
   if end > 0 { groups_read_back(characters, word, end - 1) }
 }
@@ -125,9 +121,7 @@ proof fn printed_code_reads_back(code: Code, word: Word) {
   claim every place in 0..word_size { marks[place] == :symbol(word[place]) }
 
   prove every i in 0..19 {
-    code.text[i] < 128
-      and alphabet.mark_of(Char(code.text[i]))
-        == if i % 5 == 4 { none } else { some(:symbol(word[i - i / 5])) }
+    code.text[i] < 128 and spells(code.text[..19].map(byte => Char(byte)), word, i)
   } by {
     if i % 5 != 4 {
       prove character_at(code.text, i - i / 5) == code.text[i]
@@ -155,21 +149,65 @@ proof fn alike_character_gives_same_mark(a: Char, b: Char) {
   claim alphabet.mark_of(a) == alphabet.mark_of(b)
 }
 
-proof fn alike_characters_give_same_marks(a: [Char], b: [Char]) {
-  require a.size == b.size, every i in 0..a.size { are_alike(a[i], b[i]) }
-  claim alphabet.marks_in(a) == alphabet.marks_in(b)
+spec fn are_all_alike(a: [Char], b: [Char]) -> Bool {
+  a.size == b.size and every i in 0..a.size { are_alike(a[i], b[i]) }
+}
+
+proof fn alike_characters_have_same_separators(a: [Char], b: [Char]) {
+  require are_all_alike(a, b)
+  claim are_all_alike(without_spaces(a), without_spaces(b))
+  claim are_all_alike(without_separators(a), without_separators(b))
 
   if a.size > 0 {
-    alike_characters_give_same_marks(a[..a.size - 1], b[..b.size - 1])
-    alike_character_gives_same_mark(a[a.size - 1], b[b.size - 1])
+    alike_characters_have_same_separators(a[..a.size - 1], b[..b.size - 1])
   }
 }
 
-proof fn separator_gives_no_mark(spaced: [Char], plain: [Char], at: Size) {
-  require at < spaced.size, alphabet.mark_of(spaced[at]) is none, plain == spaced.without(at)
-  claim alphabet.marks_in(spaced) == alphabet.marks_in(plain)
+proof fn alike_characters_give_alike_places(a: [Char], b: [Char]) {
+  require are_all_alike(a, b)
+  claim are_all_alike(places_among(a), places_among(b))
+
+  alike_characters_have_same_separators(a, b)
+}
+
+proof fn alike_places_give_same_marks(a: [u8], b: [u8]) {
+  require are_all_alike(places_in(a), places_in(b))
+  claim marks_of(a) == marks_of(b)
+
+  prove every i in 0..places_in(a).size { marks_of(a)[i] == marks_of(b)[i] } by {
+    alike_character_gives_same_mark(places_in(a)[i], places_in(b)[i])
+  }
+}
+
+proof fn separator_is_dropped(spaced: [Char], plain: [Char], at: Size) {
+  require at < spaced.size, spaced[at].is_space() or spaced[at] == '-', plain == spaced.without(at)
+  claim without_separators(spaced) == without_separators(plain)
+  claim if spaced[at].is_space() { without_spaces(spaced) == without_spaces(plain) }
 
   if at < plain.size {
-    separator_gives_no_mark(spaced[..spaced.size - 1], plain[..plain.size - 1], at)
+    separator_is_dropped(spaced[..spaced.size - 1], plain[..plain.size - 1], at)
+  }
+}
+
+proof fn separators_are_spaces_and_hyphens(characters: [Char]) {
+  spec written = without_spaces(characters)
+  spec hyphens = written.count(char => char == '-')
+  claim without_separators(characters).size == written.size - hyphens
+  claim if hyphens == 0 { without_separators(characters) == written }
+
+  if characters.size > 0 {
+    separators_are_spaces_and_hyphens(characters[..characters.size - 1])
+  }
+}
+
+// No code has a hyphen in it, so each one that takes up a place is a wrong character.
+proof fn hyphens_are_wrong(places: [Char], code: Code, word: Word, end: Int) {
+  require places.size == word_size, shows(code, word), 0 <= end <= word_size
+  claim places[..end].count(char => char == '-') <= range_list(0, end)
+    .count(place => places.get(place) != some('?') and not is_as_printed(places, code.text, place))
+
+  if end > 0 {
+    hyphens_are_wrong(places, code, word, end - 1)
+    symbol_reads_back(word[end - 1])
   }
 }

@@ -1,0 +1,20 @@
+fn places(typed: Str) -> Text { remove(typed.char_list()).map(char => "{char}").join("") }
+
+test "spaces and hyphens take up no place" { expect places(" 7\t-A\u{a0}Y\r\n") == "7AY" }
+
+test "no hyphen takes up a place in a code that's complete" {
+  expect places(each("16X1-30J7-7MG2-3XRH", "-16X130J7--7MG23XRH-")) == "16X130J77MG23XRH"
+}
+
+test "a hyphen fills the one place that's missing" {
+  expect places(each("16X1 -0J7 7MG2 3XRH", "16X1--0J7-7MG2-3XRH")) == "16X1-0J77MG23XRH"
+}
+
+test "a hyphen that joins two of the four groups doesn't hide a missing character" {
+  expect places("16X1-30J-7MG2-3XRH") == "16X130J7MG23XRH"
+  expect places("16X1-30J7-7MG2-3") == "16X130J77MG23"
+}
+
+test "no hyphen is chosen from several that could fill the place" {
+  expect places("16X1 3-J7-7MG2 3XRH") == "16X13J77MG23XRH"
+}
