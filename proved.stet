@@ -66,6 +66,20 @@ pub proof fn two_slips_are_refused(computer: Details, typed: [u8]) {
   compare_as_symbols(typed, computer)
 }
 
+// Rule 3 as SPEC.md has it, where only spaces are ignored.
+pub proof fn any_two_characters_are_refused(computer: Details, typed: [u8]) {
+  spec written = without_spaces(characters_in(typed))
+
+  require details.fits(computer), written.size == 16
+  require wrong_characters(written, encode(computer).text) == 2
+
+  claim decode(typed) fails _
+
+  // Two hyphens leave the code too short, and one takes up a place.
+  separators_are_spaces_and_hyphens(characters_in(typed))
+  if places_in(typed).size == 16 { two_slips_are_refused(computer, typed) }
+}
+
 // The harm behind rules 2 and 3: a slip or two never gives another computer's details.
 pub proof fn never_another_computer(computer: Details, typed: [u8]) {
   spec places = places_in(typed)

@@ -7,8 +7,8 @@
 
 enum { PLACES = 16, MAX_REPAIRS = 4 };
 
-// Every character of the alphabet, and one that's outside it.
-static const char typeable[] = "0123456789ACDEFGHJKMNPQRTVWXY#";
+// Every character of the alphabet, one that's outside it, and the hyphen.
+static const char typeable[] = "0123456789ACDEFGHJKMNPQRTVWXY#-";
 
 static const equipcode_Details laptop = {
   .batch = 1042, .memory_mb = 8192, .disk_gb = 500, .warranty_year = 2028, .warranty_month = 6,
@@ -31,16 +31,20 @@ static bool is_laptop(const equipcode_Details *details) {
 
 // Works out what a damaged copy of the laptop's code should give, just by comparing the two.
 static void check_copy(const char *typed) {
-  size_t unreadable = 0, wrong = 0;
+  size_t unreadable = 0, wrong = 0, hyphens = 0;
   for (int i = 0; i < PLACES; i++) {
     if (typed[i] == '?') unreadable++;
     else if (typed[i] != laptop_code[i]) wrong++;
+    if (typed[i] == '-') hyphens++;
   }
 
   equipcode_ReadingOrRefusal result = decode(typed, PLACES);
   bool is_refused = result.kind == equipcode_ReadingOrRefusal_failed;
   expect(is_refused == (wrong > 1 || unreadable + wrong > MAX_REPAIRS), "what's refused", typed);
-  if (is_refused) {
+  if (hyphens == 2) {
+    expect(result.failed.kind == equipcode_Refusal_wrong_length &&
+           result.failed.wrong_length == PLACES - 2, "too short", typed);
+  } else if (is_refused) {
     int reason = unreadable > MAX_REPAIRS ? equipcode_Refusal_too_many_unreadable
                                           : equipcode_Refusal_too_many_mistakes;
     expect(result.failed.kind == reason, "the reason", typed);
