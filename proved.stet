@@ -47,9 +47,10 @@ pub proof fn any_character_can_be_the_slip(computer: Details, typed: [u8]) {
 
   claim decode(typed) is :repaired(repaired) and repaired.details == computer
 
-  // There's at most one hyphen, so it takes up a place.
   hyphens_are_wrong(written, encode(computer), reed_solomon.add_checks(details.pack(computer)), 16)
   separators_are_spaces_and_hyphens(characters_in(typed))
+
+  // There's at most one hyphen, so it takes up a place.
   prove places_in(typed) == written
   a_slip_is_repaired(computer, typed)
 }

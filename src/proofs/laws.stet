@@ -206,8 +206,5 @@ proof fn hyphens_are_wrong(places: [Char], code: Code, word: Word, end: Int) {
   claim places[..end].count(char => char == '-') <= range_list(0, end)
     .count(place => places.get(place) != some('?') and not is_as_printed(places, code.text, place))
 
-  if end > 0 {
-    hyphens_are_wrong(places, code, word, end - 1)
-    symbol_reads_back(word[end - 1])
-  }
+  if end > 0 { hyphens_are_wrong(places, code, word, end - 1) }
 }

@@ -203,6 +203,6 @@ proof fn sum_is_the_formats(word: Word, text: [u8], k: Int, count: Int) {
     sum_is_the_formats(word, text, k, count - 1)
 
     // The locators are the cubes of the positions.
-    prove locators[count - 1] == count * count * count % 29 by { cases count }
+    prove locators[count - 1] == count * count * count % 29
   }
 }
