@@ -10,6 +10,13 @@
 - **How many question marks may a code have?** SPEC.md doesn't say. Rules 2 and 3 hold with up to
   three. Four, such as a whole group, are filled in only if nothing else is wrong, since correcting
   a character as well would break rule 3.
+- **Should a wrong character be corrected beside three question marks?** It is, as rule 2 asks. But
+  then a code with three or more wrong characters, or with one left out and another added, is
+  offered as a repair of another computer's up to about once in 70 times. Refusing those would make
+  that about once in 840, as it is with four question marks.
+- **Are the characters easy enough to tell apart?** The alphabet has both `M` and `N`, `D` and `0`,
+  and `G` and `6`. One such mix-up is repaired and two are refused. Rule 7 fixes the alphabet once
+  stickers are printed.
 - **Is a space in place of a character a wrong character?** Rules 2 and 4 disagree. Rule 4 is
   followed, so the code is refused for its length.
 

@@ -120,7 +120,8 @@ These hold for every computer and every input. The laws are in proved.stet, and 
 - What UTF-8, a space and upper case are comes from Stet's standard library, which is trusted, as
   is the compiler.
 - Three or more wrong characters aren't promised to be caught. Nor is a code in which one character
-  is left out and another added, which can shift many places.
+  is left out and another added, which can shift many places. A lone hyphen in a code that's one
+  character short counts as an added one.
 - Running out of memory would abort the program. `decode` takes about 15 bytes for each byte that
   it's given, so a caller that reads from a file or a network should limit the size.
 
@@ -132,4 +133,5 @@ These hold for every computer and every input. The laws are in proved.stet, and 
 - How many characters invalid UTF-8 counts as.
 - That 40 sample codes are refused when shifted, backward or with their first two groups swapped.
 - The C interface and the sticker program. test/hosts.sh runs both. It tries every one or two wrong
-  characters of one code through the built library, and checks that no memory leaks.
+  characters of one code through the built library, and checks that no memory leaks, that only a yes
+  confirms a repair and that lost output is reported.
