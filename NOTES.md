@@ -12,8 +12,8 @@
   a character as well would break rule 3.
 - **Should a wrong character be corrected beside three question marks?** It is, as rule 2 asks. But
   then a code with three or more wrong characters, or with one left out and another added, is
-  offered as a repair of another computer's up to about once in 70 times. Refusing those would make
-  that about once in 840, as it is with four question marks.
+  offered as a repair of another computer's up to about once in 70 times. With no correcting beside
+  three, the worst case would be four question marks, at about once in 840.
 - **Are the characters easy enough to tell apart?** The alphabet has both `M` and `N`, `D` and `0`,
   and `G` and `6`. One such mix-up is repaired and two are refused. Rule 7 fixes the alphabet once
   stickers are printed.
