@@ -38,17 +38,7 @@ pub fn find_codeword(marks: [Mark]) -> Word? {
     }
   }
 
-  var word: Word = [0; word_size], unreadable = List<Place>()
-  for place in 0..word_size {
-    invariant unreadable.size == unreadable_count(marks[..place])
-
-    match marks[place] {
-      :symbol(symbol) => word[place] = symbol
-      :unreadable => unreadable.push(place)
-      :stray => {}  // It's wrong whatever stands in for it.
-    }
-  }
-
+  (word, unreadable) = symbols_and_gaps(marks)
   if unreadable.size > max_repairs { return none }
 
   // Each place is suspected in turn. If none is wrong, the first suspect comes back as it was.
@@ -82,6 +72,33 @@ pub fn find_codeword(marks: [Mark]) -> Word? {
   }
 
   none
+}
+
+// Returns the codeword that `marks` show with no wrong character, if there is one.
+pub fn fill_in_unreadable(marks: [Mark]) -> Word? {
+  require marks.size == word_size, marks.count(mark => mark is :unreadable) <= max_repairs
+
+  (word, unreadable) = symbols_and_gaps(marks)
+  candidate = fill_in(word, unreadable)
+  if count_wrong(marks, candidate) == 0 and is_codeword(candidate) { candidate } else { none }
+}
+
+// Returns the symbols that were typed, with 0 in the other places, and the unreadable places.
+fn symbols_and_gaps(marks: [Mark]) -> (Word, List<Place>) {
+  require marks.size == word_size
+
+  var word: Word = [0; word_size], unreadable = List<Place>()
+  for place in 0..word_size {
+    invariant unreadable.size == unreadable_count(marks[..place])
+
+    match marks[place] {
+      :symbol(symbol) => word[place] = symbol
+      :unreadable => unreadable.push(place)
+      :stray => {}  // It's wrong whatever stands in for it.
+    }
+  }
+
+  (word, unreadable)
 }
 
 fn count_wrong(marks: [Mark], word: Word) -> Int {

@@ -55,3 +55,20 @@ test "any mix of damage is repaired or refused, and never misread" (
   is_repairable = wrong_count <= 1 and Set.of(lost).size + wrong_count <= 4
   expect find_codeword(damaged(word, slips, lost)) == if is_repairable { some(word) } else { none }
 }
+
+test "filling in alone never corrects a wrong character" (
+  payload: Payload,
+  wrong: (Place, Slip),
+  lost: [Place; 4],
+) {
+  word = add_checks(payload)
+  unreadable = lost[..each(0..=4)]
+  expect fill_in_unreadable(damaged(word, [], unreadable)) == some(word)
+  if not unreadable.has(wrong.0) {
+    expect fill_in_unreadable(damaged(word, [wrong], unreadable)) is none
+  }
+}
+
+test "a stray isn't filled in, even where a 0 belongs" {
+  expect fill_in_unreadable(damaged(sample, [(5, 29)])) is none
+}
