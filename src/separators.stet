@@ -16,6 +16,13 @@ pub fn remove(typed: [Char]) -> List<Char> {
   if with_slip.size == word_size { with_slip } else { others }
 }
 
+// Whether the code would be complete if just two hyphens were taken for slips, as in
+// "16X1 3--7 7MG2 3XRH" or "16X1-3--7-7MG2-3XRH". Those may be two wrong characters.
+pub fn may_hide_two_slips(typed: [Char]) -> Bool {
+  places = join_groups(typed.filter(char => not char.is_space()))
+  places.size == word_size and places.count(char => char == '-') == 2
+}
+
 // Takes the three hyphens out of "16X1-30J7-7MG2-3XRH", and leaves any other layout as it is.
 fn join_groups(written: [Char]) -> List<Char> {
   if written.size != 19 or [4, 9, 14].any(at => written[at] != '-') { return written }

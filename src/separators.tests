@@ -18,3 +18,16 @@ test "a hyphen that joins two of the four groups doesn't hide a missing characte
 test "no hyphen is chosen from several that could fill the place" {
   expect places("16X1 3-J7-7MG2 3XRH") == "16X13J77MG23XRH"
 }
+
+fn hides_two(typed: Str) -> Bool { may_hide_two_slips(typed.char_list()) }
+
+test "two hyphens beside 14 characters may be two slips, wherever they are" {
+  expect hides_two(each("16X1 3--7 7MG2 3XRH", "-6X1 30J7 7MG2 3XR-", "16X1-30J7-MG23XR"))
+  expect hides_two(each("16X1-3--7-7MG2-3XRH", "16X1-37---7MG2-3XRH", "-6X1 - 30J7 - 7MG2 - 3XR-"))
+}
+
+test "no other hyphens are taken for two slips" {
+  expect not hides_two(each("16X1 37 7MG2 3XRH", "16X1 3-7 7MG2 3XRH", "16X1-37-7MG2-3XRH"))
+  expect not hides_two(each("16X1 3---7MG2 3XRH", "16X1-3---7MG2-3XRH", "16X1-3----7MG2-3XRH"))
+  expect not hides_two(each("16X1--37-7MG2--3XRH", "16X1-3-J7-7MG2-3XRH", "16X1 3--J7 7MG2 3XRH"))
+}
