@@ -10,6 +10,7 @@ import ./src/alphabet { Mark }
 import ./src/details { BadDetail, Details }
 import ./src/reed_solomon { Word, word_size }
 import ./src/repair
+import ./src/runs
 import ./src/separators
 import ./src/sticker_format { character_at, is_sticker_for }
 import ./src/typed_text {
@@ -25,13 +26,14 @@ export const code_size = word_size + word_size / group_size
 // A code as it's printed, such as "16X1 30J7 7MG2 3XRH". Its text is a C string.
 pub data Code { text: [u8; code_size] }
 
-// Which character of a code, from 1 to 16. Spaces and hyphens between characters aren't counted.
-pub type Position = Int where 1 <= it <= word_size
+// Which character of the sticker, from 1 to 16, or which of those typed, from 1 to 20, if it's
+// extra. Spaces and hyphens between characters aren't counted.
+pub type Position = Int where 1 <= it <= runs.max_size
 
-// Why a place was repaired: it had a question mark, or the wrong character.
-pub type Damage = unreadable | wrong
+// Why a character was repaired. C knows these by their numbers, so a new one goes at the end.
+pub type Damage = unreadable | wrong | left_out | extra
 
-// One repaired place, and the character that belongs there.
+// One repair, and the character that belongs there. That's a zero byte for an extra one.
 pub data Repair { position: Position, damage: Damage, character: u8 }
 
 // What a damaged code stands for, with the code as it should read and its repairs from left to
@@ -41,8 +43,9 @@ pub data Repaired { details: Details, code: Code, repairs: List<Repair> }
 // The two cases are kept apart so that a caller can't use repaired details without noticing.
 pub type Reading = exact(Details) | repaired(Repaired)
 
+// C knows these by their numbers too.
 pub type Refusal =
-  // It has this many characters in place of 16, counting question marks.
+  // It has this many characters in place of 16, counting question marks, and can't be repaired.
   | wrong_length(Size)
   // It has more than four question marks.
   | too_many_unreadable
@@ -50,6 +53,8 @@ pub type Refusal =
   | too_many_mistakes
   // Its check characters are right, or would be after a repair, but no computer is given this code.
   | never_issued
+  // It's short or long, and more than one code fits.
+  | several_fit
 
 // Returns the code for a computer's sticker, or fails with the first detail that doesn't fit.
 export fn encode(computer: Details) -> Code fails BadDetail {
@@ -67,7 +72,16 @@ export fn decode(typed: [u8]) -> Reading fails Refusal {
   claim never panics
   claim terminates
 
-  read_marks(marks_of(typed))
+  characters = characters_of(typed)
+  marks = marks_of(characters)
+  if marks.size == word_size { return read_marks(marks) }
+
+  // Two wrong characters are never repaired, even if they look like a run that was left out.
+  if marks.size == word_size - 2 and separators.may_hide_two_slips(characters) {
+    fail :wrong_length(marks.size)
+  }
+
+  :repaired(repair_run(marks))
 }
 
 fn characters_of(typed: [u8]) -> List<Char> {
@@ -76,17 +90,18 @@ fn characters_of(typed: [u8]) -> List<Char> {
   typed.utf8_lossy().char_list()
 }
 
-fn marks_of(typed: [u8]) -> List<Mark> {
-  spec places = places_in(typed)
+fn marks_of(characters: [Char]) -> List<Mark> {
+  spec places = places_among(characters)
 
   claim result.size == places.size and repair.unreadable_count(result) == question_marks(places)
   claim every place in 0..places.size { alphabet.mark_of(places[place]) == result[place] }
 
-  separators.remove(characters_of(typed)).map(char => alphabet.mark_of(char))
+  separators.remove(characters).map(char => alphabet.mark_of(char))
 }
 
 fn read_marks(marks: [Mark]) -> Reading fails Refusal {
-  if marks.size != word_size { fail :wrong_length(marks.size) }
+  require marks.size == word_size
+
   if marks.count(mark => mark is :unreadable) > repair.max_repairs { fail :too_many_unreadable }
 
   word = repair.find_codeword(marks) else fail :too_many_mistakes
@@ -107,6 +122,44 @@ fn list_repairs(marks: [Mark], word: Word) -> List<Repair> {
 
     damage: Damage = if marks[place] is :unreadable { :unreadable } else { :wrong }
     repairs.push(Repair { position: place + 1, damage, character: alphabet.printed(word[place]) })
+  }
+
+  repairs
+}
+
+fn repair_run(marks: [Mark]) -> Repaired fails Refusal {
+  require marks.size != word_size
+
+  match runs.search(marks) {
+    :nothing_fits => fail :wrong_length(marks.size)
+    :several_fit => fail :several_fit
+    :one_fits(fit) => {
+      repairs = list_run_repairs(marks, fit.word, fit.start)
+      Repaired { details: fit.details, code: print(fit.word), repairs }
+    }
+  }
+}
+
+// Walks along the sticker if the code is short, and along what was typed if it's long.
+fn list_run_repairs(marks: [Mark], word: Word, start: Size) -> List<Repair> {
+  require marks.size <= runs.max_size, start <= min(marks.size, word_size)
+
+  extra = max(marks.size - word_size, 0)
+  missing = max(word_size - marks.size, 0)
+  var repairs = List<Repair>()
+  for at in 0..word_size + extra {
+    if start <= at < start + extra {
+      repairs.push(Repair { position: at + 1, damage: :extra, character: 0 })
+      continue
+    }
+
+    place = if at < start { at } else { at - extra }
+    character = alphabet.printed(word[place])
+    if start <= at < start + missing {
+      repairs.push(Repair { position: place + 1, damage: :left_out, character })
+    } else if marks[if at < start { at } else { at - missing }] is :unreadable {
+      repairs.push(Repair { position: place + 1, damage: :unreadable, character })
+    }
   }
 
   repairs

@@ -97,6 +97,12 @@ fn filled(position: Position, character: u8) -> Repair {
   Repair { position, damage: :unreadable, character }
 }
 
+fn left_out(position: Position, character: u8) -> Repair {
+  Repair { position, damage: :left_out, character }
+}
+
+fn extra(position: Position) -> Repair { Repair { position, damage: :extra, character: 0 } }
+
 type Batch = Int where 0 <= it <= 24_388
 type MemorySteps = Int where 0 <= it <= 840
 type Disk = Int where 0 <= it <= 24_388
@@ -142,8 +148,8 @@ test "a UTF-8 character that's cut short takes one place, and swallows none" {
   expect decode(concat(["16", cut_short, " 30J7 7MG2 3XRH"])) fails :wrong_length(15)
 }
 
-test "a space in place of a character leaves the code too short" {
-  expect decode("16 1 30J7 7MG2 3XRH") fails :wrong_length(15)
+test "a space in place of a character is a character left out" {
+  expect decode("16 1 30J7 7MG2 3XRH") == laptop_with([left_out(3, 'X')])
 }
 
 test "a hyphen in place of a character is a wrong character" {
@@ -197,8 +203,8 @@ test "repairs of both kinds are listed from left to right" {
 
 test "a refusal says why" {
   expect decode("") fails :wrong_length(0)
-  expect decode("16X1 30J7 7MG2 3XR") fails :wrong_length(15)
-  expect decode("16X1 30J7 7MG2 3XRH?") fails :wrong_length(17)
+  expect decode("16X1 30J7 7NG2 3XR") fails :wrong_length(15)
+  expect decode("16X1 30J7 7NG2 3XRH?") fails :wrong_length(17)
   expect decode("16X1 ???? ?MG2 3XRH") fails :too_many_unreadable
   expect decode("61X1 30J7 7MG2 3XRH") fails :too_many_mistakes
   expect decode("16X1 ???? 7NG2 3XRH") fails :too_many_mistakes
@@ -223,4 +229,74 @@ test "a code that's shifted, backward or has its groups out of order is refused"
   expect decode(code[1..] + each("0", "?")) fails :too_many_mistakes
   expect decode(code.bytes.reversed()) fails :too_many_mistakes
   expect decode(code[4..8] + code[..4] + code[8..]) fails :too_many_mistakes
+}
+
+test "a character that's left out is put back at its earliest place, whatever the spacing" {
+  typed = each("16X1 3J7 7MG2 3XRH", "16X1 3 J7 7MG2 3XRH", "16X1-3J7-7MG2-3XRH")
+  expect decode(typed) == laptop_with([left_out(6, '0')])
+  expect decode("16X1 30J7 MG2 3XRH") == laptop_with([left_out(8, '7')])
+}
+
+test "a run of up to three that's left out is put back" {
+  expect decode("16X1 30J7 7MG2 3XR") == laptop_with([left_out(16, 'H')])
+  expect decode("16X1 37 7MG2 3XRH") == laptop_with([left_out(6, '0'), left_out(7, 'J')])
+  expect decode("16X1 30 MG2 3XRH")
+    == laptop_with([left_out(7, 'J'), left_out(8, '7'), left_out(9, '7')])
+  expect decode("16X1 30J7 7MG2 3")
+    == laptop_with([left_out(14, 'X'), left_out(15, 'R'), left_out(16, 'H')])
+}
+
+test "a run of up to four extras is reported by where it was typed" {
+  expect decode("16X1 30J7 77MG2 3XRH") == laptop_with([extra(8)])
+  expect decode("16X1 30J7 7MG2 7MG2 3XRH")
+    == laptop_with([extra(9), extra(10), extra(11), extra(12)])
+  expect decode("SN: 16X1 30J7 7MG2 3XRH") == laptop_with([extra(1), extra(2), extra(3)])
+  expect decode("16X1 30J7 7MG2 3XRH 3XRé")
+    == laptop_with([extra(17), extra(18), extra(19), extra(20)])
+}
+
+test "question marks are filled in beside a run that's left out, up to three places in all" {
+  expect decode("l6?1 3j7 7mg2 3x?h")
+    == laptop_with([filled(3, 'X'), left_out(6, '0'), filled(15, 'R')])
+  expect decode("l6?1 3j7 7m?2 3x?h") fails :wrong_length(15)
+}
+
+test "question marks are filled in beside extras, and can be extra themselves" {
+  expect decode("16?1 300J7 7MG2 3X?H") == laptop_with([filled(3, 'X'), extra(6), filled(15, 'R')])
+  expect decode("16X1 30J7 7M??2 3XRH") == laptop_with([extra(11), filled(11, 'G')])
+  expect decode("16X1 30J7 7MG2 3XRH?") == laptop_with([extra(17)])
+  expect decode("16X1 30J7 7MG2 3XRH????") fails :wrong_length(20)
+}
+
+test "repairs are listed as they were typed, even if a position goes down" {
+  expect decode("16X1 ### ?0J7 7MG2 3XRH")
+    == laptop_with([extra(5), extra(6), extra(7), filled(5, '3')])
+}
+
+test "a short or long code that nothing fits is refused for its length" {
+  expect decode("16X1 3J7 7NG2 3XRH") fails :wrong_length(15)
+  expect decode("16X1 3J7 7MG2 3XH") fails :wrong_length(14)
+  expect decode("16X1 30J7 3XRH") fails :wrong_length(12)
+  expect decode("16X1 30J7 7MG2 7MG22 3XRH") fails :wrong_length(21)
+  expect decode("0".repeat(15)) fails :wrong_length(15)
+}
+
+test "two hyphens that may be two wrong characters aren't taken for a run" {
+  expect decode(each("16X1 3--7 7MG2 3XRH", "16X1-3--7-7MG2-3XRH")) fails :wrong_length(14)
+}
+
+test "other hyphens don't stop a run from being repaired" {
+  typed = each("16X1 3-7 7MG2 3XRH", "16X1-37-7MG2-3XRH", "16X1-3--7 7MG2 3XRH")
+  expect decode(typed) == laptop_with([left_out(6, '0'), left_out(7, 'J')])
+}
+
+test "a code is refused if more than one fits, and one more character settles it" {
+  expect decode("0D32 60J7 85A9 E") fails :several_fit
+  expect decode("0D32 68YJ 0J78 5A9E") is :exact(_)
+
+  desktop = computer(351, 16_384, 500, 2029, 9)
+  repairs = [left_out(15, 'Q'), left_out(16, 'X')]
+  expect encode(desktop).as_text() == "0D32 60J7 85A9 E4QX"
+  expect decode("0D32 60J7 85A9 E4")
+    == :repaired(Repaired { details: desktop, code: encode(desktop), repairs })
 }

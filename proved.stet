@@ -13,7 +13,7 @@ pub proof fn a_code_reads_back(computer: Details) {
 
   word = reed_solomon.add_checks(details.pack(computer))
   printed_code_reads_back(encode(computer), word)
-  clean_marks_are_exact(marks_of(encode(computer).text[..19]), computer)
+  clean_marks_are_exact(marks_in(encode(computer).text[..19]), computer)
 }
 
 // Rule 2. Any one wrong character is corrected, and question marks are filled in, up to four
@@ -33,8 +33,8 @@ pub proof fn a_slip_is_repaired(computer: Details, typed: [u8]) {
 
   // The codeword is found, and a place differs from it, so it's reported as repaired.
   spec word = reed_solomon.add_checks(details.pack(computer))
-  prove repair.find_codeword(marks_of(typed)) == some(word)
-  some_place_is_damaged(marks_of(typed), word)
+  prove repair.find_codeword(marks_in(typed)) == some(word)
+  some_place_is_damaged(marks_in(typed), word)
 }
 
 // Rule 2 as SPEC.md has it, where only spaces are ignored. Its claim doesn't use `places_in`, so a
@@ -103,7 +103,7 @@ pub proof fn a_right_copy_is_exact(computer: Details, typed: [u8]) {
 
   // No mark differs from its symbol, so there's nothing to repair.
   compare_as_symbols(typed, computer)
-  clean_marks_are_exact(marks_of(typed), computer)
+  clean_marks_are_exact(marks_in(typed), computer)
 }
 
 // Rule 4. Changing the case of letters, or swapping look-alikes, never changes the result.
@@ -183,7 +183,7 @@ pub proof fn no_repair_goes_further(typed: [u8], reading: Reading) {
   claim wrong_characters(places, encode(details_in(reading)).text) + question_marks(places) <= 4
 
   reading_is_of_a_codeword(typed)
-  if repair.find_codeword(marks_of(typed)) is some(word) {
+  if repair.find_codeword(marks_in(typed)) is some(word) {
     characters_match_symbols(typed, print(word), word)
   }
 }

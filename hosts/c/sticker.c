@@ -69,7 +69,8 @@ static void explain_refusal(equipcode_Refusal refusal) {
   switch (refusal.kind) {
     case equipcode_Refusal_wrong_length:
       fprintf(stderr, "A code has 16 characters, and this has %" PRId64 ". "
-              "Type ? for each one that can't be read.\n", refusal.wrong_length);
+              "Ask for the code again, with a ? just where a character can't be read.\n",
+              refusal.wrong_length);
       break;
     case equipcode_Refusal_too_many_unreadable:
       fputs("No more than four characters can be unreadable.\n", stderr);
@@ -79,6 +80,9 @@ static void explain_refusal(equipcode_Refusal refusal) {
       break;
     case equipcode_Refusal_never_issued:
       fputs("No computer has this code.\n", stderr);
+      break;
+    case equipcode_Refusal_several_fit:
+      fputs("More than one code fits. Ask for the code again.\n", stderr);
       break;
   }
 }
@@ -94,13 +98,24 @@ static bool read_yes(void) {
   return is_one_word && (strcasecmp(word, "y") == 0 || strcasecmp(word, "yes") == 0);
 }
 
+static void show_repair(equipcode_Repair repair) {
+  static const char *const damages[] = {
+    [equipcode_Damage_unreadable] = "unreadable",
+    [equipcode_Damage_wrong] = "wrong",
+    [equipcode_Damage_left_out] = "left out",
+  };
+
+  if (repair.damage == equipcode_Damage_extra) {
+    printf("Character %" PRId64 " of what was typed is extra.\n", repair.position);
+  } else {
+    printf("Character %" PRId64 " was %s, and should be %c.\n", repair.position,
+           damages[repair.damage], repair.character);
+  }
+}
+
 // Shows the repairs, and returns whether the person at the keyboard accepts them.
 static bool confirm_repairs(const equipcode_Repaired *repaired) {
-  for (size_t i = 0; i < repaired->repairs.size; i++) {
-    equipcode_Repair repair = repaired->repairs.data[i];
-    printf("Character %" PRId64 " was %s, and should be %c.\n", repair.position,
-           repair.damage == equipcode_Damage_wrong ? "wrong" : "unreadable", repair.character);
-  }
+  for (size_t i = 0; i < repaired->repairs.size; i++) show_repair(repaired->repairs.data[i]);
   printf("Could the sticker say %s? [y/N]\n", (const char *)repaired->code.text.data);
   flush_or_exit();
   return read_yes();

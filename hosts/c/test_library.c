@@ -7,6 +7,13 @@
 
 enum { PLACES = 16, MAX_REPAIRS = 4 };
 
+// The workshop program relies on these numbers.
+_Static_assert(equipcode_Damage_unreadable == 0 && equipcode_Damage_wrong == 1 &&
+               equipcode_Damage_left_out == 2 && equipcode_Damage_extra == 3, "kinds of repair");
+_Static_assert(equipcode_Refusal_wrong_length == 0 && equipcode_Refusal_too_many_unreadable == 1 &&
+               equipcode_Refusal_too_many_mistakes == 2 && equipcode_Refusal_never_issued == 3 &&
+               equipcode_Refusal_several_fit == 4, "kinds of refusal");
+
 // Every character of the alphabet, one that's outside it, and the hyphen.
 static const char typeable[] = "0123456789ACDEFGHJKMNPQRTVWXY#-";
 
@@ -27,6 +34,16 @@ static equipcode_ReadingOrRefusal decode(const char *typed, size_t size) {
 
 static bool is_laptop(const equipcode_Details *details) {
   return memcmp(details, &laptop, sizeof laptop) == 0;
+}
+
+// Frees the result too.
+static void expect_laptop_repaired(equipcode_ReadingOrRefusal result, size_t repairs,
+                                   const char *typed) {
+  expect(result.kind == equipcode_ReadingOrRefusal_ok &&
+         result.ok.kind == equipcode_Reading_repaired, "reported as repaired", typed);
+  expect(is_laptop(&result.ok.repaired.details), "the details", typed);
+  expect(result.ok.repaired.repairs.size == repairs, "the number of repairs", typed);
+  equipcode_drop_Reading(&result.ok);
 }
 
 // Works out what a damaged copy of the laptop's code should give, just by comparing the two.
@@ -94,7 +111,7 @@ static void check_damage(unsigned unreadable, int slips) {
 }
 
 // A terminal that isn't set to UTF-8 can send any byte. Two side by side may be read as a single
-// character, or even as a space, and still have to be refused.
+// character, and still have to be refused. If they're read as a space, both were left out.
 static void check_high_bytes(void) {
   for (int i = 0; i < PLACES; i++) {
     for (int first = 0x80; first <= 0xff; first++) {
@@ -105,7 +122,12 @@ static void check_high_bytes(void) {
 
       for (int second = 0x80; second <= 0xff && i + 1 < PLACES; second++) {
         typed[i + 1] = (char)second;
-        expect(decode(typed, PLACES).kind == equipcode_ReadingOrRefusal_failed, "refused", typed);
+        equipcode_ReadingOrRefusal result = decode(typed, PLACES);
+        if (first == 0xc2 && (second == 0x85 || second == 0xa0)) {
+          expect_laptop_repaired(result, 2, typed);
+        } else {
+          expect(result.kind == equipcode_ReadingOrRefusal_failed, "refused", typed);
+        }
       }
     }
   }

@@ -53,7 +53,11 @@ check 2 "$usage" make 99999999999999999999 8192 500 2028 6
 laptop='Batch 1042, 8192 MB of memory, 500 GB disk, warranty until 2028-06'
 check 0 "$laptop" read 'l6xi 3oj7 7mgz 3xrh'
 
-check 1 "A code has 16 characters, and this has 4. Type ? for each one that can't be read." read 16X1
+again="Ask for the code again, with a ? just where a character can't be read."
+check 1 "A code has 16 characters, and this has 4. $again" read 16X1
+check 1 "A code has 16 characters, and this has 12. $again" read '16X1 30J7 3XRH'
+check 1 "A code has 16 characters, and this has 14. $again" read '16X1 3--7 7MG2 3XRH'
+check 1 'More than one code fits. Ask for the code again.' read '0D32 60J7 85A9 E'
 check 1 'No more than four characters can be unreadable.' read '16X1 ???? ?MG2 3XRH'
 check 1 'There are too many mistakes to repair. Ask for the code again.' read '61X1 30J7 7MG2 3XRH'
 check 1 'No computer has this code.' read '0000 0000 0000 0000'
@@ -90,3 +94,20 @@ answer='Y258 CFJN RWKM NCPX'
 check 1 "Character 16 was unreadable, and should be K.
 Could the sticker say Y258 CFJN RWKM NCPK? [y/N]
 The repairs weren't confirmed. Ask for the code again." read 'Y258 CFJN RWKM NCP?'
+
+# A short or long code has to be confirmed in the same way.
+check_repairs() {
+  question="$2
+Could the sticker say 16X1 30J7 7MG2 3XRH? [y/N]"
+  answer=y
+  check 0 "$question
+$laptop" read "$1"
+  answer=n
+  check 1 "$question
+The repairs weren't confirmed. Ask for the code again." read "$1"
+}
+
+check_repairs '16X1 3J7 7MG2 3XRH' 'Character 6 was left out, and should be 0.'
+check_repairs '16X1 30J7 77MG2 3XRH' 'Character 8 of what was typed is extra.'
+check_repairs '16X1 30J7 7M??2 3XRH' 'Character 11 of what was typed is extra.
+Character 11 was unreadable, and should be G.'

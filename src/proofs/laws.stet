@@ -2,6 +2,8 @@
 // which speak of symbols.
 part of equipcode
 
+fn marks_in(typed: [u8]) -> List<Mark> { marks_of(characters_of(typed)) }
+
 spec fn shows(code: Code, word: Word) -> Bool {
   code.text[4] == ' '
     and code.text[9] == ' '
@@ -31,7 +33,7 @@ spec fn lists_damage(repairs: [Repair], marks: [Mark], word: Word) -> Bool {
 
 proof fn characters_match_symbols(typed: [u8], code: Code, word: Word) {
   spec places = places_in(typed)
-  spec marks = marks_of(typed)
+  spec marks = marks_in(typed)
 
   require places.size == word_size, shows(code, word)
 
@@ -46,7 +48,7 @@ proof fn characters_match_symbols(typed: [u8], code: Code, word: Word) {
 
 proof fn compare_as_symbols(typed: [u8], computer: Details) {
   spec places = places_in(typed)
-  spec marks = marks_of(typed)
+  spec marks = marks_in(typed)
 
   require details.fits(computer), places.size == word_size
 
@@ -65,7 +67,7 @@ proof fn some_place_is_damaged(marks: [Mark], word: Word) {
 
 proof fn reading_is_of_a_codeword(typed: [u8]) {
   spec places = places_in(typed)
-  spec marks = marks_of(typed)
+  spec marks = marks_in(typed)
 
   require decode(typed) succeeds
 
@@ -116,7 +118,7 @@ proof fn groups_read_back(characters: [Char], word: Word, end: Int) {
 proof fn printed_code_reads_back(code: Code, word: Word) {
   require shows(code, word)
 
-  spec marks = marks_of(code.text[..19])
+  spec marks = marks_in(code.text[..19])
   claim marks.size == word_size
   claim every place in 0..word_size { marks[place] == :symbol(word[place]) }
 
@@ -172,9 +174,9 @@ proof fn alike_characters_give_alike_places(a: [Char], b: [Char]) {
 
 proof fn alike_places_give_same_marks(a: [u8], b: [u8]) {
   require are_all_alike(places_in(a), places_in(b))
-  claim marks_of(a) == marks_of(b)
+  claim marks_in(a) == marks_in(b)
 
-  prove every i in 0..places_in(a).size { marks_of(a)[i] == marks_of(b)[i] } by {
+  prove every i in 0..places_in(a).size { marks_in(a)[i] == marks_in(b)[i] } by {
     alike_character_gives_same_mark(places_in(a)[i], places_in(b)[i])
   }
 }
