@@ -72,14 +72,12 @@ export fn decode(typed: [u8]) -> Reading fails Refusal {
   claim never panics
   claim terminates
 
-  characters = characters_of(typed)
-  marks = marks_of(characters)
+  places = separators.remove(characters_of(typed))
+  marks = marks_of(places.characters)
   if marks.size == word_size { return read_marks(marks) }
 
   // Two wrong characters are never repaired, even if they look like a run that was left out.
-  if marks.size == word_size - 2 and separators.may_hide_two_slips(characters) {
-    fail :wrong_length(marks.size)
-  }
+  if places.may_hide_two_slips { fail :wrong_length(marks.size) }
 
   :repaired(repair_run(marks))
 }
@@ -90,13 +88,11 @@ fn characters_of(typed: [u8]) -> List<Char> {
   typed.utf8_lossy().char_list()
 }
 
-fn marks_of(characters: [Char]) -> List<Mark> {
-  spec places = places_among(characters)
-
+fn marks_of(places: [Char]) -> List<Mark> {
   claim result.size == places.size and repair.unreadable_count(result) == question_marks(places)
   claim every place in 0..places.size { alphabet.mark_of(places[place]) == result[place] }
 
-  separators.remove(characters).map(char => alphabet.mark_of(char))
+  places.map(char => alphabet.mark_of(char))
 }
 
 fn read_marks(marks: [Mark]) -> Reading fails Refusal {

@@ -2,30 +2,41 @@
 import ./reed_solomon { word_size }
 import ./typed_text { places_among }
 
+// The size of a code whose four groups are joined by hyphens.
+const hyphenated_size = 19
+
+pub data Places {
+  characters: List<Char>,
+  // There are 14, and two hyphens that may be wrong characters, as in "16X1 3--7 7MG2 3XRH".
+  may_hide_two_slips: Bool,
+}
+
 // Returns the characters that take up a place.
 //
 // A hyphen is a separator unless the code is one character short without it. Then it's taken for a
 // slip, if it's the only hyphen or the only one besides those that join the four groups.
-pub fn remove(typed: [Char]) -> List<Char> {
-  claim result == places_among(typed)
+pub fn remove(typed: [Char]) -> Places {
+  claim result.characters == places_among(typed)
 
-  others = typed.filter(char => not char.is_space() and char != '-')
-  if others.size != word_size - 1 { return others }
+  // A very long text is read just once, and `written` keeps only enough to show that it's too long.
+  var others = List<Char>(), written = List<Char>()
+  for char in typed {
+    if char.is_space() { continue }
+    if char != '-' { others.push(char) }
+    if written.size <= hyphenated_size { written.push(char) }
+  }
 
-  with_slip = join_groups(typed.filter(char => not char.is_space()))
-  if with_slip.size == word_size { with_slip } else { others }
-}
-
-// Whether the code would be complete if just two hyphens were taken for slips, as in
-// "16X1 3--7 7MG2 3XRH" or "16X1-3--7-7MG2-3XRH". Those may be two wrong characters.
-pub fn may_hide_two_slips(typed: [Char]) -> Bool {
-  places = join_groups(typed.filter(char => not char.is_space()))
-  places.size == word_size and places.count(char => char == '-') == 2
+  with_slips = join_groups(written)
+  slips = if with_slips.size == word_size { word_size - others.size } else { 0 }
+  Places {
+    characters: if slips == 1 { with_slips } else { others },
+    may_hide_two_slips: slips == 2,
+  }
 }
 
 // Takes the three hyphens out of "16X1-30J7-7MG2-3XRH", and leaves any other layout as it is.
 fn join_groups(written: [Char]) -> List<Char> {
-  if written.size != 19 or [4, 9, 14].any(at => written[at] != '-') { return written }
+  if written.size != hyphenated_size or [4, 9, 14].any(at => written[at] != '-') { return written }
 
   written[..4] + written[5..9] + written[10..14] + written[15..]
 }

@@ -1,4 +1,6 @@
-fn places(typed: Str) -> Text { remove(typed.char_list()).map(char => "{char}").join("") }
+fn places(typed: Str) -> Text {
+  remove(typed.char_list()).characters.map(char => "{char}").join("")
+}
 
 test "spaces and hyphens take up no place" { expect places(" 7\t-A\u{a0}Y\r\n") == "7AY" }
 
@@ -19,7 +21,7 @@ test "no hyphen is chosen from several that could fill the place" {
   expect places("16X1 3-J7-7MG2 3XRH") == "16X13J77MG23XRH"
 }
 
-fn hides_two(typed: Str) -> Bool { may_hide_two_slips(typed.char_list()) }
+fn hides_two(typed: Str) -> Bool { remove(typed.char_list()).may_hide_two_slips }
 
 test "two hyphens beside 14 characters may be two slips, wherever they are" {
   expect hides_two(each("16X1 3--7 7MG2 3XRH", "-6X1 30J7 7MG2 3XR-", "16X1-30J7-MG23XR"))
@@ -30,4 +32,9 @@ test "no other hyphens are taken for two slips" {
   expect not hides_two(each("16X1 37 7MG2 3XRH", "16X1 3-7 7MG2 3XRH", "16X1-37-7MG2-3XRH"))
   expect not hides_two(each("16X1 3---7MG2 3XRH", "16X1-3---7MG2-3XRH", "16X1-3----7MG2-3XRH"))
   expect not hides_two(each("16X1--37-7MG2--3XRH", "16X1-3-J7-7MG2-3XRH", "16X1 3--J7 7MG2 3XRH"))
+}
+
+test "a hyphen after a whole layout is still counted" {
+  expect not hides_two(each("16X1 3--7 7MG2 3XRH-", "16X1-3--7-7MG2-3XRH-"))
+  expect places("16X1-3-J7-7MG2-3XRH-") == "16X13J77MG23XRH"
 }

@@ -2,7 +2,14 @@
 // which speak of symbols.
 part of equipcode
 
-fn marks_in(typed: [u8]) -> List<Mark> { marks_of(characters_of(typed)) }
+fn marks_in(typed: [u8]) -> List<Mark> {
+  spec places = places_in(typed)
+
+  claim result.size == places.size and repair.unreadable_count(result) == question_marks(places)
+  claim every place in 0..places.size { alphabet.mark_of(places[place]) == result[place] }
+
+  marks_of(separators.remove(characters_of(typed)).characters)
+}
 
 spec fn shows(code: Code, word: Word) -> Bool {
   code.text[4] == ' '
