@@ -300,3 +300,81 @@ test "a code is refused if more than one fits, and one more character settles it
   expect decode("0D32 60J7 85A9 E4")
     == :repaired(Repaired { details: desktop, code: encode(desktop), repairs })
 }
+
+// Each has a second reading with 00 in the ninth and tenth places, one earlier and one later.
+test "a code that's never issued isn't a second code that fits" {
+  (typed, code) =
+    each(("WJ4R JP8V Q7WY 0", "WJ4R JP8V Q7W9 9MY0"), ("01CM 5GNM 00RA 1", "01CM 5GNM MKE0 0RA1"))
+
+  expect decode(typed) is :repaired(repaired) and repaired.code.as_text() == code
+}
+
+// A slow model of the ticket. It makes each possible run good by hand, and reads the 16 characters
+// that result. `typed` is ASCII, with no spaces or hyphens.
+fn plain_repair(typed: Str) -> Repaired fails Refusal {
+  missing = max(16 - typed.size, 0)
+  if not 13 <= typed.size <= 20 or typed.count("?") + missing > 3 { fail :wrong_length(typed.size) }
+
+  fits = List
+    .filled_by(min(typed.size, 16) + 1, start => start)
+    .filter_map(start => plain_fit(typed, start))
+  best = fits.min_by(fit => fit.repairs.size) else fail :wrong_length(typed.size)
+  if fits.any(fit => fit.code != best.code) { fail :several_fit }
+  best
+}
+
+fn plain_fit(typed: Str, start: Int) -> Repaired? {
+  missing = max(16 - typed.size, 0)
+  added = max(typed.size - 16, 0)
+  whole = "{typed[..start]}{"?".repeat(missing)}{typed[start + added..]}"
+  reading = decode(whole) catch _ { return none }
+  found = match reading {
+    :exact(details) => Repaired { details, code: encode(details) catch _ { never }, repairs: [] }
+    :repaired(repaired) => repaired
+  }
+
+  if found.repairs.any(listed => listed.damage is :wrong) { return none }
+
+  before = found.repairs.filter(listed => listed.position <= start)
+  gap = found.repairs[before.size..before.size + missing]
+  run = gap.map(listed => left_out(listed.position, listed.character))
+    + List.filled_by(added, i => extra(start + i + 1))
+  Repaired { ..found, repairs: before + run + found.repairs[before.size + missing..] }
+}
+
+fn expect_as_modeled(typed: Str) {
+  expected = plain_repair(typed) catch refusal {
+    expect decode(typed) fails refusal
+    return
+  }
+
+  expect decode(typed) == :repaired(expected)
+}
+
+// With so few keys, a run often fits in several places.
+table Key       | text: Str {
+  zero          | "0"
+  seven         | "7"
+  question_mark | "?"
+  stray         | "#"
+}
+
+type Added = List<Key> where 1 <= it.size <= 5
+type Overtyped = List<(reed_solomon.Place, Key)> where it.size <= 4
+
+test "a short or long code gets the model's answer" (
+  batch: Batch,
+  disk: Disk,
+  overtyped: Overtyped,
+  added: Added,
+) {
+  var code = encode(computer(batch, 0, disk, 2028, 6)).as_text().replace(" ", "")
+  for (place, key) in overtyped { code = "{code[..place]}{key.text}{code[place + 1..]}" }
+
+  for start in 0..=16 {
+    expect_as_modeled("{code[..start]}{added.map(key => key.text).join("")}{code[start..]}")
+    for end in start + 1..=min(start + 4, 16) { expect_as_modeled("{code[..start]}{code[end..]}") }
+  }
+}
+
+test "so does one that two codes fit" { expect_as_modeled("0D3260J785A9E") }

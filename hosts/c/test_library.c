@@ -133,6 +133,70 @@ static void check_high_bytes(void) {
   }
 }
 
+// Makes the repairs from left to right, as a person would, and expects the laptop's code.
+static void expect_repairs_mend(const char *typed, equipcode_RepairList repairs) {
+  char text[32];
+  strcpy(text, typed);
+  int removed = 0;
+  for (size_t i = 0; i < repairs.size; i++) {
+    equipcode_Repair repair = repairs.data[i];
+    char *at = text + repair.position - 1;
+    if (repair.damage == equipcode_Damage_extra) {
+      expect(repair.character == 0, "no character", typed);
+      at -= removed++;
+      memmove(at, at + 1, strlen(at));
+      continue;
+    }
+
+    if (repair.damage == equipcode_Damage_left_out) memmove(at + 1, at, strlen(at) + 1);
+    else expect(repair.damage == equipcode_Damage_unreadable && *at == '?', "its kind", typed);
+    *at = (char)repair.character;
+  }
+
+  expect(strcmp(text, laptop_code) == 0, "the repairs give the code", typed);
+}
+
+// Checks the laptop's code with `missing` characters left out at `start`, or `extras` added there.
+// The bits of `unreadable` are the places on the sticker that get a question mark.
+static void check_run(unsigned unreadable, int start, int missing, const char *extras) {
+  char copied[PLACES + 1] = "", typed[32];
+  for (int i = 0; i < PLACES; i++) copied[i] = unreadable >> i & 1 ? '?' : laptop_code[i];
+  int size = snprintf(typed, sizeof typed, "%.*s%s%s", start, copied, extras,
+                      copied + start + missing);
+  int unknown = missing;
+  for (int i = 0; i < size; i++) unknown += typed[i] == '?';
+
+  equipcode_ReadingOrRefusal result = decode(typed, size);
+  if (size > 20 || unknown > 3) {
+    expect(result.kind == equipcode_ReadingOrRefusal_failed &&
+           result.failed.kind == equipcode_Refusal_wrong_length &&
+           result.failed.wrong_length == size, "refused for its length", typed);
+  } else if (result.kind == equipcode_ReadingOrRefusal_failed) {
+    expect(result.failed.kind == equipcode_Refusal_several_fit, "the reason", typed);
+  } else {
+    expect(result.ok.kind == equipcode_Reading_repaired, "reported as repaired", typed);
+    expect(is_laptop(&result.ok.repaired.details), "the details", typed);
+    expect_repairs_mend(typed, result.ok.repaired.repairs);
+    equipcode_drop_Reading(&result.ok);
+  }
+}
+
+// Every run that's left out, and some that are added in every place, up to one past each limit.
+static void check_runs(void) {
+  static const char *const extras[] = {"7", "?", "#0", "J?7", "7MG2", "????", "16X13"};
+  for (unsigned unreadable = 0; unreadable < 1u << PLACES; unreadable++) {
+    if (__builtin_popcount(unreadable) > 4) continue;
+    for (int start = 0; start <= PLACES; start++) {
+      for (int missing = 1; missing <= 4 && start + missing <= PLACES; missing++) {
+        check_run(unreadable, start, missing, "");
+      }
+      for (size_t i = 0; i < sizeof extras / sizeof *extras; i++) {
+        check_run(unreadable, start, 0, extras[i]);
+      }
+    }
+  }
+}
+
 static void check_odd_input(void) {
   equipcode_ReadingOrRefusal result = decode(NULL, 0);
   expect(result.kind == equipcode_ReadingOrRefusal_failed && result.failed.wrong_length == 0,
@@ -152,6 +216,9 @@ static void check_odd_input(void) {
   result = decode(huge, size);
   expect(result.kind == equipcode_ReadingOrRefusal_ok && is_laptop(&result.ok.exact),
          "read", "a code in 10 MB of spaces");
+
+  huge[size / 2] = ' ';
+  expect_laptop_repaired(decode(huge, size), 1, "a short code in 10 MB of spaces");
   free(huge);
 
   equipcode_Details absurd = laptop;
@@ -191,6 +258,7 @@ int main(void) {
   expect(equipcode_encode(&laptop).kind == equipcode_CodeOrBadDetail_ok, "a code", "the laptop");
   check_odd_input();
   check_high_bytes();
+  check_runs();
 
   // Every one or two wrong characters: alone, beside three question marks, and beside a lost group.
   check_damage(0, 2);
