@@ -14,8 +14,8 @@ import ./src/runs
 import ./src/separators
 import ./src/sticker_format { character_at, is_sticker_for }
 import ./src/typed_text {
-  are_alike, characters_in, is_as_printed, places_among, places_in, question_marks,
-  without_separators, without_spaces, wrong_characters,
+  are_alike, characters_in, is_as_printed, may_be_two_slips, places_among, places_in,
+  question_marks, without_separators, without_spaces, wrong_characters,
 }
 
 const group_size = 4

@@ -76,8 +76,28 @@ pub proof fn any_two_characters_are_refused(computer: Details, typed: [u8]) {
 
   claim decode(typed) fails _
 
-  // Two hyphens leave the code too short, and one takes up a place.
+  // Two hyphens are refused for the code's length, and one takes up a place.
+  hyphens_are_wrong(written, encode(computer), reed_solomon.add_checks(details.pack(computer)), 16)
   separators_are_spaces_and_hyphens(characters_in(typed))
+  if places_in(typed).size == 16 { two_slips_are_refused(computer, typed) }
+}
+
+// Rule 3 where hyphens join the four groups.
+pub proof fn two_slips_among_hyphens_are_refused(computer: Details, typed: [u8]) {
+  spec written = without_spaces(characters_in(typed))
+
+  require details.fits(computer), written.size == 19
+  require written[4] == '-' and written[9] == '-' and written[14] == '-'
+
+  spec groups = written[..4] + written[5..9] + written[10..14] + written[15..]
+
+  require wrong_characters(groups, encode(computer).text) == 2
+
+  claim decode(typed) fails _
+
+  hyphens_are_wrong(groups, encode(computer), reed_solomon.add_checks(details.pack(computer)), 16)
+  separators_are_spaces_and_hyphens(characters_in(typed))
+  joining_hyphens_are_dropped(written)
   if places_in(typed).size == 16 { two_slips_are_refused(computer, typed) }
 }
 
@@ -85,11 +105,12 @@ pub proof fn any_two_characters_are_refused(computer: Details, typed: [u8]) {
 pub proof fn never_another_computer(computer: Details, typed: [u8]) {
   spec places = places_in(typed)
 
-  require details.fits(computer), wrong_characters(places, encode(computer).text) <= 2
+  require details.fits(computer), places.size == 16
+  require wrong_characters(places, encode(computer).text) <= 2
 
   claim if decode(typed) returns reading { details_in(reading) == computer }
 
-  if places.size == 16 { compare_as_symbols(typed, computer) }
+  compare_as_symbols(typed, computer)
 }
 
 // Rules 1 and 5. A copy with nothing wrong or unreadable is exact, however it's spaced or spelled.
@@ -121,12 +142,17 @@ pub proof fn case_and_look_alikes_are_ignored(a: [u8], b: [u8]) {
   alike_places_give_same_marks(a, b)
 }
 
-// Rule 4. Nor does a space, wherever it's put, or a hyphen unless the code is one character short.
+// Rule 4. Nor does a space, wherever it's put, or a hyphen unless the code is one character short
+// or its hyphens may be two slips.
 pub proof fn spaces_are_ignored(spaced: [u8], plain: [u8], at: Size) {
   spec characters = characters_in(spaced)
 
+  spec hyphens_matter = without_separators(characters).size == 15
+    or may_be_two_slips(characters)
+    or may_be_two_slips(characters_in(plain))
+
   require characters.get(at) is some(extra)
-    and (extra.is_space() or extra == '-' and without_separators(characters).size != 15)
+    and (extra.is_space() or extra == '-' and not hyphens_matter)
   require characters_in(plain) == characters.without(at)
 
   claim if decode(plain) returns reading { decode(spaced) == reading }
@@ -148,22 +174,24 @@ pub proof fn exact_means_unchanged(typed: [u8], computer: Details) {
   reading_is_of_a_codeword(typed)
 }
 
-// Rule 5. Otherwise the repairs are just the places that differ from that code, in order.
+// Rule 5. Otherwise, with 16 characters, the repairs are just the places that differ from that
+// code, in order.
 pub proof fn repairs_are_all_reported(typed: [u8], repaired: Repaired) {
   spec places = places_in(typed)
   spec repairs = repaired.repairs
 
-  require decode(typed) returns :repaired(found) and found == repaired
+  require places.size == 16, decode(typed) returns :repaired(found) and found == repaired
 
-  claim places.size == 16 and repaired.code == encode(repaired.details) and not repairs.is_empty()
+  claim repaired.code == encode(repaired.details) and not repairs.is_empty()
   claim every place in 0..16 {
     repairs.any(listed => listed.position == place + 1)
       == not is_as_printed(places, repaired.code.text, place)
   }
 
   claim every listed in repairs {
-    listed.character == character_at(repaired.code.text, listed.position - 1)
-      and (listed.damage is :unreadable) == (places[listed.position - 1] == '?')
+    listed.position <= 16
+      and listed.character == character_at(repaired.code.text, listed.position - 1)
+      and listed.damage == if places[listed.position - 1] == '?' { :unreadable } else { :wrong }
   }
 
   claim every i in 1..repairs.size { repairs[i - 1].position < repairs[i].position }
@@ -171,14 +199,15 @@ pub proof fn repairs_are_all_reported(typed: [u8], repaired: Repaired) {
   reading_is_of_a_codeword(typed)
 }
 
-// The harm behind a repair that goes too far. Whatever is typed, the details returned are those of
-// a code that it differs from by at most one wrong character, and by four places in all.
+// The harm behind a repair that goes too far. Whatever 16 characters are typed, the details
+// returned are those of a code that they differ from by at most one wrong character, and by four
+// places in all.
 pub proof fn no_repair_goes_further(typed: [u8], reading: Reading) {
   spec places = places_in(typed)
 
-  require decode(typed) returns found and found == reading
+  require places.size == 16, decode(typed) returns found and found == reading
 
-  claim places.size == 16 and details.fits(details_in(reading))
+  claim details.fits(details_in(reading))
   claim wrong_characters(places, encode(details_in(reading)).text) <= 1
   claim wrong_characters(places, encode(details_in(reading)).text) + question_marks(places) <= 4
 
@@ -188,11 +217,16 @@ pub proof fn no_repair_goes_further(typed: [u8], reading: Reading) {
   }
 }
 
-// A code is refused for its length or its question marks just when those are at fault.
+// A code is refused for its length or its question marks only when those are at fault. Rule 10: one
+// with 16 characters gets none of the refusals that a short or long one does.
 pub proof fn a_refusal_says_why(typed: [u8]) {
   spec places = places_in(typed)
 
-  claim (decode(typed) fails :wrong_length(_)) == (places.size != 16)
+  claim if decode(typed) fails refusal {
+    (refusal is :wrong_length(_) | :several_fit) == (places.size != 16)
+  }
+
+  claim if places.size < 13 or places.size > 20 { decode(typed) fails :wrong_length(_) }
   claim if decode(typed) fails :wrong_length(size) { size == places.size }
   claim (decode(typed) fails :too_many_unreadable)
     == (places.size == 16 and question_marks(places) > 4)

@@ -86,6 +86,14 @@ pub fn fill_in_unreadable(marks: [Mark]) -> Word? {
 // Returns the symbols that were typed, with 0 in the other places, and the unreadable places.
 fn symbols_and_gaps(marks: [Mark]) -> (Word, List<Place>) {
   require marks.size == word_size
+  claim result.1.size == unreadable_count(marks)
+  claim every place in 0..word_size {
+    match marks[place] {
+      :symbol(symbol) => result.0[place] == symbol
+      :unreadable => result.1.has(place)
+      :stray => true
+    }
+  }
 
   var word: Word = [0; word_size], unreadable = List<Place>()
   for place in 0..word_size {

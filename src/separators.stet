@@ -1,6 +1,6 @@
 // Tells the characters that take up a place in a code from the spaces and hyphens around them.
 import ./reed_solomon { word_size }
-import ./typed_text { places_among }
+import ./typed_text { may_be_two_slips, places_among, without_separators, without_spaces }
 
 // The size of a code whose four groups are joined by hyphens.
 const hyphenated_size = 19
@@ -17,10 +17,15 @@ pub data Places {
 // slip, if it's the only hyphen or the only one besides those that join the four groups.
 pub fn remove(typed: [Char]) -> Places {
   claim result.characters == places_among(typed)
+  claim result.may_hide_two_slips == may_be_two_slips(typed)
 
   // A very long text is read just once, and `written` keeps only enough to show that it's too long.
   var others = List<Char>(), written = List<Char>()
-  for char in typed {
+  for at, char in typed {
+    invariant others == without_separators(typed[..at])
+    invariant written.size == min(without_spaces(typed[..at]).size, hyphenated_size + 1)
+    invariant if written.size <= hyphenated_size { written == without_spaces(typed[..at]) }
+
     if char.is_space() { continue }
     if char != '-' { others.push(char) }
     if written.size <= hyphenated_size { written.push(char) }

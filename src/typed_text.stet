@@ -35,6 +35,12 @@ pub spec fn places_among(characters: [Char]) -> [Char] {
   others
 }
 
+// 14 characters with just two hyphens, or just two besides the three that join four groups of four.
+pub spec fn may_be_two_slips(characters: [Char]) -> Bool {
+  written = without_spaces(characters)
+  without_separators(characters).size == 14 and (written.size == 16 or is_hyphenated(written))
+}
+
 spec fn is_hyphenated(written: [Char]) -> Bool {
   written.size == 19 and written[4] == '-' and written[9] == '-' and written[14] == '-'
 }

@@ -31,8 +31,10 @@ spec fn lists_damage(repairs: [Repair], marks: [Mark], word: Word) -> Bool {
   }
 
   is_accurate = every listed in repairs {
-    listed.character == alphabet.printed(word[listed.position - 1])
-      and (listed.damage is :unreadable) == (marks[listed.position - 1] is :unreadable)
+    listed.position <= word_size
+      and listed.character == alphabet.printed(word[listed.position - 1])
+      and listed.damage
+        == if marks[listed.position - 1] is :unreadable { :unreadable } else { :wrong }
   }
 
   is_ordered and is_complete and is_accurate
@@ -76,11 +78,10 @@ proof fn reading_is_of_a_codeword(typed: [u8]) {
   spec places = places_in(typed)
   spec marks = marks_in(typed)
 
-  require decode(typed) succeeds
+  require decode(typed) succeeds, places.size == word_size
 
   spec code = encode(details_in(decode(typed)))
-  claim places.size == word_size
-    and marks.size == word_size
+  claim marks.size == word_size
     and repair.find_codeword(marks) is some(word)
     and code == print(word)
     and every place in 0..word_size {
@@ -151,6 +152,8 @@ proof fn clean_marks_are_exact(marks: [Mark], computer: Details) {
   claim read_marks(marks) == :exact(computer)
 
   prove repair.wrong_count(marks, word) == 0 and repair.unreadable_count(marks) == 0
+  prove repair.find_codeword(marks) == some(word)
+  prove list_repairs(marks, word).first() is none
 }
 
 proof fn alike_character_gives_same_mark(a: Char, b: Char) {
@@ -175,6 +178,7 @@ proof fn alike_characters_have_same_separators(a: [Char], b: [Char]) {
 proof fn alike_characters_give_alike_places(a: [Char], b: [Char]) {
   require are_all_alike(a, b)
   claim are_all_alike(places_among(a), places_among(b))
+  claim may_be_two_slips(a) == may_be_two_slips(b)
 
   alike_characters_have_same_separators(a, b)
 }
@@ -203,10 +207,23 @@ proof fn separators_are_spaces_and_hyphens(characters: [Char]) {
   spec hyphens = written.count(char => char == '-')
   claim without_separators(characters).size == written.size - hyphens
   claim if hyphens == 0 { without_separators(characters) == written }
+  claim without_separators(characters) == written.filter(char => char != '-')
 
   if characters.size > 0 {
     separators_are_spaces_and_hyphens(characters[..characters.size - 1])
   }
+}
+
+proof fn joining_hyphens_are_dropped(written: [Char]) {
+  require written.size == 19, written[4] == '-' and written[9] == '-' and written[14] == '-'
+
+  spec groups = written[..4] + written[5..9] + written[10..14] + written[15..]
+  spec hyphens = groups.count(char => char == '-')
+  claim written.count(char => char == '-') == hyphens + 3
+  claim if hyphens == 0 { written.filter(char => char != '-') == groups }
+
+  prove written
+    == written[..4] + ['-'] + written[5..9] + ['-'] + written[10..14] + ['-'] + written[15..]
 }
 
 // No code has a hyphen in it, so each one that takes up a place is a wrong character.
