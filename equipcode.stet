@@ -1,7 +1,7 @@
 // Turns a donated computer's details into a short code for copying by hand, and reads such a code
 // back, repairing a slip.
 
-part proved, src/proofs/laws, src/proofs/stickers
+part proved, src/proofs/laws, src/proofs/run_laws, src/proofs/stickers
 
 // Rule 6 in NOTES.md. A panic would abort the C program.
 must not panic
@@ -14,8 +14,9 @@ import ./src/runs
 import ./src/separators
 import ./src/sticker_format { character_at, is_sticker_for }
 import ./src/typed_text {
-  are_alike, characters_in, is_as_printed, may_be_two_slips, places_among, places_in,
-  question_marks, without_separators, without_spaces, wrong_characters,
+  are_alike, characters_in, has_one_run, has_run_at, is_within_run_limits, is_as_printed,
+  may_be_two_slips, places_among, places_in, question_marks, without_separators, without_spaces,
+  wrong_characters,
 }
 
 const group_size = 4

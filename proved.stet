@@ -247,6 +247,70 @@ pub proof fn too_many_mistakes_are_named(computer: Details, typed: [u8]) {
   compare_as_symbols(typed, computer)
 }
 
+// Rule 8, and the harm behind repairing runs. However long the run is, and however many question
+// marks there are, it never gives another computer's details.
+pub proof fn a_run_never_gives_another_computer(computer: Details, typed: [u8]) {
+  require details.fits(computer), has_one_run(places_in(typed), encode(computer).text)
+
+  claim if decode(typed) returns reading { details_in(reading) == computer }
+
+  own_code_fits(typed, marks_in(typed), computer)
+}
+
+// Rule 8. Within the limits, it's repaired or else refused because more than one code fits.
+pub proof fn a_run_is_repaired(computer: Details, typed: [u8]) {
+  require details.fits(computer), has_one_run(places_in(typed), encode(computer).text)
+  require is_within_run_limits(typed)
+
+  claim (decode(typed) fails :several_fit)
+    or decode(typed) is :repaired(repaired) and repaired.details == computer
+
+  own_code_fits(typed, marks_in(typed), computer)
+}
+
+// That refusal is only given within the limits, and if two computers' codes really do fit.
+pub proof fn several_fit_only_if_they_do(typed: [u8]) {
+  spec places = places_in(typed)
+
+  require decode(typed) fails :several_fit
+
+  claim is_within_run_limits(typed)
+  claim any a: Details {
+    any b: Details {
+      a != b
+        and details.fits(a)
+        and details.fits(b)
+        and has_one_run(places, encode(a).text)
+        and has_one_run(places, encode(b).text)
+    }
+  }
+
+  prove every a: runs.Fit {
+    if runs.is_fit(marks_in(typed), a) {
+      details.fits(a.details)
+        and has_one_run(places, encode(a.details).text)
+        and reed_solomon.add_checks(details.pack(a.details)) == a.word
+    }
+  } by {
+    fit_is_a_run(typed, a)
+  }
+}
+
+// The harm behind a run that's repaired too freely. Whatever short or long code is typed, it's
+// repaired only within the limits, and only to a code that it fits with no wrong character.
+pub proof fn only_a_run_is_repaired(typed: [u8], reading: Reading) {
+  spec places = places_in(typed)
+
+  require places.size != 16, decode(typed) returns found and found == reading
+
+  claim is_within_run_limits(typed)
+  claim reading is :repaired(repaired)
+    and repaired.code == encode(repaired.details)
+    and has_one_run(places, repaired.code.text)
+
+  if runs.search(marks_in(typed)) is :one_fits(fit) { fit_is_a_run(typed, fit) }
+}
+
 // Rule 7. Every code is printed in the format that README.md describes.
 pub proof fn a_code_is_in_the_format(computer: Details) {
   require details.fits(computer)

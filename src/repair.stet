@@ -21,6 +21,10 @@ pub spec fn is_wrong(marks: [Mark], word: Word, place: Int) -> Bool {
     and marks[place] != :symbol(word[place])
 }
 
+pub spec fn has_none_wrong(marks: [Mark], word: Word) -> Bool {
+  every place in 0..word_size { not is_wrong(marks, word, place) }
+}
+
 pub spec fn is_repairable(marks: [Mark], word: Word) -> Bool {
   wrong_count(marks, word) <= 1 and unreadable_count(marks) + wrong_count(marks, word) <= 4
 }
@@ -77,6 +81,10 @@ pub fn find_codeword(marks: [Mark]) -> Word? {
 // Returns the codeword that `marks` show with no wrong character, if there is one.
 pub fn fill_in_unreadable(marks: [Mark]) -> Word? {
   require marks.size == word_size, marks.count(mark => mark is :unreadable) <= max_repairs
+  claim if result is some(found) { passes_checks(found) and has_none_wrong(marks, found) }
+  claim every meant: Word {
+    if passes_checks(meant) and has_none_wrong(marks, meant) { result == some(meant) }
+  }
 
   (word, unreadable) = symbols_and_gaps(marks)
   candidate = fill_in(word, unreadable)

@@ -2,7 +2,7 @@
 // was left out or added.
 import ./alphabet { Mark }
 import ./details { Details }
-import ./reed_solomon { Word, word_size }
+import ./reed_solomon { Word, passes_checks, payload_of, word_size }
 import ./repair
 
 const max_extras = 4
@@ -16,15 +16,45 @@ pub data Fit { word: Word, details: Details, start: Size }
 
 pub type Search = nothing_fits | one_fits(Fit) | several_fit
 
+// Whether the marks are `word` with a run left out or added at `start`, and nothing else wrong.
+pub spec fn matches_at(marks: [Mark], word: Word, start: Int) -> Bool {
+  shift = marks.size - word_size
+  0 <= start <= min(marks.size, word_size) and every place in 0..word_size {
+    start <= place < start - shift
+      or marks.get(if place < start { place } else { place + shift }) is some(mark)
+        and (mark == :unreadable or mark == :symbol(word[place]))
+  }
+}
+
+pub spec fn is_fit(marks: [Mark], fit: Fit) -> Bool {
+  passes_checks(fit.word)
+    and details.unpack(payload_of(fit.word)) == some(fit.details)
+    and matches_at(marks, fit.word, fit.start)
+}
+
 // Tries the run in every place. If one code fits in several, this returns the place that needs the
 // fewest repairs, and then the earliest.
 pub fn search(marks: [Mark]) -> Search {
   require marks.size != word_size
+  claim match result {
+    :nothing_fits => not is_within_limits(marks) or every fit: Fit { not is_fit(marks, fit) }
+    :one_fits(found) => is_within_limits(marks) and is_fit(marks, found) and every fit: Fit {
+      if is_fit(marks, fit) { fit.word == found.word }
+    }
+    :several_fit => is_within_limits(marks) and any a: Fit {
+      any b: Fit { is_fit(marks, a) and is_fit(marks, b) and a.word != b.word }
+    }
+  }
 
   if not is_within_limits(marks) { return :nothing_fits }
 
   var best: Fit? = none
   for start in 0..min(marks.size, word_size) + 1 {
+    invariant if best is some(found) { is_fit(marks, found) }
+    invariant every fit: Fit {
+      if is_fit(marks, fit) and fit.start < start { best is some(found) and found.word == fit.word }
+    }
+
     fit = fit_at(marks, start) else continue
     if best is some(earlier) {
       if earlier.word != fit.word { return :several_fit }
@@ -46,9 +76,13 @@ fn is_within_limits(marks: [Mark]) -> Bool {
 
 fn fit_at(marks: [Mark], start: Size) -> Fit? {
   require is_within_limits(marks), start <= min(marks.size, word_size)
+  claim if result is some(found) { is_fit(marks, found) and found.start == start }
+  claim every fit: Fit {
+    if is_fit(marks, fit) and fit.start == start { result == some(fit) }
+  }
 
   word = try repair.fill_in_unreadable(line_up(marks, start))
-  Fit { word, details: try details.unpack(reed_solomon.payload_of(word)), start }
+  Fit { word, details: try details.unpack(payload_of(word)), start }
 }
 
 fn places_to_fill(marks: [Mark], start: Size) -> Size {
@@ -61,6 +95,12 @@ fn places_to_fill(marks: [Mark], start: Size) -> Size {
 // characters that were left out there as unreadable.
 fn line_up(marks: [Mark], start: Size) -> List<Mark> {
   require start <= min(marks.size, word_size)
+  claim result.size == word_size
+  claim repair.unreadable_count(result)
+    <= repair.unreadable_count(marks) + max(word_size - marks.size, 0)
+  claim every word: Word {
+    repair.has_none_wrong(result, word) == matches_at(marks, word, start)
+  }
 
   if marks.size > word_size {
     return marks[..start] + marks[start + marks.size - word_size..]

@@ -63,3 +63,26 @@ pub spec fn wrong_characters(places: [Char], sticker: [u8]) -> Int {
 }
 
 pub spec fn question_marks(places: [Char]) -> Int { places.count(char => char == '?') }
+
+// Whether the places are this sticker with one run left out or added, and no other slip but
+// question marks. The run may be of any length.
+pub spec fn has_one_run(places: [Char], sticker: [u8]) -> Bool {
+  any start in 0..=16 { has_run_at(places, sticker, start) }
+}
+
+pub spec fn has_run_at(places: [Char], sticker: [u8], start: Int) -> Bool {
+  shift = places.size - 16
+  shift != 0 and 0 <= start <= min(places.size, 16) and every place in 0..16 {
+    start <= place < start - shift
+      or places.get(if place < start { place } else { place + shift }) is some(char)
+        and (char == '?' or are_alike(char, Char(character_at(sticker, place))))
+  }
+}
+
+// Whether a short or long code is within README.md's limits for repairing a run.
+pub spec fn is_within_run_limits(typed: [u8]) -> Bool {
+  places = places_in(typed)
+  13 <= places.size <= 20
+    and question_marks(places) + max(16 - places.size, 0) <= 3
+    and not may_be_two_slips(characters_in(typed))
+}
