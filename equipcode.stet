@@ -137,29 +137,37 @@ fn repair_run(marks: [Mark]) -> Repaired fails Refusal {
   }
 }
 
-// Walks along the sticker if the code is short, and along what was typed if it's long.
 fn list_run_repairs(marks: [Mark], word: Word, start: Size) -> List<Repair> {
   require marks.size <= runs.max_size, start <= min(marks.size, word_size)
+  claim result == run_repairs_before(marks, word, start, max(marks.size, word_size))
 
-  extra = max(marks.size - word_size, 0)
-  missing = max(word_size - marks.size, 0)
   var repairs = List<Repair>()
-  for at in 0..word_size + extra {
-    if start <= at < start + extra {
-      repairs.push(Repair { position: at + 1, damage: :extra, character: 0 })
-      continue
-    }
+  for at in 0..max(marks.size, word_size) {
+    invariant repairs == run_repairs_before(marks, word, start, at)
 
-    place = if at < start { at } else { at - extra }
-    character = alphabet.printed(word[place])
-    if start <= at < start + missing {
-      repairs.push(Repair { position: place + 1, damage: :left_out, character })
-    } else if marks[if at < start { at } else { at - missing }] is :unreadable {
-      repairs.push(Repair { position: place + 1, damage: :unreadable, character })
-    }
+    if run_repair_at(marks, word, start, at) is some(needed) { repairs.push(needed) }
   }
 
   repairs
+}
+
+// `at` counts along the sticker if the code is short, and along what was typed if it's long.
+fn run_repair_at(marks: [Mark], word: Word, start: Size, at: Size) -> Repair? {
+  require marks.size <= runs.max_size, start <= min(marks.size, word_size)
+  require at < max(marks.size, word_size)
+
+  extra = max(marks.size - word_size, 0)
+  missing = max(word_size - marks.size, 0)
+  if start <= at < start + extra {
+    return Repair { position: at + 1, damage: :extra, character: 0 }
+  }
+
+  (place, typed_at) = if at < start { (at, at) } else { (at - extra, at - missing) }
+  is_left_out = start <= at < start + missing
+  if not is_left_out and marks[typed_at] is not :unreadable { return none }
+
+  damage: Damage = if is_left_out { :left_out } else { :unreadable }
+  Repair { position: place + 1, damage, character: alphabet.printed(word[place]) }
 }
 
 fn print(word: Word) -> Code {

@@ -311,6 +311,23 @@ pub proof fn only_a_run_is_repaired(typed: [u8], reading: Reading) {
   if runs.search(marks_in(typed)) is :one_fits(fit) { fit_is_a_run(typed, fit) }
 }
 
+// Rule 9. Making the listed repairs to a short or long code gives just the code that's shown.
+// `only_a_run_is_repaired` says that it's never called exact.
+pub proof fn the_repairs_give_the_code(typed: [u8], repaired: Repaired) {
+  spec places = places_in(typed)
+
+  require places.size != 16, decode(typed) returns :repaired(found) and found == repaired
+
+  claim with_repairs(places, repaired.repairs) is some(mended)
+    and mended.size == 16
+    and every place in 0..16 { is_as_printed(mended, repaired.code.text, place) }
+
+  spec marks = marks_in(typed)
+  if runs.search(marks) is :one_fits(fit) {
+    repairs_mend_so_far(places, marks, fit.word, fit.start, max(places.size, 16))
+  }
+}
+
 // Rule 7. Every code is printed in the format that README.md describes.
 pub proof fn a_code_is_in_the_format(computer: Details) {
   require details.fits(computer)
@@ -334,5 +351,25 @@ spec fn details_in(reading: Reading) -> Details {
   match reading {
     :exact(computer) => computer
     :repaired(repaired) => repaired.details
+  }
+}
+
+// Makes the repairs in the order listed. It's none if one of them isn't as README.md describes.
+spec fn with_repairs(places: [Char], repairs: [Repair]) -> [Char]? {
+  last = repairs.last() else return places
+  earlier = repairs[..repairs.size - 1]
+  text = try with_repairs(places, earlier)
+
+  // An extra's position is among the characters typed, some of which may have gone by now.
+  removed = if last.damage is :extra { earlier.count(listed => listed.damage is :extra) } else { 0 }
+  at = last.position - 1 - removed
+  if not 0 <= at <= text.size { return none }
+
+  character = Char(last.character)
+  match last.damage {
+    :left_out => text[..at] + [character] + text[at..]
+    :extra if at < text.size and last.character == 0 => text[..at] + text[at + 1..]
+    :unreadable if text.get(at) == some('?') => text[..at] + [character] + text[at + 1..]
+    else => none
   }
 }

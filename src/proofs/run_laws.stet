@@ -35,3 +35,34 @@ proof fn fit_is_a_run(typed: [u8], fit: runs.Fit) {
   reed_solomon.payload_decides_checks(fit.word)
   run_matches_symbols(typed, print(fit.word), fit.word, fit.start)
 }
+
+spec fn run_repairs_before(marks: [Mark], word: Word, start: Size, end: Int) -> [Repair] {
+  if marks.size > runs.max_size or start > min(marks.size, word_size) { return [] }
+  if not 0 < end <= max(marks.size, word_size) { return [] }
+
+  earlier = run_repairs_before(marks, word, start, end - 1)
+  if run_repair_at(marks, word, start, end - 1) is some(last) { earlier + [last] } else { earlier }
+}
+
+// After the repairs before `end`, the text begins as the sticker does, and ends as it was typed.
+proof fn repairs_mend_so_far(places: [Char], marks: [Mark], word: Word, start: Size, end: Int) {
+  require marks.size == places.size, marks.size <= runs.max_size
+  require every i in 0..places.size { alphabet.mark_of(places[i]) == marks[i] }
+  require runs.matches_at(marks, word, start), 0 <= end <= max(marks.size, word_size)
+
+  spec repairs = run_repairs_before(marks, word, start, end)
+  spec removed = max(min(end - start, marks.size - word_size), 0)
+  spec inserted = max(min(end - start, word_size - marks.size), 0)
+  spec done = end - removed
+
+  claim repairs.count(listed => listed.damage is :extra) == removed
+  claim with_repairs(places, repairs) is some(text)
+    and text.size == places.size + inserted - removed
+    and (every i in 0..done { alphabet.mark_of(text[i]) == :symbol(word[i]) })
+    and every i in done..text.size { text[i] == places[i + removed - inserted] }
+
+  if end > 0 {
+    repairs_mend_so_far(places, marks, word, start, end - 1)
+    if done > 0 { symbol_reads_back(word[done - 1]) }
+  }
+}
