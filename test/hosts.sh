@@ -14,3 +14,5 @@ sh hosts/c/test_sticker.sh $out/sticker
 
 compile test_library
 $out/test_library
+
+compile measure_runs
