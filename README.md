@@ -2,7 +2,8 @@
 
 Turns a donated computer's batch, memory, disk and warranty month into a code such as
 `16X1 30J7 7MG2 3XRH`, for copying by hand or reading over the phone. Its check characters locate
-and repair a slip. It's a library for a program in C.
+and repair a slip, or a run of characters that was left out or added. It's a library for a program
+in C.
 
 ## Try it
 
@@ -18,6 +19,9 @@ Character 10 was wrong, and should be M.
 Could the sticker say 16X1 30J7 7MG2 3XRH? [y/N]
 y
 Batch 1042, 8192 MB of memory, 500 GB disk, warranty until 2028-06
+$ out/sticker read '16X1 3J7 7MG2 3XRH'
+Character 6 was left out, and should be 0.
+Could the sticker say 16X1 30J7 7MG2 3XRH? [y/N]
 ```
 
 ## Call it from C
@@ -79,6 +83,8 @@ Hyphens are ignored too, unless the code is one character short without them. Th
 as a wrong character if it's the only one, as in `16X1 3-J7 7MG2 3XRH`, or the only one besides the
 three that join the groups, as in `16X1-3-J7-7MG2-3XRH`.
 
+A code that comes to 16 characters is read like this:
+
 | Question marks | No wrong character | One wrong | Two wrong |
 |-|-|-|-|
 | None | Exact | Repaired | Refused |
@@ -86,9 +92,51 @@ three that join the groups, as in `16X1-3-J7-7MG2-3XRH`.
 | Four | Repaired | Refused | Refused |
 | More | Refused | Refused | Refused |
 
-A code that doesn't come to 16 characters is refused for its length, as when a space is typed in
-place of one. Three or more wrong characters can pass for another computer's code. Beside three
-question marks, that happens about once in 70 times, which is why repairs are to be confirmed.
+Three or more wrong characters can pass for another computer's code. Beside three question marks,
+that happens about once in 70 times, which is why repairs are to be confirmed.
+
+## A code that's short or long
+
+With 13 to 15 characters, one unbroken run is taken to have been left out. With 17 to 20, one is
+taken to be extra, and extras can be anything. The run can be anywhere, and spacing is never a hint
+of where. A space in place of a character is a character left out.
+
+Question marks are filled in too, but no wrong character is corrected. All the question marks typed,
+even extra ones, and the characters left out may come to three at most. So don't pad a short code
+with question marks: in the wrong place, they can give another computer's details.
+
+A code fits if such a run gives it, unless it's one that's never issued.
+
+| Codes that fit | Result |
+|-|-|
+| One | Repaired, to be confirmed |
+| More than one | Refused as `several_fit` |
+| None, or a limit is passed | Refused as `wrong_length` |
+
+14 characters with just two hyphens, or just two besides the three that join four groups of four,
+are refused for their length too, since those may be two wrong characters.
+
+| A repair's `damage` | Its `position` | Its `character` |
+|-|-|-|
+| `left_out`, `unreadable` or `wrong` | On the sticker, from 1 to 16 | The one that belongs there |
+| `extra` | Among the characters typed, from 1 to 20 | None, which is a zero byte |
+
+Repairs are listed from left to right. If the code fits with the run in several places, the one with
+the fewest repairs is taken, and then the earliest.
+
+**A run together with some other slip can't always be caught.** How often it passes for another
+computer's code depends on how many places are unknown. hosts/c/measure_runs.c measured this on
+random codes, where the other slip was a wrong character, a swapped pair or a second run.
+
+| Question marks, plus characters short of 16 | Passes for another computer's |
+|-|-|
+| None or one | 2 times in 4 million tries |
+| Two | About once in 90,000 |
+| Three | About once in 3,000, or once in 2,600 for a second run |
+
+If two runs bring the code back to 16 characters, it's read as any other code of 16. With one run
+and no other slip, more than one code fits about once in 4,000 times if three places are unknown,
+and hardly ever otherwise.
 
 ## What's proved
 
@@ -99,17 +147,25 @@ These hold for every computer and every input. The laws are in proved.stet, and 
 - Every code has the alphabet, layout and checks above, and any sticker that has them gives its
   details. So a change to the library can't alter what a printed sticker means and still be proved.
 - In a copy with 16 characters, one wrong character is corrected and question marks are filled in,
-  up to four repairs in all. The wrong one can be anything but a space. Nothing that's typed is ever
+  up to four repairs in all. The wrong one can be anything but a space. No 16 characters are ever
   repaired further than that.
-- Two wrong characters are refused, however many question marks there are. So a code with at most
-  two wrong characters never gives another computer's details.
+- In such a copy, two wrong characters are refused, however many question marks there are. That
+  includes hyphens, if all the groups are joined by hyphens or none are. So a copy with at most two
+  wrong characters never gives another computer's details.
+- A short or long code whose only slip besides question marks is one run never gives another
+  computer's details, however long the run is. Within the limits above, it gives its own, or it's
+  refused because more than one code fits. That's only said if two computers' codes do fit.
+- A short or long code is repaired only within those limits, and only to a code that fits. Making
+  the listed repairs to what was typed, in their order, gives just the code that's shown.
 - Case, spaces and the look-alikes never change the result. Nor do hyphens, unless the code has just
-  15 other characters.
-- A code is called exact when it's the code of the details returned, and only then. Otherwise the
-  repairs list just the places that differ, each with its position and the right character.
-- A code is refused for its length just when that isn't 16, and the length reported is right.
-  Otherwise it's refused for its question marks just when it has more than four. The table's other
-  refusals are for too many mistakes.
+  15 other characters, or 14 and the two hyphens described above.
+- A code is called exact when it's the code of the details returned, and only then. Otherwise, with
+  16 characters, the repairs list just the places that differ, each with its position and the right
+  character.
+- A short or long code is refused only for its length or because more than one code fits, and one
+  with 16 characters never is. The length reported is right. With 16, it's refused for its question
+  marks just when it has more than four. The other refusals in the table for 16 characters are for
+  too many mistakes.
 - Neither call panics or hangs.
 
 ## Where the proofs stop
@@ -119,9 +175,9 @@ These hold for every computer and every input. The laws are in proved.stet, and 
   for a reader to check, and an edit to either changes what's proved.
 - What UTF-8, a space and upper case are comes from Stet's standard library, which is trusted, as
   is the compiler.
-- Three or more wrong characters aren't promised to be caught. Nor is a code in which one character
-  is left out and another added, which can shift many places. A lone hyphen in a code that's one
-  character short counts as an added one.
+- Three or more wrong characters aren't promised to be caught. Nor is a run beside another slip, or
+  a code in which one character is left out and another added, which can shift many places. A lone
+  hyphen in a code that's one character short counts as an added one.
 - Running out of memory would abort the program. `decode` takes about 15 bytes for each byte that
   it's given, so a caller that reads from a file or a network should limit the size.
 
@@ -130,8 +186,11 @@ These hold for every computer and every input. The laws are in proved.stet, and 
 - That 29 fixed stickers, with every character in every place, keep their meaning. They were worked
   out apart from the library, and would catch a change made to both the code and its description.
 - When a code is refused as never issued.
+- That a run's repairs are listed from left to right, and that of several places for it, the one
+  with the fewest repairs and then the earliest is taken. These are compared with a plain model.
 - How many characters invalid UTF-8 counts as.
 - That 40 sample codes are refused when shifted, backward or with their first two groups swapped.
-- The C interface and the sticker program. test/hosts.sh runs both. It tries every one or two wrong
-  characters of one code through the built library, and checks that no memory leaks, that only a yes
-  confirms a repair and that lost output is reported.
+- The C interface and the sticker program. test/hosts.sh runs both. Through the built library, it
+  tries every one or two wrong characters of one code, every run of up to four left out of it, and
+  some runs added in every place. It checks that no memory leaks, that the kinds of repair and
+  refusal keep their numbers, that only a yes confirms a repair and that lost output is reported.

@@ -1,5 +1,5 @@
 // Turns a donated computer's details into a short code for copying by hand, and reads such a code
-// back, repairing a slip.
+// back, repairing a slip or a run of characters that was left out or added.
 
 part proved, src/proofs/laws, src/proofs/run_laws, src/proofs/stickers
 
