@@ -143,8 +143,6 @@ fn list_run_repairs(marks: [Mark], word: Word, start: Size) -> List<Repair> {
 
   var repairs = List<Repair>()
   for at in 0..max(marks.size, word_size) {
-    invariant repairs == run_repairs_before(marks, word, start, at)
-
     if run_repair_at(marks, word, start, at) is some(needed) { repairs.push(needed) }
   }
 

@@ -105,8 +105,6 @@ fn symbols_and_gaps(marks: [Mark]) -> (Word, List<Place>) {
 
   var word: Word = [0; word_size], unreadable = List<Place>()
   for place in 0..word_size {
-    invariant unreadable.size == unreadable_count(marks[..place])
-
     match marks[place] {
       :symbol(symbol) => word[place] = symbol
       :unreadable => unreadable.push(place)

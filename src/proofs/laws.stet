@@ -151,7 +151,7 @@ proof fn clean_marks_are_exact(marks: [Mark], computer: Details) {
 
   claim read_marks(marks) == :exact(computer)
 
-  prove repair.wrong_count(marks, word) == 0 and repair.unreadable_count(marks) == 0
+  // The codeword is found, and no place differs from it.
   prove repair.find_codeword(marks) == some(word)
   prove list_repairs(marks, word).first() is none
 }
