@@ -28,12 +28,9 @@
     got before runs were repaired.
 
 ## Other rules
-- A repair's position counts the sticker's characters from 1 to 16, or for an extra character those
-  typed, from 1 to 20. It doesn't count the spaces or hyphens between them.
+- A repair's position doesn't count the spaces or hyphens between characters.
 - Repairs are listed from left to right as they were typed, so positions can repeat or go down after
   extra characters.
-- If the same code fits with the run in several places, the one with the fewest repairs is reported,
-  and then the earliest.
 - The kinds of repair and of refusal keep their numbers in C. New ones go at the end.
 - Two characters that are swapped are two wrong characters, so the code is refused.
 - A code whose ninth and tenth characters are both 0, such as a row of zeros, is never issued. It's
