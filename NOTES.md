@@ -11,17 +11,17 @@
 ## Rules that must always hold
 1. A code that I copy correctly gives back exactly the details that it was made from.
 2. If I get any one character wrong, it's located and corrected.
-3. If I get any two characters wrong, and leave out or add none, the code is refused, with or without
-   question marks. I'm never shown another computer's details for it. A space in place of a
+3. If I get any two characters wrong, and leave out or add none, the code is refused, with or
+   without question marks. I'm never shown another computer's details for it. A space in place of a
    character is a character left out, not a wrong one.
 4. Case, spaces and the listed look-alike letters never change the result.
 5. A repaired code is always reported as repaired, with the position of each repair, and a code that
    needed none never is.
 6. Nothing that I type, and no details that the workshop enters, can crash the workshop program.
 7. A sticker that has been printed keeps its meaning in every later version.
-8. If my code comes out short or long, and my only slip besides question marks is one run left out or
-   added, I'm never shown another computer's details. Within README.md's limits, I get my own or I'm
-   told that more than one code fits.
+8. If my code comes out short or long, and my only slip besides question marks is one run left out
+   or added, I'm never shown another computer's details. Within README.md's limits, I get my own or
+   I'm told that more than one code fits.
 9. A short or long code is never called exact, and making the listed repairs to what I typed gives
    just the code that I'm shown.
 10. A code that comes to 16 characters is never searched for a run, so it gets the answer that it

@@ -1,5 +1,5 @@
-// Measures README.md's figures for how often a run beside another slip passes for another computer's
-// code. It takes two minutes, so the tests only compile it.
+// Measures README.md's figures for how often a run beside another slip passes for another
+// computer's code. It takes two minutes, so the tests only compile it.
 #include <stdio.h>
 #include <stdlib.h>
 #include <string.h>
