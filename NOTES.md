@@ -1,16 +1,19 @@
 # Notes
 
 ## Open questions
-- **Do extra question marks count toward the three that a long code may have?** They do, so
-  `16X1 30J7 7MG2 3XRH????` is refused for its length. If only those that are filled in counted, a
-  code with four unreadable places and a run could pass for another computer's, against rule 8.
-- **Should hyphens be taken for wrong characters in a code that's only partly hyphenated?** They
-  aren't, so `16X1-3--7 7MG2 3XRH` is repaired as two characters left out. Rule 3 covers hyphens
-  only where all of the groups are joined by them, or none are.
+- **Is punctuation in place of a character still a wrong character?** It's taken to be, since only
+  a space is let off rules 2 and 3. So it's ignored except where that would break them:
+  `16X1 3..7 7MG2 3XRH` is still refused, and `16?1 3.J7 7M?2 3X?H` is still repaired. The price is
+  that `16X1 30J7 7MG2 3XH.` is refused too, as its last two may be wrong. If punctuation were just
+  a space, `YWQ3 ?X.? EGM7 ACX3`, with two wrong, would give another computer's details.
+- **Which of rules 2 and 8 gives way when one text falls under both?** Rule 2 does, so it's refused.
+  `TV4V TEGF ?01? Y7Y.` is one computer's code with its last character wrong, and another's with one
+  left out and a closing full stop.
 
 ## Rules that must always hold
 1. A code that I copy correctly gives back exactly the details that it was made from.
-2. If I get any one character wrong, it's located and corrected.
+2. If I get any one character wrong, it's located and corrected, unless it's punctuation and that
+   could break rule 8.
 3. If I get any two characters wrong, and leave out or add none, the code is refused, with or
    without question marks. I'm never shown another computer's details for it. A space in place of a
    character is a character left out, not a wrong one.
@@ -26,9 +29,11 @@
    just the code that I'm shown.
 10. A code that comes to 16 characters is never searched for a run, so it gets the answer that it
     got before runs were repaired.
+11. If I copy all 16 characters correctly, the code is exact, however much punctuation I add and
+    wherever I put it. Punctuation means the five marks that README.md lists.
 
 ## Other rules
-- A repair's position doesn't count the spaces or hyphens between characters.
+- A repair's position doesn't count the spaces, hyphens or punctuation between characters.
 - Repairs are listed from left to right as they were typed, so positions can repeat or go down after
   extra characters.
 - The kinds of repair and of refusal keep their numbers in C. New ones go at the end.
