@@ -32,21 +32,26 @@ pub spec fn is_fit(marks: [Mark], fit: Fit) -> Bool {
     and matches_at(marks, fit.word, fit.start)
 }
 
-// Tries the run in every place. If one code fits in several, this returns the place that needs the
-// fewest repairs, and then the earliest.
+// Returns what fits, which is nothing if the marks are past the limits for repairing a run.
 pub fn search(marks: [Mark]) -> Search {
   require marks.size != word_size
+
+  if is_within_limits(marks) { try_every_start(marks) } else { :nothing_fits }
+}
+
+// Tries the run in every place. If one code fits in several, this returns the place that needs the
+// fewest repairs, and then the earliest.
+pub fn try_every_start(marks: [Mark]) -> Search {
+  require marks.size != word_size, count_unknown(marks) <= repair.max_repairs
   claim match result {
-    :nothing_fits => not is_within_limits(marks) or every fit: Fit { not is_fit(marks, fit) }
-    :one_fits(found) => is_within_limits(marks) and is_fit(marks, found) and every fit: Fit {
+    :nothing_fits => every fit: Fit { not is_fit(marks, fit) }
+    :one_fits(found) => is_fit(marks, found) and every fit: Fit {
       if is_fit(marks, fit) { fit.word == found.word }
     }
-    :several_fit => is_within_limits(marks) and any a: Fit {
+    :several_fit => any a: Fit {
       any b: Fit { is_fit(marks, a) and is_fit(marks, b) and a.word != b.word }
     }
   }
-
-  if not is_within_limits(marks) { return :nothing_fits }
 
   var best: Fit? = none
   for start in 0..min(marks.size, word_size) + 1 {
@@ -70,12 +75,15 @@ pub fn search(marks: [Mark]) -> Search {
 // Extra question marks count too. If the limit depended on where the run is, it could rule out the
 // right code and leave another as the only one that fits.
 fn is_within_limits(marks: [Mark]) -> Bool {
-  marks.size <= max_size
-    and marks.count(mark => mark is :unreadable) + max(word_size - marks.size, 0) <= max_unknown
+  marks.size <= max_size and count_unknown(marks) <= max_unknown
+}
+
+pub fn count_unknown(marks: [Mark]) -> Int {
+  marks.count(mark => mark is :unreadable) + max(word_size - marks.size, 0)
 }
 
 fn fit_at(marks: [Mark], start: Size) -> Fit? {
-  require is_within_limits(marks), start <= min(marks.size, word_size)
+  require count_unknown(marks) <= repair.max_repairs, start <= min(marks.size, word_size)
   claim if result is some(found) { is_fit(marks, found) and found.start == start }
   claim every fit: Fit {
     if is_fit(marks, fit) and fit.start == start { result == some(fit) }

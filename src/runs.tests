@@ -42,6 +42,11 @@ test "two codes that fit aren't chosen between" {
   expect search(marks("0D3260J785A9E")) == :several_fit
 }
 
+test "what fits can still be found with four places unknown" {
+  expect try_every_start(marks("1?X13J77M?23X?H")) is :one_fits(fit) and fit.start == 5
+  expect try_every_start(marks("Y?EQXEJ?C1?MVCT")) == :several_fit
+}
+
 test "a code that's never issued doesn't fit" {
   expect search(marks(each("16X130J7007KCEF", "16X130J7007KCEFN#"))) == :nothing_fits
 }
