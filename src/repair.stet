@@ -91,6 +91,16 @@ pub fn fill_in_unreadable(marks: [Mark]) -> Word? {
   if count_wrong(marks, candidate) == 0 and is_codeword(candidate) { candidate } else { none }
 }
 
+// Returns the codeword that `marks` show with just these two places wrong, if there is one. That's
+// too many to repair, as other places may give other codewords.
+pub fn correct_two(marks: [Mark], first: Place, second: Place) -> Word? {
+  require marks.size == word_size, marks.count(mark => mark is :unreadable) < max_repairs
+
+  (word, unreadable) = symbols_and_gaps(marks)
+  candidate = fill_in(word, [first, second] + unreadable)
+  if count_wrong(marks, candidate) == 2 and is_codeword(candidate) { candidate } else { none }
+}
+
 // Returns the symbols that were typed, with 0 in the other places, and the unreadable places.
 fn symbols_and_gaps(marks: [Mark]) -> (Word, List<Place>) {
   require marks.size == word_size

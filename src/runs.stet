@@ -82,7 +82,7 @@ pub fn count_unknown(marks: [Mark]) -> Int {
   marks.count(mark => mark is :unreadable) + max(word_size - marks.size, 0)
 }
 
-fn fit_at(marks: [Mark], start: Size) -> Fit? {
+pub fn fit_at(marks: [Mark], start: Size) -> Fit? {
   require count_unknown(marks) <= repair.max_repairs, start <= min(marks.size, word_size)
   claim if result is some(found) { is_fit(marks, found) and found.start == start }
   claim every fit: Fit {
