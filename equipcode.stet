@@ -8,6 +8,7 @@ must not panic
 
 import ./src/alphabet { Mark }
 import ./src/details { BadDetail, Details }
+import ./src/punctuation
 import ./src/reed_solomon { Word, word_size }
 import ./src/repair
 import ./src/runs
@@ -28,7 +29,7 @@ export const code_size = word_size + word_size / group_size
 pub data Code { text: [u8; code_size] }
 
 // Which character of the sticker, from 1 to 16, or which of those typed, from 1 to 20, if it's
-// extra. Spaces and hyphens between characters aren't counted.
+// extra. Spaces, hyphens and punctuation between characters aren't counted.
 pub type Position = Int where 1 <= it <= runs.max_size
 
 // Why a character was repaired. C knows these by their numbers, so a new one goes at the end.
@@ -75,12 +76,21 @@ export fn decode(typed: [u8]) -> Reading fails Refusal {
 
   places = separators.remove(characters_of(typed))
   marks = marks_of(places.characters)
-  if marks.size == word_size { return read_marks(marks) }
+  counted = places.punctuated.map(whole => punctuation.Counted {
+    marks: marks_of(whole.characters),
+    at: whole.at,
+  })
+
+  if marks.size == word_size {
+    // Both can come to 16 only if a hyphen takes up a place.
+    rival = counted else return read_marks(marks)
+    return read_marks(punctuation.choose(marks, rival) else fail :too_many_mistakes)
+  }
 
   // Two wrong characters are never repaired, even if they look like a run that was left out.
   if places.may_hide_two_slips { fail :wrong_length(marks.size) }
 
-  :repaired(repair_run(marks))
+  :repaired(repair_run(marks, counted))
 }
 
 fn characters_of(typed: [u8]) -> List<Char> {
@@ -124,10 +134,11 @@ fn list_repairs(marks: [Mark], word: Word) -> List<Repair> {
   repairs
 }
 
-fn repair_run(marks: [Mark]) -> Repaired fails Refusal {
+fn repair_run(marks: [Mark], counted: punctuation.Counted?) -> Repaired fails Refusal {
   require marks.size != word_size
 
-  match runs.search(marks) {
+  found = if counted is some(whole) { punctuation.search(marks, whole) } else { runs.search(marks) }
+  match found {
     :nothing_fits => fail :wrong_length(marks.size)
     :several_fit => fail :several_fit
     :one_fits(fit) => {

@@ -378,3 +378,76 @@ test "a short or long code gets the model's answer" (
 }
 
 test "so does one that two codes fit" { expect_as_modeled("0D3260J785A9E") }
+
+const ignored_marks: List<Char> = [',', '.', '/', '–', '—']
+
+test "punctuation between the groups isn't a repair" {
+  gap = each(", ", ".", "/", " – ", "—")
+  expect decode("16X1{gap}30J7{gap}7MG2{gap}3XRH") == :exact(laptop)
+}
+
+test "nor is punctuation anywhere else" {
+  expect decode("16X1 30J7 7MG2 3XRH.") == :exact(laptop)
+  expect decode("...l6x1-3oj7/7m,g2 3xrh...") == :exact(laptop)
+  expect decode("1,6,X,1,3,0,J,7,7,M,G,2,3,X,R,H") == :exact(laptop)
+}
+
+test "slips and runs are repaired beside punctuation, which positions don't count" {
+  expect decode("16?1, 30J7, 7NG2, 3XRH.") == laptop_with([filled(3, 'X'), corrected(10, 'M')])
+  expect decode("16X1, 3#J7, 7MG2, 3XRH") == laptop_with([corrected(6, '0')])
+  expect decode("16X1, 3J7, 7MG2, 3XRH") == laptop_with([left_out(6, '0')])
+  expect decode("16X1 3J7 7MG2 3XRH.") == laptop_with([left_out(6, '0')])
+  expect decode("16X1/30J7/77MG2/3XRH") == laptop_with([extra(8)])
+  expect decode("S/N 16X1 30J7 7MG2 3XRH") == laptop_with([extra(1), extra(2)])
+}
+
+test "refusals don't count punctuation either" {
+  expect decode("16X1, 30J7, 7NG2, 3XRA") fails :too_many_mistakes
+  expect decode("16X1, 30J7, 3XRH.") fails :wrong_length(12)
+  expect decode("...") fails :wrong_length(0)
+  expect decode("16X1:30J7:7MG2:3XRH") fails :wrong_length(19)
+}
+
+test "hyphens are read beside punctuation as they are without it" {
+  typed = each("16X1 3-J7 7MG2 3XRH.", "16X1–3-J7–7MG2–3XRH", ".16X1-3-J7-7MG2-3XRH")
+  expect decode(typed) == laptop_with([corrected(6, '0')])
+  expect decode(each("16X1, 3--7, 7MG2, 3XRH", "16X1-3--7-7MG2-3XRH.")) fails :wrong_length(14)
+}
+
+test "punctuation in place of a character is located, even beside three question marks" {
+  mark = each(ignored_marks)
+  expect decode("16X1 30J7 {mark}MG2 3XRH") == laptop_with([left_out(9, '7')])
+  expect decode("16?1 3{mark}J7 7M?2 3X?H")
+    == laptop_with([filled(3, 'X'), left_out(6, '0'), filled(11, 'G'), filled(15, 'R')])
+}
+
+test "a lone hyphen doesn't take its place" {
+  expect decode("16X130J7-7MG23.RH") == laptop_with([corrected(14, 'X')])
+}
+
+test "two wrong characters are refused even if they're punctuation" {
+  gap = each("", "-")
+  (mark, other) = (each(ignored_marks), each('/', '-', '#', 'A'))
+  for first in 0..16 {
+    for second in 0..16 {
+      if first == second { continue }
+
+      var typed = mistyped(first, mark, gap).char_list()
+      typed[second + second / 4 * gap.size] = other
+      expect decode(typed.map(char => "{char}").join("")) fails :wrong_length(_)
+    }
+  }
+}
+
+// The stickers are 0WQ3 VXG9 EGM7 ACX3 and EJVX N842 JAJT GRQJ.
+test "that includes two that would fit another computer's code as a run" {
+  typed = each("YWQ3 ?X.? EGM7 ACX3", "PJVX N84? J?JT GRQ.")
+  expect decode(typed.replace(".", "")) is :repaired(_)
+  expect decode(typed) fails :wrong_length(15)
+}
+
+// Each is also another computer's code with its last character wrong.
+test "a closing full stop doesn't make a short code another computer's" {
+  expect decode("TV4V TEGF ?01? Y7Y.") fails :several_fit
+  expect decode("Y?EQ XEJ? C1?M VCT.") fails :wrong_length(15)
+}

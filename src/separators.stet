@@ -1,5 +1,6 @@
-// Tells the characters that take up a place in a code from the spaces and hyphens around them.
-import ./reed_solomon { word_size }
+// Tells the characters that take up a place in a code from the spaces, hyphens and punctuation
+// around them.
+import ./reed_solomon { Place, word_size }
 import ./typed_text { may_be_two_slips, places_among, without_separators, without_spaces }
 
 // The size of a code whose four groups are joined by hyphens.
@@ -9,7 +10,11 @@ pub data Places {
   characters: List<Char>,
   // There are 14, and two hyphens that may be wrong characters, as in "16X1 3--7 7MG2 3XRH".
   may_hide_two_slips: Bool,
+  punctuated: Punctuated?,
 }
+
+// A code that comes to 16 characters if its punctuation is counted, and the place of the first.
+pub data Punctuated { characters: List<Char>, at: Place } where characters.size == word_size
 
 // Returns the characters that take up a place.
 //
@@ -19,24 +24,41 @@ pub fn remove(typed: [Char]) -> Places {
   claim result.characters == places_among(typed)
   claim result.may_hide_two_slips == may_be_two_slips(typed)
 
-  // A very long text is read just once, and `written` keeps only enough to show that it's too long.
+  // A very long text is read just once, and all but `others` keep only enough to show that it's too
+  // long. `written` has all but the spaces.
   var others = List<Char>(), written = List<Char>()
+  var with_hyphens = List<Char>(), with_punctuation = List<Char>()
   for at, char in typed {
     invariant others == without_separators(typed[..at])
     invariant written.size == min(without_spaces(typed[..at]).size, hyphenated_size + 1)
     invariant if written.size <= hyphenated_size { written == without_spaces(typed[..at]) }
 
     if char.is_space() { continue }
-    if char != '-' { others.push(char) }
+
+    if char != '-' and not is_punctuation(char) { others.push(char) }
     if written.size <= hyphenated_size { written.push(char) }
+    if with_hyphens.size <= hyphenated_size and not is_punctuation(char) { with_hyphens.push(char) }
+    if with_punctuation.size <= word_size and char != '-' { with_punctuation.push(char) }
   }
 
-  with_slips = join_groups(written)
+  with_slips = join_groups(with_hyphens)
   slips = if with_slips.size == word_size { word_size - others.size } else { 0 }
+  counted = if with_punctuation.size == word_size { with_punctuation } else { join_groups(written) }
   Places {
     characters: if slips == 1 { with_slips } else { others },
     may_hide_two_slips: slips == 2,
+    punctuated: as_punctuated(counted),
   }
+}
+
+// The last two are the en dash and the em dash.
+fn is_punctuation(char: Char) -> Bool { char is ',' | '.' | '/' | '\u{2013}' | '\u{2014}' }
+
+fn as_punctuated(take characters: List<Char>) -> Punctuated? {
+  if characters.size != word_size { return none }
+
+  at = try characters.find_where(is_punctuation)
+  Punctuated { characters, at }
 }
 
 // Takes the three hyphens out of "16X1-30J7-7MG2-3XRH", and leaves any other layout as it is.

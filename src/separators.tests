@@ -38,3 +38,16 @@ test "a hyphen after a whole layout is still counted" {
   expect not hides_two(each("16X1 3--7 7MG2 3XRH-", "16X1-3--7-7MG2-3XRH-"))
   expect places("16X1-3-J7-7MG2-3XRH-") == "16X13J77MG23XRH"
 }
+
+test "punctuation takes up no place, and other signs do" {
+  expect places(",7.A/Y–—") == "7AY"
+  expect places("#:;\\\u{2012}\u{2015}\u{2212}…") == "#:;\\\u{2012}\u{2015}\u{2212}…"
+}
+
+fn punctuation_at(typed: Str) -> Place? { remove(typed.char_list()).punctuated?.at }
+
+test "punctuation may be a slip only if the code comes to 16 with all of it" {
+  typed = each("16X1 3.J7 7MG2 3XRH", "16X1-3,/7-7MG2 3XRH", "16X1-3—-7-7MG2-3XRH")
+  expect punctuation_at(typed) == some(5)
+  expect punctuation_at(each("16X1 30J7 7MG2 3XRH", "16X1 3.J7 7MG2 3XRH.", "16X1 3.J7")) is none
+}
