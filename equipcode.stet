@@ -96,7 +96,8 @@ export fn decode(typed: [u8]) -> Reading fails Refusal {
 fn characters_of(typed: [u8]) -> List<Char> {
   claim result == characters_in(typed)
 
-  typed.utf8_lossy().char_list()
+  // Valid text needn't be copied first.
+  if typed.utf8() is some(text) { text.char_list() } else { typed.utf8_lossy().char_list() }
 }
 
 fn marks_of(places: [Char]) -> List<Mark> {

@@ -26,8 +26,8 @@ pub fn remove(typed: [Char]) -> Places {
 
   // A very long text is read just once, and all but `others` keep only enough to show that it's too
   // long. `written` has all but the spaces.
-  var others = List<Char>(), written = List<Char>()
-  var with_hyphens = List<Char>(), with_punctuation = List<Char>()
+  var others = room_for_code(), written = room_for_code()
+  var with_hyphens = room_for_code(), with_punctuation = room_for_code()
   for at, char in typed {
     invariant others == without_separators(typed[..at])
     invariant written.size == min(without_spaces(typed[..at]).size, hyphenated_size + 1)
@@ -49,6 +49,12 @@ pub fn remove(typed: [Char]) -> Places {
     may_hide_two_slips: slips == 2,
     punctuated: as_punctuated(counted),
   }
+}
+
+fn room_for_code() -> List<Char> {
+  var characters = List<Char>()
+  characters.reserve(hyphenated_size + 1)
+  characters
 }
 
 // The last two are the en dash and the em dash.
