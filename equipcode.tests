@@ -451,3 +451,16 @@ test "a closing full stop doesn't make a short code another computer's" {
   expect decode("TV4V TEGF ?01? Y7Y.") fails :several_fit
   expect decode("Y?EQ XEJ? C1?M VCT.") fails :wrong_length(15)
 }
+
+type Gap = Int where 0 <= it <= 19
+type MarkIndex = Int where 0 <= it < 5
+
+test "a right copy is exact with any punctuation anywhere" (
+  batch: Batch,
+  added: List<(Gap, MarkIndex)>,
+) {
+  original = Details { ..laptop, batch }
+  var typed = encode(original).as_text().char_list()
+  for (gap, mark) in added { typed.insert(gap, ignored_marks[mark]) }
+  expect decode(typed.map(char => "{char}").join("")) == :exact(original)
+}

@@ -219,6 +219,19 @@ static void check_odd_input(void) {
 
   huge[size / 2] = ' ';
   expect_laptop_repaired(decode(huge, size), 1, "a short code in 10 MB of spaces");
+
+  static const char punctuation[] = ",./–— ";
+  for (size_t i = 0; i < size; i++) huge[i] = punctuation[i % strlen(punctuation)];
+  result = decode(huge, size);
+  expect(result.kind == equipcode_ReadingOrRefusal_failed &&
+         result.failed.kind == equipcode_Refusal_wrong_length && result.failed.wrong_length == 0,
+         "refused", "10 MB of punctuation");
+
+  for (int i = 0; i < PLACES; i++) huge[size / PLACES * i] = laptop_code[i];
+  result = decode(huge, size);
+  expect(result.kind == equipcode_ReadingOrRefusal_ok &&
+         result.ok.kind == equipcode_Reading_exact && is_laptop(&result.ok.exact),
+         "exact", "a code spread through 10 MB of punctuation");
   free(huge);
 
   equipcode_Details absurd = laptop;

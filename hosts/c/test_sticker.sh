@@ -52,10 +52,13 @@ check 2 "$usage" make 99999999999999999999 8192 500 2028 6
 
 laptop='Batch 1042, 8192 MB of memory, 500 GB disk, warranty until 2028-06'
 check 0 "$laptop" read 'l6xi 3oj7 7mgz 3xrh'
+check 0 "$laptop" read '16X1, 30J7 – 7MG2—3X/RH.'
 
 again="Ask for the code again, with a ? just where a character can't be read."
 check 1 "A code has 16 characters, and this has 4. $again" read 16X1
 check 1 "A code has 16 characters, and this has 12. $again" read '16X1 30J7 3XRH'
+check 1 "A code has 16 characters, and this has 12. $again" read '16X1, 30J7, 3XRH.'
+check 1 "A code has 16 characters, and this has 14. $again" read '16X1 3..7 7MG2 3XRH'
 check 1 "A code has 16 characters, and this has 14. $again" read '16X1 3--7 7MG2 3XRH'
 check 1 'More than one code fits. Ask for the code again.' read '0D32 60J7 85A9 E'
 check 1 'No more than four characters can be unreadable.' read '16X1 ???? ?MG2 3XRH'
@@ -109,5 +112,6 @@ The repairs weren't confirmed. Ask for the code again." read "$1"
 
 check_repairs '16X1 3J7 7MG2 3XRH' 'Character 6 was left out, and should be 0.'
 check_repairs '16X1 30J7 77MG2 3XRH' 'Character 8 of what was typed is extra.'
+check_repairs '16X1/30J7/77MG2/3XRH' 'Character 8 of what was typed is extra.'
 check_repairs '16X1 30J7 7M??2 3XRH' 'Character 11 of what was typed is extra.
 Character 11 was unreadable, and should be G.'
