@@ -1,7 +1,7 @@
 // Turns a donated computer's details into a short code for copying by hand, and reads such a code
 // back, repairing a slip or a run of characters that was left out or added.
 
-part proved, src/proofs/laws, src/proofs/run_laws, src/proofs/stickers
+part proved, src/proofs/laws, src/proofs/punctuation_laws, src/proofs/run_laws, src/proofs/stickers
 
 // Rule 6 in NOTES.md. A panic would abort the C program.
 must not panic
@@ -16,8 +16,9 @@ import ./src/separators
 import ./src/sticker_format { character_at, is_sticker_for }
 import ./src/typed_text {
   are_alike, characters_in, has_one_run, has_run_at, is_within_run_limits, is_as_printed,
-  may_be_two_slips, places_among, places_in, question_marks, without_separators, without_spaces,
-  wrong_characters,
+  is_hyphenated, is_padded, is_punctuation, keeping_hyphens, keeping_punctuation, may_be_two_slips,
+  places_among, places_in, punctuated_places, question_marks, without_joins, without_punctuation,
+  without_separators, without_spaces, wrong_characters,
 }
 
 const group_size = 4
@@ -76,11 +77,7 @@ export fn decode(typed: [u8]) -> Reading fails Refusal {
 
   places = separators.remove(characters_of(typed))
   marks = marks_of(places.characters)
-  counted = places.punctuated.map(whole => punctuation.Counted {
-    marks: marks_of(whole.characters),
-    at: whole.at,
-  })
-
+  counted = counted_of(places)
   if marks.size == word_size {
     // Both can come to 16 only if a hyphen takes up a place.
     rival = counted else return read_marks(marks)
@@ -107,8 +104,17 @@ fn marks_of(places: [Char]) -> List<Mark> {
   places.map(char => alphabet.mark_of(char))
 }
 
+fn counted_of(places: separators.Places) -> punctuation.Counted? {
+  whole = try places.punctuated
+  punctuation.Counted { marks: marks_of(whole.characters), at: whole.at }
+}
+
 fn read_marks(marks: [Mark]) -> Reading fails Refusal {
   require marks.size == word_size
+  claim (fails :too_many_unreadable) == (repair.unreadable_count(marks) > 4)
+  claim if succeeds and result is :exact(_) {
+    repair.find_codeword(marks) is some(found) and repair.has_none_wrong(marks, found)
+  }
 
   if marks.count(mark => mark is :unreadable) > repair.max_repairs { fail :too_many_unreadable }
 
@@ -137,6 +143,9 @@ fn list_repairs(marks: [Mark], word: Word) -> List<Repair> {
 
 fn repair_run(marks: [Mark], counted: punctuation.Counted?) -> Repaired fails Refusal {
   require marks.size != word_size
+  claim if fails refusal {
+    refusal == :wrong_length(marks.size) or refusal == :several_fit
+  }
 
   found = if counted is some(whole) { punctuation.search(marks, whole) } else { runs.search(marks) }
   match found {

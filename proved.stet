@@ -3,6 +3,9 @@
 //
 // They count characters by src/typed_text.stet and describe a sticker by src/sticker_format.stet,
 // which share no code with the library. Only the steps below a law's claims name its helpers.
+//
+// A code with 16 places is padded only if it has 15 characters, a hyphen and one mark of
+// punctuation. The laws about punctuation cover that.
 part of equipcode
 
 // Rule 1. The text of a code, up to its zero byte, gives back its details.
@@ -13,6 +16,8 @@ pub proof fn a_code_reads_back(computer: Details) {
 
   word = reed_solomon.add_checks(details.pack(computer))
   printed_code_reads_back(encode(computer), word)
+  padding_needs_a_wrong_hyphen(encode(computer).text[..19])
+  prove repair.wrong_count(marks_in(encode(computer).text[..19]), word) == 0
   clean_marks_are_exact(marks_in(encode(computer).text[..19]), computer)
 }
 
@@ -21,7 +26,7 @@ pub proof fn a_code_reads_back(computer: Details) {
 pub proof fn a_slip_is_repaired(computer: Details, typed: [u8]) {
   spec places = places_in(typed)
 
-  require details.fits(computer), places.size == 16
+  require details.fits(computer), places.size == 16, not is_padded(characters_in(typed))
 
   spec wrong = wrong_characters(places, encode(computer).text)
 
@@ -44,22 +49,26 @@ pub proof fn any_character_can_be_the_slip(computer: Details, typed: [u8]) {
 
   require details.fits(computer), written.size == 16
   require wrong_characters(written, encode(computer).text) == 1, question_marks(written) <= 3
+  require if written.any(char => is_punctuation(char)) { no_other_fits(places_in(typed), computer) }
 
   claim decode(typed) is :repaired(repaired) and repaired.details == computer
 
-  hyphens_are_wrong(written, encode(computer), reed_solomon.add_checks(details.pack(computer)), 16)
-  separators_are_spaces_and_hyphens(characters_in(typed))
-
-  // There's at most one hyphen, so it takes up a place.
-  prove places_in(typed) == written
-  a_slip_is_repaired(computer, typed)
+  whole_layout_is_counted(characters_in(typed))
+  if is_padded(characters_in(typed)) {
+    a_punctuation_slip_is_repaired(computer, typed)
+  } else {
+    // There's at most one hyphen, so it takes up a place.
+    separators_are_wrong(written, computer, 16)
+    prove places_in(typed) == written
+    a_slip_is_repaired(computer, typed)
+  }
 }
 
 // Rule 3. Any two wrong characters are refused, however many question marks there are.
 pub proof fn two_slips_are_refused(computer: Details, typed: [u8]) {
   spec places = places_in(typed)
 
-  require details.fits(computer), places.size == 16
+  require details.fits(computer), places.size == 16, not is_padded(characters_in(typed))
   require wrong_characters(places, encode(computer).text) == 2
 
   claim decode(typed) fails _
@@ -76,10 +85,7 @@ pub proof fn any_two_characters_are_refused(computer: Details, typed: [u8]) {
 
   claim decode(typed) fails _
 
-  // Two hyphens are refused for the code's length, and one takes up a place.
-  hyphens_are_wrong(written, encode(computer), reed_solomon.add_checks(details.pack(computer)), 16)
-  separators_are_spaces_and_hyphens(characters_in(typed))
-  if places_in(typed).size == 16 { two_slips_are_refused(computer, typed) }
+  whole_layout_is_refused(computer, typed)
 }
 
 // Rule 3 where hyphens join the four groups.
@@ -95,17 +101,14 @@ pub proof fn two_slips_among_hyphens_are_refused(computer: Details, typed: [u8])
 
   claim decode(typed) fails _
 
-  hyphens_are_wrong(groups, encode(computer), reed_solomon.add_checks(details.pack(computer)), 16)
-  separators_are_spaces_and_hyphens(characters_in(typed))
-  joining_hyphens_are_dropped(written)
-  if places_in(typed).size == 16 { two_slips_are_refused(computer, typed) }
+  whole_layout_is_refused(computer, typed)
 }
 
 // The harm behind rules 2 and 3: a slip or two never gives another computer's details.
 pub proof fn never_another_computer(computer: Details, typed: [u8]) {
   spec places = places_in(typed)
 
-  require details.fits(computer), places.size == 16
+  require details.fits(computer), places.size == 16, not is_padded(characters_in(typed))
   require wrong_characters(places, encode(computer).text) <= 2
 
   claim if decode(typed) returns reading { details_in(reading) == computer }
@@ -113,7 +116,8 @@ pub proof fn never_another_computer(computer: Details, typed: [u8]) {
   compare_as_symbols(typed, computer)
 }
 
-// Rules 1 and 5. A copy with nothing wrong or unreadable is exact, however it's spaced or spelled.
+// Rules 1, 5 and 11. A copy with nothing wrong or unreadable is exact, however it's spaced,
+// punctuated or spelled.
 pub proof fn a_right_copy_is_exact(computer: Details, typed: [u8]) {
   spec places = places_in(typed)
 
@@ -121,6 +125,8 @@ pub proof fn a_right_copy_is_exact(computer: Details, typed: [u8]) {
   require wrong_characters(places, encode(computer).text) == 0, question_marks(places) == 0
 
   claim decode(typed) == :exact(computer)
+
+  padding_needs_a_wrong_hyphen(typed)
 
   // No mark differs from its symbol, so there's nothing to repair.
   compare_as_symbols(typed, computer)
@@ -143,13 +149,15 @@ pub proof fn case_and_look_alikes_are_ignored(a: [u8], b: [u8]) {
 }
 
 // Rule 4. Nor does a space, wherever it's put, or a hyphen unless the code is one character short
-// or its hyphens may be two slips.
+// or its hyphens or punctuation may be slips.
 pub proof fn spaces_are_ignored(spaced: [u8], plain: [u8], at: Size) {
   spec characters = characters_in(spaced)
 
   spec hyphens_matter = without_separators(characters).size == 15
     or may_be_two_slips(characters)
     or may_be_two_slips(characters_in(plain))
+    or keeping_punctuation(characters).size != 16
+      and (is_padded(characters) or is_padded(characters_in(plain)))
 
   require characters.get(at) is some(extra)
     and (extra.is_space() or extra == '-' and not hyphens_matter)
@@ -171,6 +179,7 @@ pub proof fn exact_means_unchanged(typed: [u8], computer: Details) {
   claim places.size == 16
   claim every place in 0..16 { is_as_printed(places, encode(computer).text, place) }
 
+  padded_is_never_exact(typed)
   reading_is_of_a_codeword(typed)
 }
 
@@ -180,7 +189,8 @@ pub proof fn repairs_are_all_reported(typed: [u8], repaired: Repaired) {
   spec places = places_in(typed)
   spec repairs = repaired.repairs
 
-  require places.size == 16, decode(typed) returns :repaired(found) and found == repaired
+  require places.size == 16, not is_padded(characters_in(typed))
+  require decode(typed) returns :repaired(found) and found == repaired
 
   claim repaired.code == encode(repaired.details) and not repairs.is_empty()
   claim every place in 0..16 {
@@ -205,7 +215,8 @@ pub proof fn repairs_are_all_reported(typed: [u8], repaired: Repaired) {
 pub proof fn no_repair_goes_further(typed: [u8], reading: Reading) {
   spec places = places_in(typed)
 
-  require places.size == 16, decode(typed) returns found and found == reading
+  require places.size == 16, not is_padded(characters_in(typed))
+  require decode(typed) returns found and found == reading
 
   claim details.fits(details_in(reading))
   claim wrong_characters(places, encode(details_in(reading)).text) <= 1
@@ -213,7 +224,7 @@ pub proof fn no_repair_goes_further(typed: [u8], reading: Reading) {
 
   reading_is_of_a_codeword(typed)
   if repair.find_codeword(marks_in(typed)) is some(word) {
-    characters_match_symbols(typed, print(word), word)
+    characters_match_symbols(places, marks_in(typed), print(word), word)
   }
 }
 
@@ -230,6 +241,9 @@ pub proof fn a_refusal_says_why(typed: [u8]) {
   claim if decode(typed) fails :wrong_length(size) { size == places.size }
   claim (decode(typed) fails :too_many_unreadable)
     == (places.size == 16 and question_marks(places) > 4)
+
+  decode_in_steps(typed)
+  question_marks_are_kept(characters_in(typed))
 }
 
 // Two wrong characters, or one beside four question marks, are called too many mistakes.
@@ -237,6 +251,7 @@ pub proof fn too_many_mistakes_are_named(computer: Details, typed: [u8]) {
   spec places = places_in(typed)
 
   require details.fits(computer), places.size == 16, question_marks(places) <= 4
+  require not is_padded(characters_in(typed))
 
   spec wrong = wrong_characters(places, encode(computer).text)
 
@@ -260,11 +275,14 @@ pub proof fn a_run_never_gives_another_computer(computer: Details, typed: [u8]) 
 // Rule 8. Within the limits, it's repaired or else refused because more than one code fits.
 pub proof fn a_run_is_repaired(computer: Details, typed: [u8]) {
   require details.fits(computer), has_one_run(places_in(typed), encode(computer).text)
-  require is_within_run_limits(typed)
+  require is_within_run_limits(typed), not punctuation_may_be_slips(typed, 2)
 
   claim (decode(typed) fails :several_fit)
     or decode(typed) is :repaired(repaired) and repaired.details == computer
 
+  decode_in_steps(typed)
+  near_words_are_slips(typed)
+  if counted_in(typed) is some(counted) { prove not punctuation.has_two_wrong(counted.marks) }
   own_code_fits(typed, marks_in(typed), computer)
 }
 
@@ -297,18 +315,22 @@ pub proof fn several_fit_only_if_they_do(typed: [u8]) {
 }
 
 // The harm behind a run that's repaired too freely. Whatever short or long code is typed, it's
-// repaired only within the limits, and only to a code that it fits with no wrong character.
+// repaired only within the limits, and only to a code that it fits with no wrong character. One
+// more question mark is allowed beside punctuation in place of a character.
 pub proof fn only_a_run_is_repaired(typed: [u8], reading: Reading) {
   spec places = places_in(typed)
 
   require places.size != 16, decode(typed) returns found and found == reading
 
   claim is_within_run_limits(typed)
+    or places.size == 15 and question_marks(places) == 3 and punctuation_may_be_slips(typed, 1)
   claim reading is :repaired(repaired)
     and repaired.code == encode(repaired.details)
     and has_one_run(places, repaired.code.text)
 
-  if runs.search(marks_in(typed)) is :one_fits(fit) { fit_is_a_run(typed, fit) }
+  near_words_are_slips(typed)
+  fit_in_place_is_a_slip(typed)
+  if search_in(typed) is :one_fits(fit) { fit_is_a_run(typed, fit) }
 }
 
 // Rule 9. Making the listed repairs to a short or long code gives just the code that's shown.
@@ -323,9 +345,78 @@ pub proof fn the_repairs_give_the_code(typed: [u8], repaired: Repaired) {
     and every place in 0..16 { is_as_printed(mended, repaired.code.text, place) }
 
   spec marks = marks_in(typed)
-  if runs.search(marks) is :one_fits(fit) {
+  if search_in(typed) is :one_fits(fit) {
     repairs_mend_so_far(places, marks, fit.word, fit.start, max(places.size, 16))
   }
+}
+
+// Punctuation never changes the result, unless it may be one of at most two wrong characters.
+pub proof fn punctuation_is_ignored(typed: [u8], plain: [u8]) {
+  require characters_in(plain) == without_punctuation(characters_in(typed))
+  require not punctuation_may_be_slips(typed, 1), not punctuation_may_be_slips(typed, 2)
+
+  claim if decode(plain) returns reading { decode(typed) == reading }
+  claim if decode(plain) fails refusal { decode(typed) fails refusal }
+
+  punctuation_is_dropped(characters_in(typed))
+  padding_needs_punctuation(characters_in(plain))
+  prove marks_in(typed) == marks_in(plain)
+  near_words_are_slips(typed)
+  fit_in_place_is_a_slip(typed)
+  if counted_in(typed) is some(counted) {
+    prove not punctuation.has_two_wrong(counted.marks)
+    if repair.find_codeword(counted.marks) is some(word) {
+      prove repair.is_wrong(counted.marks, word, counted.at)
+      prove not is_a_computers(word)
+    }
+  }
+
+  prove chosen_in(typed) == chosen_in(plain)
+  prove search_in(typed) == search_in(plain)
+  decode_in_steps(typed)
+  decode_in_steps(plain)
+}
+
+// Rule 2, where the wrong character is punctuation.
+pub proof fn a_punctuation_slip_is_repaired(computer: Details, typed: [u8]) {
+  spec places = punctuated_places(characters_in(typed))
+
+  require details.fits(computer), is_padded(characters_in(typed))
+  require wrong_characters(places, encode(computer).text) == 1
+
+  claim if decode(typed) returns reading {
+    reading is :repaired(repaired) and repaired.details == computer
+  }
+
+  claim if question_marks(places) <= 3 and no_other_fits(places_in(typed), computer) {
+    decode(typed) succeeds
+  }
+
+  if places_in(typed).size == 16 {
+    slip_beside_a_hyphen(computer, typed)
+  } else {
+    slip_in_a_short_code(computer, typed)
+  }
+}
+
+// Rule 3, where one or both of the wrong characters are punctuation.
+pub proof fn two_slips_with_punctuation_are_refused(computer: Details, typed: [u8]) {
+  require details.fits(computer), is_padded(characters_in(typed))
+  require wrong_characters(punctuated_places(characters_in(typed)), encode(computer).text) == 2
+
+  claim decode(typed) fails _
+
+  decode_in_steps(typed)
+  compare_counted(typed, computer)
+  question_marks_are_kept(characters_in(typed))
+  padding_needs_a_wrong_hyphen(typed)
+  fit_in_place_is_a_slip(typed)
+  if counted_in(typed) is some(counted) {
+    prove punctuation.has_two_wrong(counted.marks)
+    prove repair.find_codeword(counted.marks) is none
+  }
+
+  prove search_in(typed) is not :one_fits(_)
 }
 
 // Rule 7. Every code is printed in the format that README.md describes.
@@ -345,6 +436,28 @@ pub proof fn a_sticker_keeps_its_meaning(sticker: [u8], computer: Details) {
 
   only_one_sticker(sticker, computer)
   a_code_reads_back(computer)
+}
+
+// Whether the code, if its punctuation is counted, is some computer's with this many wrong.
+spec fn punctuation_may_be_slips(typed: [u8], wrong: Int) -> Bool {
+  is_padded(characters_in(typed)) and any computer: Details {
+    details.fits(computer)
+      and encode(computer) returns code
+      and wrong_characters(punctuated_places(characters_in(typed)), code.text) == wrong
+  }
+}
+
+// Whether no other computer's code gives these places by one run, or by one wrong character.
+spec fn no_other_fits(places: [Char], computer: Details) -> Bool {
+  every other: Details {
+    if other != computer and details.fits(other) and encode(other) returns code {
+      if places.size == 16 {
+        wrong_characters(places, code.text) > 1
+      } else {
+        not has_one_run(places, code.text)
+      }
+    }
+  }
 }
 
 spec fn details_in(reading: Reading) -> Details {

@@ -25,6 +25,12 @@ pub spec fn has_none_wrong(marks: [Mark], word: Word) -> Bool {
   every place in 0..word_size { not is_wrong(marks, word, place) }
 }
 
+pub spec fn has_two_wrong_at(marks: [Mark], word: Word, first: Int, second: Int) -> Bool {
+  wrong_count(marks, word) == 2 and every place in 0..word_size {
+    place == first or place == second or not is_wrong(marks, word, place)
+  }
+}
+
 pub spec fn is_repairable(marks: [Mark], word: Word) -> Bool {
   wrong_count(marks, word) <= 1 and unreadable_count(marks) + wrong_count(marks, word) <= 4
 }
@@ -95,6 +101,12 @@ pub fn fill_in_unreadable(marks: [Mark]) -> Word? {
 // too many to repair, as other places may give other codewords.
 pub fn correct_two(marks: [Mark], first: Place, second: Place) -> Word? {
   require marks.size == word_size, marks.count(mark => mark is :unreadable) < max_repairs
+  claim if result is some(found) { passes_checks(found) and wrong_count(marks, found) == 2 }
+  claim every meant: Word {
+    if passes_checks(meant) and has_two_wrong_at(marks, meant, first, second) {
+      result == some(meant)
+    }
+  }
 
   (word, unreadable) = symbols_and_gaps(marks)
   candidate = fill_in(word, [first, second] + unreadable)

@@ -1,7 +1,10 @@
 // Tells the characters that take up a place in a code from the spaces, hyphens and punctuation
 // around them.
 import ./reed_solomon { Place, word_size }
-import ./typed_text { may_be_two_slips, places_among, without_separators, without_spaces }
+import ./typed_text {
+  is_padded, keeping_hyphens, keeping_punctuation, may_be_two_slips, places_among,
+  punctuated_places, without_separators, without_spaces,
+}
 
 // The size of a code whose four groups are joined by hyphens.
 const hyphenated_size = 19
@@ -23,6 +26,11 @@ pub data Punctuated { characters: List<Char>, at: Place } where characters.size 
 pub fn remove(typed: [Char]) -> Places {
   claim result.characters == places_among(typed)
   claim result.may_hide_two_slips == may_be_two_slips(typed)
+  claim (result.punctuated is not none) == is_padded(typed)
+  claim if result.punctuated is some(whole) {
+    whole.characters == punctuated_places(typed)
+      and typed_text.is_first_punctuation(whole.characters, whole.at)
+  }
 
   // A very long text is read just once, and all but `others` keep only enough to show that it's too
   // long. `written` has all but the spaces.
@@ -32,6 +40,11 @@ pub fn remove(typed: [Char]) -> Places {
     invariant others == without_separators(typed[..at])
     invariant written.size == min(without_spaces(typed[..at]).size, hyphenated_size + 1)
     invariant if written.size <= hyphenated_size { written == without_spaces(typed[..at]) }
+    invariant with_hyphens.size == min(keeping_hyphens(typed[..at]).size, hyphenated_size + 1)
+    invariant with_hyphens.size > hyphenated_size or with_hyphens == keeping_hyphens(typed[..at])
+    invariant with_punctuation.size == min(keeping_punctuation(typed[..at]).size, word_size + 1)
+    invariant with_punctuation.size > word_size
+      or with_punctuation == keeping_punctuation(typed[..at])
 
     if char.is_space() { continue }
 

@@ -15,7 +15,24 @@ pub spec fn without_spaces(characters: [Char]) -> [Char] {
   characters.filter(char => not char.is_space())
 }
 
+pub spec fn is_punctuation(char: Char) -> Bool {
+  char == ',' or char == '.' or char == '/' or char == '–' or char == '—'
+}
+
+pub spec fn without_punctuation(characters: [Char]) -> [Char] {
+  characters.filter(char => not is_punctuation(char))
+}
+
 pub spec fn without_separators(characters: [Char]) -> [Char] {
+  characters.filter(char => not char.is_space() and char != '-' and not is_punctuation(char))
+}
+
+// The same, but each keeps one kind of separator.
+pub spec fn keeping_hyphens(characters: [Char]) -> [Char] {
+  characters.filter(char => not char.is_space() and not is_punctuation(char))
+}
+
+pub spec fn keeping_punctuation(characters: [Char]) -> [Char] {
   characters.filter(char => not char.is_space() and char != '-')
 }
 
@@ -26,22 +43,45 @@ pub spec fn places_in(typed: [u8]) -> [Char] { places_among(characters_in(typed)
 // "16X1-3-J7-7MG2-3XRH".
 pub spec fn places_among(characters: [Char]) -> [Char] {
   others = without_separators(characters)
-  written = without_spaces(characters)
+  written = keeping_hyphens(characters)
   if others.size == 15 and written.size == 16 { return written }
-  if others.size == 15 and is_hyphenated(written) {
-    return written[..4] + written[5..9] + written[10..14] + written[15..]
-  }
+  if others.size == 15 and is_hyphenated(written) { return without_joins(written) }
 
   others
 }
 
 // 14 characters with just two hyphens, or just two besides the three that join four groups of four.
 pub spec fn may_be_two_slips(characters: [Char]) -> Bool {
-  written = without_spaces(characters)
+  written = keeping_hyphens(characters)
   without_separators(characters).size == 14 and (written.size == 16 or is_hyphenated(written))
 }
 
-spec fn is_hyphenated(written: [Char]) -> Bool {
+// The places if punctuation is taken for wrong characters, as any other sign is.
+pub spec fn punctuated_places(characters: [Char]) -> [Char] {
+  unhyphenated = keeping_punctuation(characters)
+  if unhyphenated.size == 16 { unhyphenated } else { without_joins(without_spaces(characters)) }
+}
+
+// Whether punctuation makes a code up to just 16 places, as in "16X1 3.J7 7MG2 3XRH" or
+// "16X1 3J7 7MG2 3XRH.".
+pub spec fn is_padded(characters: [Char]) -> Bool {
+  places = punctuated_places(characters)
+  places.size == 16 and places.any(char => is_punctuation(char))
+}
+
+pub spec fn is_first_punctuation(places: [Char], at: Int) -> Bool {
+  0 <= at < places.size
+    and is_punctuation(places[at])
+    and every place in 0..at { not is_punctuation(places[place]) }
+}
+
+pub spec fn without_joins(written: [Char]) -> [Char] {
+  if not is_hyphenated(written) { return written }
+
+  written[..4] + written[5..9] + written[10..14] + written[15..]
+}
+
+pub spec fn is_hyphenated(written: [Char]) -> Bool {
   written.size == 19 and written[4] == '-' and written[9] == '-' and written[14] == '-'
 }
 

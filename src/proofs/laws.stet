@@ -40,13 +40,10 @@ spec fn lists_damage(repairs: [Repair], marks: [Mark], word: Word) -> Bool {
   is_ordered and is_complete and is_accurate
 }
 
-proof fn characters_match_symbols(typed: [u8], code: Code, word: Word) {
-  spec places = places_in(typed)
-  spec marks = marks_in(typed)
+proof fn characters_match_symbols(places: [Char], marks: [Mark], code: Code, word: Word) {
+  require places.size == word_size, marks.size == word_size, shows(code, word)
+  require every place in 0..word_size { alphabet.mark_of(places[place]) == marks[place] }
 
-  require places.size == word_size, shows(code, word)
-
-  claim marks.size == word_size
   claim every place in 0..word_size {
     is_as_printed(places, code.text, place) == (marks[place] == :symbol(word[place]))
       and (places[place] == '?') == (marks[place] is :unreadable)
@@ -65,7 +62,7 @@ proof fn compare_as_symbols(typed: [u8], computer: Details) {
   claim marks.size == word_size and question_marks(places) == repair.unreadable_count(marks)
   claim wrong_characters(places, encode(computer).text) == repair.wrong_count(marks, word)
 
-  characters_match_symbols(typed, encode(computer), word)
+  characters_match_symbols(places, marks, encode(computer), word)
 }
 
 proof fn some_place_is_damaged(marks: [Mark], word: Word) {
@@ -78,7 +75,7 @@ proof fn reading_is_of_a_codeword(typed: [u8]) {
   spec places = places_in(typed)
   spec marks = marks_in(typed)
 
-  require decode(typed) succeeds, places.size == word_size
+  require decode(typed) succeeds, places.size == word_size, not is_padded(characters_in(typed))
 
   spec code = encode(details_in(decode(typed)))
   claim marks.size == word_size
@@ -94,13 +91,16 @@ proof fn reading_is_of_a_codeword(typed: [u8]) {
     reed_solomon.payload_decides_checks(word)
 
     // So the code of the details returned is the codeword that was found.
-    characters_match_symbols(typed, print(word), word)
+    characters_match_symbols(places, marks, print(word), word)
   }
 }
 
 proof fn symbol_reads_back(symbol: alphabet.Symbol) {
   spec char = Char(alphabet.printed(symbol))
-  claim alphabet.printed(symbol) < 128 and not char.is_space() and char != '-'
+  claim alphabet.printed(symbol) < 128
+    and not char.is_space()
+    and char != '-'
+    and not is_punctuation(char)
   claim alphabet.mark_of(char) == :symbol(symbol)
 }
 
@@ -109,7 +109,10 @@ spec fn spells(characters: [Char], word: Word, at: Int) -> Bool {
 
   char = characters[at]
   if at % 5 == 4 { return char == ' ' }
-  not char.is_space() and char != '-' and alphabet.mark_of(char) == :symbol(word[at - at / 5])
+  not char.is_space()
+    and char != '-'
+    and not is_punctuation(char)
+    and alphabet.mark_of(char) == :symbol(word[at - at / 5])
 }
 
 proof fn groups_read_back(characters: [Char], word: Word, end: Int) {
@@ -169,6 +172,8 @@ proof fn alike_characters_have_same_separators(a: [Char], b: [Char]) {
   require are_all_alike(a, b)
   claim are_all_alike(without_spaces(a), without_spaces(b))
   claim are_all_alike(without_separators(a), without_separators(b))
+  claim are_all_alike(keeping_hyphens(a), keeping_hyphens(b))
+  claim are_all_alike(keeping_punctuation(a), keeping_punctuation(b))
 
   if a.size > 0 {
     alike_characters_have_same_separators(a[..a.size - 1], b[..b.size - 1])
@@ -178,14 +183,24 @@ proof fn alike_characters_have_same_separators(a: [Char], b: [Char]) {
 proof fn alike_characters_give_alike_places(a: [Char], b: [Char]) {
   require are_all_alike(a, b)
   claim are_all_alike(places_among(a), places_among(b))
+  claim are_all_alike(punctuated_places(a), punctuated_places(b))
   claim may_be_two_slips(a) == may_be_two_slips(b)
 
   alike_characters_have_same_separators(a, b)
 }
 
 proof fn alike_places_give_same_marks(a: [u8], b: [u8]) {
+  spec first = punctuated_places(characters_in(a))
+  spec second = punctuated_places(characters_in(b))
+
   require are_all_alike(places_in(a), places_in(b))
+  require are_all_alike(first, second)
+    or not is_padded(characters_in(a)) and not is_padded(characters_in(b))
+
   claim marks_in(a) == marks_in(b)
+  claim counted_in(a) == counted_in(b)
+
+  if are_all_alike(first, second) { alike_places_are_counted_alike(a, b) }
 
   prove every i in 0..places_in(a).size { marks_in(a)[i] == marks_in(b)[i] } by {
     alike_character_gives_same_mark(places_in(a)[i], places_in(b)[i])
@@ -193,44 +208,14 @@ proof fn alike_places_give_same_marks(a: [u8], b: [u8]) {
 }
 
 proof fn separator_is_dropped(spaced: [Char], plain: [Char], at: Size) {
-  require at < spaced.size, spaced[at].is_space() or spaced[at] == '-', plain == spaced.without(at)
+  require at < spaced.size, plain == spaced.without(at)
+  require spaced[at].is_space() or spaced[at] == '-' or is_punctuation(spaced[at])
   claim without_separators(spaced) == without_separators(plain)
+  claim is_punctuation(spaced[at]) or keeping_punctuation(spaced) == keeping_punctuation(plain)
   claim if spaced[at].is_space() { without_spaces(spaced) == without_spaces(plain) }
+  claim if spaced[at].is_space() { keeping_hyphens(spaced) == keeping_hyphens(plain) }
 
   if at < plain.size {
     separator_is_dropped(spaced[..spaced.size - 1], plain[..plain.size - 1], at)
   }
-}
-
-proof fn separators_are_spaces_and_hyphens(characters: [Char]) {
-  spec written = without_spaces(characters)
-  spec hyphens = written.count(char => char == '-')
-  claim without_separators(characters).size == written.size - hyphens
-  claim if hyphens == 0 { without_separators(characters) == written }
-  claim without_separators(characters) == written.filter(char => char != '-')
-
-  if characters.size > 0 {
-    separators_are_spaces_and_hyphens(characters[..characters.size - 1])
-  }
-}
-
-proof fn joining_hyphens_are_dropped(written: [Char]) {
-  require written.size == 19, written[4] == '-' and written[9] == '-' and written[14] == '-'
-
-  spec groups = written[..4] + written[5..9] + written[10..14] + written[15..]
-  spec hyphens = groups.count(char => char == '-')
-  claim written.count(char => char == '-') == hyphens + 3
-  claim if hyphens == 0 { written.filter(char => char != '-') == groups }
-
-  prove written
-    == written[..4] + ['-'] + written[5..9] + ['-'] + written[10..14] + ['-'] + written[15..]
-}
-
-// No code has a hyphen in it, so each one that takes up a place is a wrong character.
-proof fn hyphens_are_wrong(places: [Char], code: Code, word: Word, end: Int) {
-  require places.size == word_size, shows(code, word), 0 <= end <= word_size
-  claim places[..end].count(char => char == '-') <= range_list(0, end)
-    .count(place => places.get(place) != some('?') and not is_as_printed(places, code.text, place))
-
-  if end > 0 { hyphens_are_wrong(places, code, word, end - 1) }
 }

@@ -10,6 +10,15 @@ spec fn culprit(marks: [Mark], word: Word) -> Place {
   range_list(0, word_size).find_where(place => is_wrong(marks, word, place)) else 0
 }
 
+// The second of two wrong places.
+pub spec fn other_culprit(marks: [Mark], word: Word, first: Place) -> Place {
+  claim if wrong_count(marks, word) == 2 and is_wrong(marks, word, first) {
+    has_two_wrong_at(marks, word, first, result)
+  }
+
+  range_list(0, word_size).find_where(at => at != first and is_wrong(marks, word, at)) else 0
+}
+
 // The places before `end` in which two words differ.
 spec fn differences(a: Word, b: Word, end: Int) -> [Place] {
   claim every place in 0..word_size {
