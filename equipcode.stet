@@ -147,6 +147,8 @@ fn repair_run(marks: [Mark], counted: punctuation.Counted?) -> Repaired fails Re
     refusal == :wrong_length(marks.size) or refusal == :several_fit
   }
 
+  claim if fails :several_fit { runs.search(marks) == :several_fit }
+
   found = if counted is some(whole) { punctuation.search(marks, whole) } else { runs.search(marks) }
   match found {
     :nothing_fits => fail :wrong_length(marks.size)

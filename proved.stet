@@ -303,6 +303,8 @@ pub proof fn several_fit_only_if_they_do(typed: [u8]) {
     }
   }
 
+  decode_in_steps(typed)
+  prove runs.search(marks_in(typed)) == :several_fit
   prove every a: runs.Fit {
     if runs.is_fit(marks_in(typed), a) {
       details.fits(a.details)
@@ -346,7 +348,16 @@ pub proof fn the_repairs_give_the_code(typed: [u8], repaired: Repaired) {
 
   spec marks = marks_in(typed)
   if search_in(typed) is :one_fits(fit) {
+    prove shows(repaired.code, fit.word)
     repairs_mend_so_far(places, marks, fit.word, fit.start, max(places.size, 16))
+    if with_repairs(places, repaired.repairs) is some(text) {
+      characters_match_symbols(
+        text,
+        fit.word.map(symbol => Mark.symbol(symbol)),
+        repaired.code,
+        fit.word,
+      )
+    }
   }
 }
 
