@@ -59,7 +59,6 @@ pub proof fn any_character_can_be_the_slip(computer: Details, typed: [u8]) {
   } else {
     // There's at most one hyphen, so it takes up a place.
     separators_are_wrong(written, computer, 16)
-    prove places_in(typed) == written
     a_slip_is_repaired(computer, typed)
   }
 }
@@ -376,10 +375,7 @@ pub proof fn punctuation_is_ignored(typed: [u8], plain: [u8]) {
   fit_in_place_is_a_slip(typed)
   if counted_in(typed) is some(counted) {
     prove not punctuation.has_two_wrong(counted.marks)
-    if repair.find_codeword(counted.marks) is some(word) {
-      prove repair.is_wrong(counted.marks, word, counted.at)
-      prove not is_a_computers(word)
-    }
+    if repair.find_codeword(counted.marks) is some(word) { prove not is_a_computers(word) }
   }
 
   prove chosen_in(typed) == chosen_in(plain)

@@ -136,10 +136,7 @@ proof fn printed_code_reads_back(code: Code, word: Word) {
   prove every i in 0..19 {
     code.text[i] < 128 and spells(code.text[..19].map(byte => Char(byte)), word, i)
   } by {
-    if i % 5 != 4 {
-      prove character_at(code.text, i - i / 5) == code.text[i]
-      symbol_reads_back(word[i - i / 5])
-    }
+    if i % 5 != 4 { prove character_at(code.text, i - i / 5) == code.text[i] }
   }
 
   groups_read_back(characters_of(code.text[..19]), word, 19)

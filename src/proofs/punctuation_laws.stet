@@ -69,7 +69,6 @@ proof fn joining_hyphens_are_dropped(written: [Char]) {
   if is_hyphenated(written) {
     separator_is_dropped(written, written.without(14), 14)
     separator_is_dropped(written.without(14), written.without(14).without(9), 9)
-    prove without_joins(written) == written.without(14).without(9).without(4)
     separator_is_dropped(written.without(14).without(9), without_joins(written), 4)
   }
 }
@@ -98,7 +97,6 @@ proof fn question_marks_are_kept(characters: [Char]) {
 
   other_characters_are_kept(characters)
   no_separator_is_a_question_mark(punctuated_places(characters))
-  no_separator_is_a_question_mark(places_among(characters))
 }
 
 // No code has a separator in it, so each one that takes up a place is a wrong character.
@@ -171,9 +169,7 @@ proof fn padded_is_never_exact(typed: [u8]) {
   if is_padded(characters_in(typed))
       and chosen_in(typed) is some(marks)
       and repair.find_codeword(marks) is some(word) {
-    if counted_in(typed) is some(counted) { prove repair.is_wrong(counted.marks, word, counted.at) }
     prove repair.wrong_count(marks, word) >= 1
-    some_place_is_damaged(marks, word)
   }
 }
 
@@ -231,7 +227,6 @@ proof fn fit_in_place_is_a_slip(typed: [u8]) {
 
   if counted_in(typed) is some(counted) and marks.size == 15 {
     one_mark_is_dropped(characters_in(typed), counted.at)
-    prove marks == counted.marks.without(counted.at)
     prove every word: Word {
       runs.matches_at(marks, word, counted.at) == (repair.wrong_count(counted.marks, word) == 1)
     } by {
