@@ -8,12 +8,12 @@
   a space, `YWQ3 ?X.? EGM7 ACX3`, with two wrong, would give another computer's details.
 - **Which of rules 2 and 8 gives way when one text falls under both?** Rule 2 does, so it's refused.
   `TV4V TEGF ?01? Y7Y.` is one computer's code with its last character wrong, and another's with one
-  left out and a closing full stop.
+  left out and a closing full stop. It gives way to rule 3 too, as in `16X1 30J7 7MG2 3X-H.`.
 
 ## Rules that must always hold
 1. A code that I copy correctly gives back exactly the details that it was made from.
-2. If I get any one character wrong, it's located and corrected, unless it's punctuation and that
-   could break rule 8.
+2. If I get any one character wrong, it's located and corrected, unless punctuation lets the same
+   text be read as another computer's code, or as two wrong characters.
 3. If I get any two characters wrong, and leave out or add none, the code is refused, with or
    without question marks. I'm never shown another computer's details for it. A space in place of a
    character is a character left out, not a wrong one.
@@ -27,8 +27,8 @@
    I'm told that more than one code fits.
 9. A short or long code is never called exact, and making the listed repairs to what I typed gives
    just the code that I'm shown.
-10. A code that comes to 16 characters is never searched for a run, so it gets the answer that it
-    got before runs were repaired.
+10. A code that comes to 16 characters, not counting punctuation, is never searched for a run. With
+    no punctuation, it gets the answer that it got before runs were repaired.
 11. If I copy all 16 characters correctly, the code is exact, however much punctuation I add and
     wherever I put it. Punctuation means the five marks that README.md lists.
 

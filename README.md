@@ -74,10 +74,15 @@ the sum of `digit * position^(3k)` over positions 1 to 16 a multiple of 29, for 
 
 Details outside those ranges are refused, and never rounded.
 
-When a code is read, case and spaces are ignored. These look-alikes are the same character, and
-aren't reported as repairs: `0 O`, `1 I L`, `2 Z`, `5 S`, `8 B` and `V U`. A `?` stands for one
-unreadable place. Any other character, such as `#`, counts as a wrong one. So does a byte that isn't
-valid UTF-8, or a UTF-8 character that's cut short, however many of its bytes are left.
+When a code is read, case and spaces are ignored. So is punctuation, which here means five marks:
+the comma `,`, the full stop `.`, the slash `/`, the en dash `–` (U+2013) and the em dash `—`
+(U+2014). There can be any number of them, anywhere, and they don't count toward a code's length or
+a repair's position.
+
+These look-alikes are the same character, and aren't reported as repairs: `0 O`, `1 I L`, `2 Z`,
+`5 S`, `8 B` and `V U`. A `?` stands for one unreadable place. Any other character, such as `#` or
+`:`, counts as a wrong one. So does a byte that isn't valid UTF-8, or a UTF-8 character that's cut
+short, however many of its bytes are left.
 
 Hyphens are ignored too, unless the code is one character short without them. Then a hyphen counts
 as a wrong character if it's the only one, as in `16X1 3-J7 7MG2 3XRH`, or the only one besides the
@@ -138,6 +143,26 @@ If two runs bring the code back to 16 characters, it's read as any other code of
 and no other slip, more than one code fits about once in 4,000 times if three places are unknown,
 and hardly ever otherwise.
 
+## Punctuation in place of a character
+
+A mark may itself be a slip, such as a `/` for a `7`. So there's one exception to ignoring it.
+That's a *padded* code, which comes to just 16 characters with all its punctuation, if it's then
+within two wrong characters of a computer's code.
+
+| Wrong, counting the marks | Result | Example |
+|-|-|-|
+| One | Repaired as left out where the mark is, beside up to three question marks | `16X1 30J7 /MG2 3XRH` |
+| One, but another computer's code fits without the mark | Refused | `TV4V TEGF ?01? Y7Y.` |
+| Two | Refused | `16X1 3..7 7MG2 3XRH`, `16X1 30J7 7MG2 3XH.` |
+
+With 15 characters, one mark and a hyphen that would count as a wrong character, either could be the
+sixteenth. The table is tried first, and a mark that's repaired is then reported as wrong. Otherwise
+it's the hyphen, as in `16X1 3-J7 7MG2 3XRH.`.
+
+In random trials, the last row refused about 1 in 15 codes that had a closing full stop and one
+character left out or typed as a hyphen. Nearly always it was the fifteenth. With a hyphen and three
+question marks, it was 2 in 5.
+
 ## What's proved
 
 These hold for every computer and every input. The laws are in proved.stet, and on `encode` and
@@ -146,19 +171,27 @@ These hold for every computer and every input. The laws are in proved.stet, and 
   If some don't fit, the first of those is named.
 - Every code has the alphabet, layout and checks above, and any sticker that has them gives its
   details. So a change to the library can't alter what a printed sticker means and still be proved.
+- A copy with all 16 characters right is exact, whatever punctuation is added.
+- Punctuation never changes the result, outside the table for padded codes. In that table, two wrong
+  characters are refused. One never gives another computer's details, and beside up to three
+  question marks it's repaired unless another computer's code fits. Below, "16 characters" doesn't
+  count punctuation, and leaves out padded codes.
 - In a copy with 16 characters, one wrong character is corrected and question marks are filled in,
-  up to four repairs in all. The wrong one can be anything but a space. No 16 characters are ever
-  repaired further than that.
+  up to four repairs in all. The wrong one can be anything but a space or punctuation. No 16
+  characters are ever repaired further than that.
 - In such a copy, two wrong characters are refused, however many question marks there are. That
   includes hyphens, if all the groups are joined by hyphens or none are. So a copy with at most two
   wrong characters never gives another computer's details.
 - A short or long code whose only slip besides question marks is one run never gives another
-  computer's details, however long the run is. Within the limits above, it gives its own, or it's
-  refused because more than one code fits. That's only said if two computers' codes do fit.
-- A short or long code is repaired only within those limits, and only to a code that fits. Making
-  the listed repairs to what was typed, in their order, gives just the code that's shown.
+  computer's details, however long the run is. Within the limits above, and unless its punctuation
+  may be among two wrong characters, it gives its own, or it's refused because more than one code
+  fits. That's only said if two computers' codes do fit.
+- A short or long code is repaired only within those limits, or beside three question marks if a
+  mark is in place of a character, and only to a code that fits. Making the listed repairs to what
+  was typed, in their order, gives just the code that's shown.
 - Case, spaces and the look-alikes never change the result. Nor do hyphens, unless the code has just
-  15 other characters, or 14 and the two hyphens described above.
+  15 other characters, or 14 and the two hyphens described above, or is padded with or without the
+  hyphen.
 - A code is called exact when it's the code of the details returned, and only then. Otherwise, with
   16 characters, the repairs list just the places that differ, each with its position and the right
   character.
@@ -178,6 +211,9 @@ These hold for every computer and every input. The laws are in proved.stet, and 
 - Three or more wrong characters aren't promised to be caught. Nor is a run beside another slip, or
   a code in which one character is left out and another added, which can shift many places. A lone
   hyphen in a code that's one character short counts as an added one.
+- In a code that isn't padded, a mark in place of a character is just a character left out. So
+  `16X1, 3..7, 7MG2, 3XRH` is repaired as a run, and a mark and another wrong character are a run
+  beside another slip.
 - Running out of memory would abort the program. `decode` takes about 15 bytes for each byte that
   it's given, so a caller that reads from a file or a network should limit the size.
 
@@ -188,6 +224,8 @@ These hold for every computer and every input. The laws are in proved.stet, and 
 - When a code is refused as never issued.
 - That a run's repairs are listed from left to right, and that of several places for it, the one
   with the fewest repairs and then the earliest is taken. These are compared with a plain model.
+- The position that's reported for punctuation in place of a character, and all the repairs that
+  are listed when a hyphen could have taken that place.
 - How many characters invalid UTF-8 counts as.
 - That 40 sample codes are refused when shifted, backward or with their first two groups swapped.
 - The C interface and the sticker program. test/hosts.sh runs both. Through the built library, it
