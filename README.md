@@ -214,7 +214,7 @@ These hold for every computer and every input. The laws are in proved.stet, and 
 - In a code that isn't padded, a mark in place of a character is just a character left out. So
   `16X1, 3..7, 7MG2, 3XRH` is repaired as a run, and a mark and another wrong character are a run
   beside another slip.
-- Running out of memory would abort the program. `decode` takes about 15 bytes for each byte that
+- Running out of memory would abort the program. `decode` takes about 8 bytes for each byte that
   it's given, so a caller that reads from a file or a network should limit the size.
 
 ## What's only tested

@@ -76,6 +76,8 @@ export fn decode(typed: [u8]) -> Reading fails Refusal {
   claim terminates
 
   places = separators.remove(characters_of(typed))
+  if places.characters.size > runs.max_size { fail :wrong_length(places.characters.size) }
+
   marks = marks_of(places.characters)
   counted = counted_of(places)
   if marks.size == word_size {

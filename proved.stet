@@ -205,6 +205,8 @@ pub proof fn repairs_are_all_reported(typed: [u8], repaired: Repaired) {
 
   claim every i in 1..repairs.size { repairs[i - 1].position < repairs[i].position }
 
+  // There's no punctuation to choose, so the places are read as they are.
+  prove read_marks(marks_in(typed)) == :repaired(repaired)
   reading_is_of_a_codeword(typed)
 }
 

@@ -169,6 +169,8 @@ proof fn padded_is_never_exact(typed: [u8]) {
   if is_padded(characters_in(typed))
       and chosen_in(typed) is some(marks)
       and repair.find_codeword(marks) is some(word) {
+    // Whether the hyphen or the punctuation takes up a place, it's wrong there.
+    if counted_in(typed) is some(counted) { prove repair.is_wrong(counted.marks, word, counted.at) }
     prove repair.wrong_count(marks, word) >= 1
   }
 }
