@@ -165,55 +165,72 @@ question marks, it was 2 in 5.
 
 ## What's proved
 
-These hold for every computer and every input. The laws are in proved.stet, and on `encode` and
-`decode` themselves.
+These hold for every computer and every input, apart from the gaps under "Where the proofs stop".
+The laws are in proved.stet, and on `encode` and `decode` themselves.
+
+Making a code:
 - All details in the ranges above get a code, no others do, and the code gives them back exactly.
   If some don't fit, the first of those is named.
 - Every code has the alphabet, layout and checks above, and any sticker that has them gives its
   details. So a change to the library can't alter what a printed sticker means and still be proved.
-- A copy with all 16 characters right is exact, whatever punctuation is added.
-- Punctuation never changes the result, outside the table for padded codes. In that table, two wrong
-  characters are refused. One never gives another computer's details, and beside up to three
-  question marks it's repaired unless another computer's code fits. Below, "16 characters" doesn't
-  count punctuation, and leaves out padded codes.
-- In a copy with 16 characters, one wrong character is corrected and question marks are filled in,
-  up to four repairs in all. The wrong one can be anything but a space or punctuation. No 16
-  characters are ever repaired further than that.
-- In such a copy, two wrong characters are refused, however many question marks there are. That
-  includes hyphens, if all the groups are joined by hyphens or none are. So a copy with at most two
-  wrong characters never gives another computer's details.
-- A short or long code whose only slip besides question marks is one run never gives another
-  computer's details, however long the run is. Within the limits above, and unless its punctuation
-  may be among two wrong characters, it gives its own, or it's refused because more than one code
-  fits. That's only said if two computers' codes do fit.
-- A short or long code is repaired only within those limits, or beside three question marks if a
-  mark is in place of a character, and only to a code that fits. Making the listed repairs to what
-  was typed, in their order, gives just the code that's shown.
-- Case, spaces and the look-alikes never change the result. Nor do hyphens, unless the code has just
-  15 other characters, or 14 and the two hyphens described above, or is padded with or without the
-  hyphen.
-- A code is called exact when it's the code of the details returned, and only then. Otherwise, with
-  16 characters, the repairs list just the places that differ, each with its position and the right
-  character.
-- A short or long code is refused only for its length or because more than one code fits, and one
-  with 16 characters never is. The length reported is right. With 16, it's refused for its question
-  marks just when it has more than four. The other refusals in the table for 16 characters are for
-  too many mistakes.
+
+Reading any code:
+- A copy with all 16 characters right is exact, whatever punctuation is added. Nothing else is
+  called exact.
+- Case, spaces and the look-alikes never change the result.
+- Punctuation never changes the result, unless the code is padded.
+- A hyphen never changes the result, unless the code has just 15 other characters, or 14 and the two
+  hyphens described above, or is padded with or without that hyphen.
 - Neither call panics or hangs.
+
+A code that has 16 characters without its punctuation, and isn't padded:
+- One wrong character is corrected and question marks are filled in, up to four repairs in all. It's
+  never repaired further than that. The wrong one can be anything but a space or punctuation.
+- Two wrong characters are refused, however many question marks there are.
+- The repairs list just the places that differ, each with its position and the right character.
+- It's refused for its question marks just when it has more than four. The other refusals in its
+  table are for too many mistakes. It's never refused for its length, or because several codes fit.
+
+A padded code, in which each mark was typed in place of a character:
+- If one mark is the only wrong character, it never gives another computer's details. Beside up to
+  three question marks, it's repaired unless another computer's code fits.
+- If two characters are wrong, counting the marks, it's refused.
+
+A short or long code:
+- If its only slip besides question marks is one run, however long, it never gives another
+  computer's details.
+- Within the limits above, it then gives its own, unless more than one computer's code fits, or it's
+  padded and could have two wrong characters.
+- It's repaired only to a code that fits, and only within those limits. But a padded code with one
+  character left out may have three question marks.
+- Two hyphens in place of characters are refused, if all the groups are joined by hyphens or none
+  are.
+- Making the listed repairs to what was typed, in their order, gives just the code that's shown.
+- It's refused only for its length, which is reported rightly, or because more than one code fits.
+  That's only said if two computers' codes do fit.
 
 ## Where the proofs stop
 
+Each of these slips can give another computer's details, as a repair to be confirmed. REVIEWS.md has
+examples of the first three.
+- **Two wrong characters, where one is a hyphen and the code also has one mark,** such as a closing
+  full stop. The mark can be taken for the sixteenth character, as in `16X1 30J- 7MG? A?RH.`. This
+  is a known bug.
+- **Two wrong characters, where one is a mark and the code has other punctuation too,** as in
+  `16X1, 30J7, CMG?, 3XR/`. Unless a code is padded, a mark in place of a character is just a
+  character left out, as a space is.
+- **One character left out of a code that has just one hyphen,** as in `16X1 0?7-7MG2 3??H.`. The
+  hyphen brings it back to 16 characters, so it isn't read as a short code.
+- **Two wrong characters, where one is a hyphen and only some of the groups are joined by hyphens.**
+- **More slips than the rules above cover:** three or more wrong characters, a run beside another
+  slip, or one character left out and another added, which can shift many places.
+
+The proofs also rest on these:
 - The laws describe a sticker by src/sticker_format.stet, and count what's typed by
   src/typed_text.stet. Neither uses any of the library's code. That they say what this page says is
   for a reader to check, and an edit to either changes what's proved.
 - What UTF-8, a space and upper case are comes from Stet's standard library, which is trusted, as
   is the compiler.
-- Three or more wrong characters aren't promised to be caught. Nor is a run beside another slip, or
-  a code in which one character is left out and another added, which can shift many places. A lone
-  hyphen in a code that's one character short counts as an added one.
-- In a code that isn't padded, a mark in place of a character is just a character left out. So
-  `16X1, 3..7, 7MG2, 3XRH` is repaired as a run, and a mark and another wrong character are a run
-  beside another slip.
 - Running out of memory would abort the program. `decode` takes about 8 bytes for each byte that
   it's given, so a caller that reads from a file or a network should limit the size.
 
