@@ -464,3 +464,19 @@ test "a right copy is exact with any punctuation anywhere" (
   for (gap, mark) in added { typed.insert(gap, ignored_marks[mark]) }
   expect decode(typed.map(char => "{char}").join("")) == :exact(original)
 }
+
+fn repaired_to(details: Details, repairs: [Repair]) -> Reading {
+  :repaired(Repaired { details, code: encode(details), repairs })
+}
+
+// Without its sign, each is also another computer's code with one character left out.
+test "a sign in place of a character is corrected even where another code fits" {
+  expect decode("08N0 H15F 821H H5P/")
+    == repaired_to(computer(252, 4096, 1000, 2029, 6), [corrected(16, 'D')])
+  expect decode("HR99 R/3J DY6A 804X")
+    == repaired_to(computer(14_132, 72_704, 6832, 2041, 4), [corrected(6, '8')])
+
+  repairs = [filled(9, 'X'), filled(12, '7'), corrected(16, 'M')]
+  expect decode("TV4V TEGF ?01? Y7Y.")
+    == repaired_to(computer(20_913, 191_744, 11_382, 2075, 3), repairs)
+}
