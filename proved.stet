@@ -42,14 +42,14 @@ pub proof fn a_slip_is_repaired(computer: Details, typed: [u8]) {
   some_place_is_damaged(marks_in(typed), word)
 }
 
-// Rule 2 as SPEC.md has it, where only spaces are ignored. Its claim doesn't use `places_in`, so a
-// wrong character can't escape the rule by being called a separator there.
+// Rule 2 as SPEC.md has it, where only spaces and the three hyphens that join the groups are
+// ignored. Its claim doesn't use `places_in`, so a wrong character can't escape the rule by being
+// called a separator there.
 pub proof fn any_character_can_be_the_slip(computer: Details, typed: [u8]) {
-  spec written = without_spaces(characters_in(typed))
+  spec written = without_joins(without_spaces(characters_in(typed)))
 
   require details.fits(computer), written.size == 16
   require wrong_characters(written, encode(computer).text) == 1, question_marks(written) <= 3
-  require if written.any(char => is_punctuation(char)) { no_other_fits(places_in(typed), computer) }
 
   claim decode(typed) is :repaired(repaired) and repaired.details == computer
 
