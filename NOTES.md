@@ -1,19 +1,13 @@
 # Notes
 
 ## Open questions
-- **Is punctuation in place of a character still a wrong character?** It's taken to be, since only
-  a space is let off rules 2 and 3. So it's ignored except where that would break them:
-  `16X1 3..7 7MG2 3XRH` is still refused, and `16?1 3.J7 7M?2 3X?H` is still repaired. The price is
-  that `16X1 30J7 7MG2 3XH.` is refused too, as its last two may be wrong. If punctuation were just
-  a space, `YWQ3 ?X.? EGM7 ACX3`, with two wrong, would give another computer's details.
-- **Which of rules 2 and 8 gives way when one text falls under both?** Rule 2 does, so it's refused.
-  `TV4V TEGF ?01? Y7Y.` is one computer's code with its last character wrong, and another's with one
-  left out and a closing full stop. It gives way to rule 3 too, as in `16X1 30J7 7MG2 3X-H.`.
+None.
 
 ## Rules that must always hold
 1. A code that I copy correctly gives back exactly the details that it was made from.
-2. If I get any one character wrong, it's located and corrected, unless punctuation lets the same
-   text be read as another computer's code, or as two wrong characters.
+2. If I get any one character wrong, it's located and corrected, beside up to three question marks.
+   It can be a hyphen or punctuation if my groups are joined by spaces, nothing or three hyphens,
+   and I add nothing.
 3. If I get any two characters wrong, and leave out or add none, the code is refused, with or
    without question marks. I'm never shown another computer's details for it. A space in place of a
    character is a character left out, not a wrong one.

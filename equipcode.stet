@@ -13,6 +13,7 @@ import ./src/reed_solomon { Word, word_size }
 import ./src/repair
 import ./src/runs
 import ./src/separators
+import ./src/signs
 import ./src/sticker_format { character_at, is_sticker_for }
 import ./src/typed_text {
   are_alike, characters_in, has_one_run, has_run_at, is_within_run_limits, is_as_printed,
@@ -77,6 +78,11 @@ export fn decode(typed: [u8]) -> Reading fails Refusal {
 
   places = separators.remove(characters_of(typed))
   if places.characters.size > runs.max_size { fail :wrong_length(places.characters.size) }
+
+  if places.characters.size < word_size and places.as_it_stands is some(characters) {
+    with_signs = marks_of(characters)
+    if signs.are_wrong_characters(with_signs) { return read_marks(with_signs) }
+  }
 
   marks = marks_of(places.characters)
   counted = counted_of(places)

@@ -282,7 +282,7 @@ test "a short or long code that nothing fits is refused for its length" {
 }
 
 test "two hyphens that may be two wrong characters aren't taken for a run" {
-  expect decode(each("16X1 3--7 7MG2 3XRH", "16X1-3--7-7MG2-3XRH")) fails :wrong_length(14)
+  expect decode(each("16X1 3--7 7MG2 3XRH", "16X1-3--7-7MG2-3XRH")) fails :too_many_mistakes
 }
 
 test "other hyphens don't stop a run from being repaired" {
@@ -416,9 +416,10 @@ test "hyphens are read beside punctuation as they are without it" {
 
 test "punctuation in place of a character is located, even beside three question marks" {
   mark = each(ignored_marks)
-  expect decode("16X1 30J7 {mark}MG2 3XRH") == laptop_with([left_out(9, '7')])
+  expect decode("16X1 30J7 {mark}MG2 3XRH") == laptop_with([corrected(9, '7')])
+  expect decode("16X1-30J7-{mark}MG2-3XRH") == laptop_with([corrected(9, '7')])
   expect decode("16?1 3{mark}J7 7M?2 3X?H")
-    == laptop_with([filled(3, 'X'), left_out(6, '0'), filled(11, 'G'), filled(15, 'R')])
+    == laptop_with([filled(3, 'X'), corrected(6, '0'), filled(11, 'G'), filled(15, 'R')])
 }
 
 test "a lone hyphen doesn't take its place" {
@@ -434,7 +435,7 @@ test "two wrong characters are refused even if they're punctuation" {
 
       var typed = mistyped(first, mark, gap).char_list()
       typed[second + second / 4 * gap.size] = other
-      expect decode(typed.map(char => "{char}").join("")) fails :wrong_length(_)
+      expect decode(typed.map(char => "{char}").join("")) fails :too_many_mistakes
     }
   }
 }
@@ -443,13 +444,17 @@ test "two wrong characters are refused even if they're punctuation" {
 test "that includes two that would fit another computer's code as a run" {
   typed = each("YWQ3 ?X.? EGM7 ACX3", "PJVX N84? J?JT GRQ.")
   expect decode(typed.replace(".", "")) is :repaired(_)
-  expect decode(typed) fails :wrong_length(15)
+  expect decode(typed) fails :too_many_mistakes
 }
 
-// Each is also another computer's code with its last character wrong.
-test "a closing full stop doesn't make a short code another computer's" {
-  expect decode("TV4V TEGF ?01? Y7Y.") fails :several_fit
-  expect decode("Y?EQ XEJ? C1?M VCT.") fails :wrong_length(15)
+test "and two that may be a run that's left out of the same code" {
+  expect decode(each("16X1 3..7 7MG2 3XRH", "16X1 30J7 7MG2 3XH.")) fails :too_many_mistakes
+}
+
+// Each is also another computer's code with one character left out.
+test "a closing full stop that may be the one wrong character is taken for it" {
+  typed = each("TV4V TEGF ?01? Y7Y.", "Y?EQ XEJ? C1?M VCT.")
+  expect decode(typed) == decode(typed.replace(".", "#"))
 }
 
 type Gap = Int where 0 <= it <= 19

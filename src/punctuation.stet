@@ -86,13 +86,13 @@ fn may_have_two_wrong(counted: Counted) -> Bool {
     invariant every meant: Word {
       if is_two_off(counted.marks, meant) {
         every tried in 0..suspect {
-          not repair.has_two_wrong_at(counted.marks, meant, counted.at, tried)
+          not repair.is_wrong_only_at(counted.marks, meant, counted.at, tried)
         }
       }
     }
 
     word = repair.correct_two(counted.marks, counted.at, suspect) else continue
-    if is_issued(word) { return true }
+    if is_issued(word) and find_issued(counted.marks) is none { return true }
   }
 
   prove every meant: Word {
@@ -100,7 +100,7 @@ fn may_have_two_wrong(counted: Counted) -> Bool {
   } by {
     if is_two_off(counted.marks, meant) and counted.marks[counted.at] is :stray {
       spec second = repair.other_culprit(counted.marks, meant, counted.at)
-      prove repair.has_two_wrong_at(counted.marks, meant, counted.at, second)
+      prove repair.is_wrong_only_at(counted.marks, meant, counted.at, second)
     }
   }
 

@@ -25,8 +25,8 @@ pub spec fn has_none_wrong(marks: [Mark], word: Word) -> Bool {
   every place in 0..word_size { not is_wrong(marks, word, place) }
 }
 
-pub spec fn has_two_wrong_at(marks: [Mark], word: Word, first: Int, second: Int) -> Bool {
-  wrong_count(marks, word) == 2 and every place in 0..word_size {
+pub spec fn is_wrong_only_at(marks: [Mark], word: Word, first: Int, second: Int) -> Bool {
+  wrong_count(marks, word) <= 2 and every place in 0..word_size {
     place == first or place == second or not is_wrong(marks, word, place)
   }
 }
@@ -97,20 +97,20 @@ pub fn fill_in_unreadable(marks: [Mark]) -> Word? {
   if count_wrong(marks, candidate) == 0 and is_codeword(candidate) { candidate } else { none }
 }
 
-// Returns the codeword that `marks` show with just these two places wrong, if there is one. That's
-// too many to repair, as other places may give other codewords.
+// Returns the codeword that `marks` show with at most these two places wrong, if there is one. Two
+// are too many to repair, as other places may give other codewords.
 pub fn correct_two(marks: [Mark], first: Place, second: Place) -> Word? {
   require marks.size == word_size, marks.count(mark => mark is :unreadable) < max_repairs
-  claim if result is some(found) { passes_checks(found) and wrong_count(marks, found) == 2 }
+  claim if result is some(found) { passes_checks(found) and wrong_count(marks, found) <= 2 }
   claim every meant: Word {
-    if passes_checks(meant) and has_two_wrong_at(marks, meant, first, second) {
+    if passes_checks(meant) and is_wrong_only_at(marks, meant, first, second) {
       result == some(meant)
     }
   }
 
   (word, unreadable) = symbols_and_gaps(marks)
   candidate = fill_in(word, [first, second] + unreadable)
-  if count_wrong(marks, candidate) == 2 and is_codeword(candidate) { candidate } else { none }
+  if count_wrong(marks, candidate) <= 2 and is_codeword(candidate) { candidate } else { none }
 }
 
 // Returns the symbols that were typed, with 0 in the other places, and the unreadable places.

@@ -14,6 +14,8 @@ pub data Places {
   // There are 14, and two hyphens that may be wrong characters, as in "16X1 3--7 7MG2 3XRH".
   may_hide_two_slips: Bool,
   punctuated: Punctuated?,
+  // The text with its signs, apart from three hyphens that join its groups, if that comes to 16.
+  as_it_stands: List<Char>?,
 }
 
 // A code that comes to 16 characters if its punctuation is counted, and the place of the first.
@@ -57,7 +59,9 @@ pub fn remove(typed: [Char]) -> Places {
   with_slips = join_groups(with_hyphens)
   slips = if with_slips.size == word_size { word_size - others.size } else { 0 }
   counted = if with_punctuation.size == word_size { with_punctuation } else { join_groups(written) }
+  standing = join_groups(written)
   Places {
+    as_it_stands: if standing.size == word_size { standing } else { none },
     characters: if slips == 1 { with_slips } else { others },
     may_hide_two_slips: slips == 2,
     punctuated: as_punctuated(counted),

@@ -58,7 +58,7 @@ static void check_copy(const char *typed) {
   equipcode_ReadingOrRefusal result = decode(typed, PLACES);
   bool is_refused = result.kind == equipcode_ReadingOrRefusal_failed;
   expect(is_refused == (wrong > 1 || unreadable + wrong > MAX_REPAIRS), "what's refused", typed);
-  if (hyphens == 2) {
+  if (hyphens == 2 && unreadable >= MAX_REPAIRS) {
     expect(result.failed.kind == equipcode_Refusal_wrong_length &&
            result.failed.wrong_length == PLACES - 2, "too short", typed);
   } else if (is_refused) {

@@ -58,8 +58,8 @@ again="Ask for the code again, with a ? just where a character can't be read."
 check 1 "A code has 16 characters, and this has 4. $again" read 16X1
 check 1 "A code has 16 characters, and this has 12. $again" read '16X1 30J7 3XRH'
 check 1 "A code has 16 characters, and this has 12. $again" read '16X1, 30J7, 3XRH.'
-check 1 "A code has 16 characters, and this has 14. $again" read '16X1 3..7 7MG2 3XRH'
-check 1 "A code has 16 characters, and this has 14. $again" read '16X1 3--7 7MG2 3XRH'
+check 1 'There are too many mistakes to repair. Ask for the code again.' read '16X1 3..7 7MG2 3XRH'
+check 1 'There are too many mistakes to repair. Ask for the code again.' read '16X1 3--7 7MG2 3XRH'
 check 1 'More than one code fits. Ask for the code again.' read '0D32 60J7 85A9 E'
 check 1 'No more than four characters can be unreadable.' read '16X1 ???? ?MG2 3XRH'
 check 1 'There are too many mistakes to repair. Ask for the code again.' read '61X1 30J7 7MG2 3XRH'

@@ -10,10 +10,10 @@ spec fn culprit(marks: [Mark], word: Word) -> Place {
   range_list(0, word_size).find_where(place => is_wrong(marks, word, place)) else 0
 }
 
-// The second of two wrong places.
+// The second of two wrong places, or the first place if no other is wrong.
 pub spec fn other_culprit(marks: [Mark], word: Word, first: Place) -> Place {
-  claim if wrong_count(marks, word) == 2 and is_wrong(marks, word, first) {
-    has_two_wrong_at(marks, word, first, result)
+  claim if wrong_count(marks, word) <= 2 and is_wrong(marks, word, first) {
+    is_wrong_only_at(marks, word, first, result)
   }
 
   range_list(0, word_size).find_where(at => at != first and is_wrong(marks, word, at)) else 0
