@@ -485,3 +485,24 @@ test "a sign in place of a character is corrected even where another code fits" 
   expect decode("TV4V TEGF ?01? Y7Y.")
     == repaired_to(computer(20_913, 191_744, 11_382, 2075, 3), repairs)
 }
+
+test "a wrong mark beside one hyphen doesn't give another computer's details" {
+  expect decode(each("16X1 /0J7-7MG? ??RH.", "16X1–/0J7-7MG?–??RH")) fails :wrong_length(15)
+  expect decode("0PV0-?044–7E5/–WA40") fails :several_fit
+  expect decode("16X1 /0J7-7MG2 3XRH.") == laptop_with([left_out(5, '3')])
+}
+
+test "nor do two wrong characters, where one is a mark among other marks" {
+  typed = each("16X1, 30J7, CMG?, 3XR/", "16X1 30J7 CMG? 3XR/.", "29AY H08K/70T0 .HAT")
+  expect decode(typed) fails :wrong_length(15)
+}
+
+test "nor two where one is a hyphen among other signs" {
+  expect decode(each("16X1 30J- 7MG? A?RH.", "26K0 H1-F 8NPY 2XD?.")) fails :wrong_length(15)
+  expect decode(each("- 16X1 30J7 7M?2 H?R-", "1691--?0J?--7MG2--3-RH")) fails :wrong_length(15)
+}
+
+test "nor two wrong hyphens among others" {
+  typed = each("- 1JX0 -044 7H4Y -ET4", "- 16X1 3--7 7MG2 3XRH", "16X1-3--7 7MG2 3XRH")
+  expect decode(typed) fails :wrong_length(14)
+}
