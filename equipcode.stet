@@ -16,10 +16,10 @@ import ./src/separators
 import ./src/signs
 import ./src/sticker_format { character_at, is_sticker_for }
 import ./src/typed_text {
-  are_alike, characters_in, has_one_run, has_run_at, is_within_run_limits, is_as_printed,
-  is_hyphenated, is_padded, is_punctuation, keeping_hyphens, keeping_punctuation, may_be_two_slips,
-  places_among, places_in, punctuated_places, question_marks, without_joins, without_punctuation,
-  without_separators, without_spaces, wrong_characters,
+  are_alike, as_it_stands, can_be_read_as, characters_in, has_one_run, has_run_at,
+  is_within_run_limits, is_as_printed, is_hyphenated, is_padded, is_punctuation, keeping_hyphens,
+  keeping_punctuation, may_be_two_slips, places_among, places_in, punctuated_places, question_marks,
+  without_joins, without_punctuation, without_separators, without_spaces, wrong_characters,
 }
 
 const group_size = 4

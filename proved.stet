@@ -115,6 +115,19 @@ pub proof fn never_another_computer(computer: Details, typed: [u8]) {
   compare_as_symbols(typed, computer)
 }
 
+// The same harm, whichever of the signs were slips and whichever were added. `copied` is the 16
+// characters that were meant as the code, and the library isn't told which those are.
+pub proof fn added_signs_never_give_another_computer(
+  computer: Details,
+  typed: [u8],
+  copied: [Char],
+) {
+  require details.fits(computer), copied.size == 16, can_be_read_as(characters_in(typed), copied)
+  require wrong_characters(copied, encode(computer).text) <= 2, not is_in_step_a(typed)
+
+  claim if decode(typed) returns reading { details_in(reading) == computer }
+}
+
 // Rules 1, 5 and 11. A copy with nothing wrong or unreadable is exact, however it's spaced,
 // punctuated or spelled.
 pub proof fn a_right_copy_is_exact(computer: Details, typed: [u8]) {
@@ -445,6 +458,22 @@ pub proof fn a_sticker_keeps_its_meaning(sticker: [u8], computer: Details) {
 
   only_one_sticker(sticker, computer)
   a_code_reads_back(computer)
+}
+
+// Whether the text is read as it stands, with each sign as a wrong character.
+spec fn is_in_step_a(typed: [u8]) -> Bool {
+  opaque
+  without_separators(characters_in(typed)).size < 16
+    and as_it_stands(typed).size == 16
+    and question_marks(as_it_stands(typed)) <= 3
+    and any computer: Details { is_within_two(as_it_stands(typed), computer) }
+}
+
+// Whether 16 characters are this computer's code with at most two wrong.
+spec fn is_within_two(places: [Char], computer: Details) -> Bool {
+  details.fits(computer)
+    and encode(computer) returns code
+    and wrong_characters(places, code.text) <= 2
 }
 
 // Whether the code, if its punctuation is counted, is some computer's with this many wrong.

@@ -19,6 +19,8 @@ pub spec fn is_punctuation(char: Char) -> Bool {
   char == ',' or char == '.' or char == '/' or char == '–' or char == '—'
 }
 
+pub spec fn is_sign(char: Char) -> Bool { char == '-' or is_punctuation(char) }
+
 pub spec fn without_punctuation(characters: [Char]) -> [Char] {
   characters.filter(char => not is_punctuation(char))
 }
@@ -75,6 +77,11 @@ pub spec fn is_first_punctuation(places: [Char], at: Int) -> Bool {
     and every place in 0..at { not is_punctuation(places[place]) }
 }
 
+// The text with its signs, apart from three hyphens that join four groups of four.
+pub spec fn as_it_stands(typed: [u8]) -> [Char] {
+  without_joins(without_spaces(characters_in(typed)))
+}
+
 pub spec fn without_joins(written: [Char]) -> [Char] {
   if not is_hyphenated(written) { return written }
 
@@ -83,6 +90,16 @@ pub spec fn without_joins(written: [Char]) -> [Char] {
 
 pub spec fn is_hyphenated(written: [Char]) -> Bool {
   written.size == 19 and written[4] == '-' and written[9] == '-' and written[14] == '-'
+}
+
+// Whether dropping all the spaces and some of the signs from a text can leave just `places`.
+pub spec fn can_be_read_as(characters: [Char], places: [Char]) -> Bool {
+  last = characters.last() else return places.is_empty()
+  earlier = characters[..characters.size - 1]
+  if last.is_space() { return can_be_read_as(earlier, places) }
+
+  is_sign(last) and can_be_read_as(earlier, places)
+    or places.last() == some(last) and can_be_read_as(earlier, places[..places.size - 1])
 }
 
 // Whether two characters differ only in case, or as the look-alikes that README.md lists.
