@@ -506,3 +506,9 @@ test "nor two wrong hyphens among others" {
   typed = each("- 1JX0 -044 7H4Y -ET4", "- 16X1 3--7 7MG2 3XRH", "16X1-3--7 7MG2 3XRH")
   expect decode(typed) fails :wrong_length(14)
 }
+
+test "a stray sign doesn't stop a character that's left out from being put back" {
+  expect decode("16X1-30J7–7MG2–3RH") == laptop_with([left_out(14, 'X')])
+  expect decode("- 16X1 30J7 7MG2 3XR") == laptop_with([left_out(16, 'H')])
+  expect decode("16X1, 307, 7MG2, 3XRH") == laptop_with([left_out(7, 'J')])
+}
