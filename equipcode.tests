@@ -512,3 +512,103 @@ test "a stray sign doesn't stop a character that's left out from being put back"
   expect decode("- 16X1 30J7 7MG2 3XR") == laptop_with([left_out(16, 'H')])
   expect decode("16X1, 307, 7MG2, 3XRH") == laptop_with([left_out(7, 'J')])
 }
+
+// The rest is a slow model of steps A and B, which gives `decode` only texts that have no signs.
+const all_signs: List<Char> = ['-', ',', '.', '/', '–', '—']
+
+fn text_of(characters: [Char]) -> Text { characters.map(char => "{char}").join("") }
+
+fn with_hashes(characters: [Char]) -> List<Char> {
+  characters.map(char => if all_signs.has(char) { '#' } else { char })
+}
+
+// The codes that are within two wrong characters of these 16, of which at least one is a sign.
+fn codes_near(characters: [Char]) -> List<Code> {
+  sign = characters.find_where(char => all_signs.has(char)) else panic("no sign")
+  var guess = with_hashes(characters), codes = List<Code>()
+  for char in "0123456789ACDEFGHJKMNPQRTVWXY".chars {
+    guess[sign] = char
+    reading = decode(text_of(guess)) catch _ { continue }
+    codes.push_unique(match reading {
+      :exact(details) => encode(details) catch _ { never }
+      :repaired(repaired) => repaired.code
+    })
+  }
+
+  codes
+}
+
+// Every way to keep just `count` of the signs, and drop the rest.
+fn ways_to_keep(written: [Char], count: Int) -> List<List<Char>> {
+  last = written.last() else return if count == 0 { [[]] } else { [] }
+  earlier = written[..written.size - 1]
+  if not all_signs.has(last) { return ways_to_keep(earlier, count).map(way => way + [last]) }
+  if count == 0 { return ways_to_keep(earlier, 0) }
+
+  ways_to_keep(earlier, count) + ways_to_keep(earlier, count - 1).map(way => way + [last])
+}
+
+// `written` has no spaces.
+fn plain_decode(written: [Char]) -> Reading fails Refusal {
+  others = written.filter(char => not all_signs.has(char))
+  if others.size >= 16 { return decode(text_of(others)) }
+
+  var standing = copy written
+  if written.size == 19 and [4, 9, 14].all(at => written[at] == '-') {
+    for at in [14, 9, 4] { _ = standing.remove(at) }
+  }
+
+  if standing.size == 16 and text_of(standing).count("?") <= 3 and codes_near(standing).size > 0 {
+    return decode(text_of(with_hashes(standing)))
+  }
+
+  :repaired(repaired) = decode(text_of(others)) else panic("a short code was called exact")
+  for way in ways_to_keep(written, 16 - others.size) {
+    for code in codes_near(way) {
+      if code != repaired.code or others.size == 14 { fail :wrong_length(others.size) }
+    }
+  }
+
+  :repaired(repaired)
+}
+
+fn expect_signs_as_modeled(written: [Char]) {
+  expected = plain_decode(written) catch refusal {
+    expect decode(text_of(written)) fails refusal
+    return
+  }
+
+  expect decode(text_of(written)) == expected
+}
+
+type SignIndex = Int where 0 <= it < 6
+type Slip = sign(SignIndex) | other_character | skipped
+type Slips = List<(reed_solomon.Place, Slip)> where 1 <= it.size <= 3
+type Smudges = List<reed_solomon.Place> where it.size <= 4
+type AddedSigns = List<(Gap, SignIndex)> where it.size <= 4
+
+test "a code with slips and signs gets the model's answer" (
+  batch: Batch,
+  disk: Disk,
+  smudges: Smudges,
+  slips: Slips,
+  added: AddedSigns,
+) {
+  var typed = encode(Details { ..laptop, batch, disk_gb: disk }).as_text().char_list()
+  join = each(' ', '-', ',')
+  for at in [4, 9, 14] { typed[at] = join }
+  for place in smudges { typed[place + place / 4] = '?' }
+  for (place, slip) in slips {
+    typed[place + place / 4] = match slip {
+      :sign(index) => all_signs[index]
+      :other_character => 'A'
+      :skipped => ' '
+    }
+  }
+
+  expect_signs_as_modeled(typed.filter(char => char != ' '))
+  for (gap, index) in added {
+    typed.insert(gap, all_signs[index])
+    expect_signs_as_modeled(typed.filter(char => char != ' '))
+  }
+}
