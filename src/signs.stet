@@ -5,6 +5,9 @@ import ./details
 import ./reed_solomon { Place, Word, passes_checks, payload_of, word_size }
 import ./repair
 
+// How many signs were typed before the first of the other characters, before the second, and so on.
+pub type Counts = [Size; word_size]
+
 // Whether `word` is a computer's code, and the marks are that with at most two wrong characters.
 pub spec fn is_near(marks: [Mark], word: Word) -> Bool {
   passes_checks(word)
@@ -21,17 +24,70 @@ pub fn are_wrong_characters(marks: [Mark]) -> Bool {
       and any word: Word { is_near(marks, word) })
 
   sign = marks.find(:stray) else return false
-  marks.count(mark => mark is :unreadable) < repair.max_repairs and is_near_a_code(marks, sign)
+  marks.count(mark => mark is :unreadable) < repair.max_repairs
+    and is_near_a_code(marks, sign, none)
+}
+
+// Step B in README.md. Whether keeping some of the signs gives a reason not to repair the marks to
+// `word`. Three signs would be three wrong characters, so only one or two are ever kept.
+pub fn cast_doubt(marks: [Mark], counts: Counts, word: Word) -> Bool {
+  require marks.count(mark => mark is :unreadable) < repair.max_repairs
+
+  match word_size - marks.size {
+    1 => one_gives_another_code(marks, counts, word)
+    2 => two_give_a_code(marks, counts)
+    else => false
+  }
+}
+
+fn one_gives_another_code(short: [Mark], counts: Counts, word: Word) -> Bool {
+  require short.size == word_size - 1, short.count(mark => mark is :unreadable) < repair.max_repairs
+
+  for sign in 0..word_size {
+    if counts[sign] > 0 and is_near_a_code(with_stray(short, sign), sign, word) { return true }
+  }
+
+  false
+}
+
+fn two_give_a_code(short: [Mark], counts: Counts) -> Bool {
+  require short.size == word_size - 2, short.count(mark => mark is :unreadable) < repair.max_repairs
+
+  for second in 1..word_size {
+    for first in 0..second {
+      if not can_fill(counts, first, second) { continue }
+
+      whole = with_stray(with_stray(short, first), second)
+      if code_apart_from(whole, first, second) is not none { return true }
+    }
+  }
+
+  false
+}
+
+// Whether two signs can take these places. The first moves the second along by one, so they're side
+// by side only if both were typed between the same two characters.
+fn can_fill(counts: Counts, first: Place, second: Place) -> Bool {
+  require first < second
+
+  if second == first + 1 { counts[first] > 1 } else { counts[first] > 0 and counts[second - 1] > 0 }
+}
+
+fn with_stray(marks: [Mark], at: Size) -> List<Mark> {
+  require at <= marks.size < word_size
+
+  marks[..at] + [Mark.stray] + marks[at..]
 }
 
 // The sign is one wrong character, so each place is suspected in turn of being the other.
-fn is_near_a_code(marks: [Mark], sign: Place) -> Bool {
+fn is_near_a_code(marks: [Mark], sign: Place, other_than: Word?) -> Bool {
   require marks.size == word_size, marks[sign] is :stray
   require marks.count(mark => mark is :unreadable) < repair.max_repairs
-  claim result == any word: Word { is_near(marks, word) }
+  claim result == any word: Word { is_near(marks, word) and some(word) != other_than }
 
   for suspect in 0..word_size {
-    if code_apart_from(marks, sign, suspect) is not none { return true }
+    word = code_apart_from(marks, sign, suspect) else continue
+    if some(word) != other_than { return true }
   }
 
   false
