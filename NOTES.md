@@ -4,30 +4,36 @@
 None.
 
 ## Rules that must always hold
+A sign is a hyphen or one of the five marks that README.md lists. Steps A and B are described there.
+
 1. A code that I copy correctly gives back exactly the details that it was made from.
 2. If I get any one character wrong, it's located and corrected, beside up to three question marks.
-   It can be a hyphen or punctuation if my groups are joined by spaces, nothing or three hyphens,
-   and I add nothing.
+   It can be a sign if my groups are joined by spaces, nothing or three hyphens, and I add nothing.
 3. If I get any two characters wrong, and leave out or add none, the code is refused, with or
-   without question marks. I'm never shown another computer's details for it. A space in place of a
+   without question marks. They can be signs, on the same terms as in rule 2. A space in place of a
    character is a character left out, not a wrong one.
 4. Case, spaces and the listed look-alike letters never change the result.
 5. A repaired code is always reported as repaired, with the position of each repair, and a code that
    needed none never is.
 6. Nothing that I type, and no details that the workshop enters, can crash the workshop program.
 7. A sticker that has been printed keeps its meaning in every later version.
-8. If my code comes out short or long, and my only slip besides question marks is one run left out
-   or added, I'm never shown another computer's details. Within README.md's limits, I get my own or
-   I'm told that more than one code fits.
+8. Outside step A, if my code comes out short or long, and my only slip besides question marks is
+   one run left out or added, I'm never shown another computer's details, whatever signs I add.
+   Within README.md's limits, I get my own or I'm told that more than one code fits, unless step B
+   refuses the repair.
 9. A short or long code is never called exact, and making the listed repairs to what I typed gives
    just the code that I'm shown.
-10. A code that comes to 16 characters, not counting punctuation, is never searched for a run. With
-    no punctuation, it gets the answer that it got before runs were repaired.
-11. If I copy all 16 characters correctly, the code is exact, however much punctuation I add and
-    wherever I put it. Punctuation means the five marks that README.md lists.
+10. A code that comes to 16 characters, not counting signs, is never searched for a run. It gets the
+    answer that those 16 got before runs were repaired.
+11. With 16 or more other characters, signs never change the result. So if I copy all 16 correctly,
+    the code is exact, however many signs I add and wherever I put them.
+12. Outside step A, one or two wrong characters never give another computer's details, whatever
+    signs I add anywhere.
 
 ## Other rules
-- A repair's position doesn't count the spaces, hyphens or punctuation between characters.
+- A repair's position doesn't count the spaces or signs between characters.
+- Step B may keep any sign, even one of the three hyphens that step A sets aside.
+- A very long text takes time in proportion to its size, however many signs it has.
 - Repairs are listed from left to right as they were typed, so positions can repeat or go down after
   extra characters.
 - The kinds of repair and of refusal keep their numbers in C. New ones go at the end.

@@ -1,14 +1,13 @@
 // Turns a donated computer's details into a short code for copying by hand, and reads such a code
 // back, repairing a slip or a run of characters that was left out or added.
 
-part proved, src/proofs/laws, src/proofs/punctuation_laws, src/proofs/run_laws, src/proofs/stickers
+part proved, src/proofs/laws, src/proofs/run_laws, src/proofs/sign_laws, src/proofs/stickers
 
 // Rule 6 in NOTES.md. A panic would abort the C program.
 must not panic
 
 import ./src/alphabet { Mark }
 import ./src/details { BadDetail, Details }
-import ./src/punctuation
 import ./src/reed_solomon { Word, word_size }
 import ./src/repair
 import ./src/runs
@@ -16,10 +15,9 @@ import ./src/separators
 import ./src/signs
 import ./src/sticker_format { character_at, is_sticker_for }
 import ./src/typed_text {
-  are_alike, as_it_stands, can_be_read_as, characters_in, has_one_run, has_run_at,
-  is_within_run_limits, is_as_printed, is_hyphenated, is_padded, is_punctuation, keeping_hyphens,
-  keeping_punctuation, may_be_two_slips, places_among, places_in, punctuated_places, question_marks,
-  without_joins, without_punctuation, without_separators, without_spaces, wrong_characters,
+  are_alike, as_it_stands, can_be_read_as, characters_in, has_one_run, has_run_at, is_as_printed,
+  is_hyphenated, is_sign, is_within_run_limits, question_marks, without_joins, without_separators,
+  without_signs, without_spaces, wrong_characters,
 }
 
 const group_size = 4
@@ -79,23 +77,10 @@ export fn decode(typed: [u8]) -> Reading fails Refusal {
   places = separators.remove(characters_of(typed))
   if places.characters.size > runs.max_size { fail :wrong_length(places.characters.size) }
 
-  if places.characters.size < word_size and places.as_it_stands is some(characters) {
-    with_signs = marks_of(characters)
-    if signs.are_wrong_characters(with_signs) { return read_marks(with_signs) }
-  }
+  marks = marks_to_read(places)
+  if marks.size == word_size { return read_marks(marks) }
 
-  marks = marks_of(places.characters)
-  counted = counted_of(places)
-  if marks.size == word_size {
-    // Both can come to 16 only if a hyphen takes up a place.
-    rival = counted else return read_marks(marks)
-    return read_marks(punctuation.choose(marks, rival) else fail :too_many_mistakes)
-  }
-
-  // Two wrong characters are never repaired, even if they look like a run that was left out.
-  if places.may_hide_two_slips { fail :wrong_length(marks.size) }
-
-  :repaired(repair_run(marks, counted))
+  :repaired(repair_run(marks, places.sign_counts))
 }
 
 fn characters_of(typed: [u8]) -> List<Char> {
@@ -112,9 +97,14 @@ fn marks_of(places: [Char]) -> List<Mark> {
   places.map(char => alphabet.mark_of(char))
 }
 
-fn counted_of(places: separators.Places) -> punctuation.Counted? {
-  whole = try places.punctuated
-  punctuation.Counted { marks: marks_of(whole.characters), at: whole.at }
+// The text as it stands if README.md's step A applies, and otherwise without its signs.
+fn marks_to_read(places: separators.Places) -> List<Mark> {
+  if places.characters.size < word_size and places.as_it_stands is some(characters) {
+    with_signs = marks_of(characters)
+    if signs.are_wrong_characters(with_signs) { return with_signs }
+  }
+
+  marks_of(places.characters)
 }
 
 fn read_marks(marks: [Mark]) -> Reading fails Refusal {
@@ -149,7 +139,7 @@ fn list_repairs(marks: [Mark], word: Word) -> List<Repair> {
   repairs
 }
 
-fn repair_run(marks: [Mark], counted: punctuation.Counted?) -> Repaired fails Refusal {
+fn repair_run(marks: [Mark], sign_counts: signs.Counts) -> Repaired fails Refusal {
   require marks.size != word_size
   claim if fails refusal {
     refusal == :wrong_length(marks.size) or refusal == :several_fit
@@ -157,11 +147,12 @@ fn repair_run(marks: [Mark], counted: punctuation.Counted?) -> Repaired fails Re
 
   claim if fails :several_fit { runs.search(marks) == :several_fit }
 
-  found = if counted is some(whole) { punctuation.search(marks, whole) } else { runs.search(marks) }
-  match found {
+  match runs.search(marks) {
     :nothing_fits => fail :wrong_length(marks.size)
     :several_fit => fail :several_fit
     :one_fits(fit) => {
+      if signs.cast_doubt(marks, sign_counts, fit.word) { fail :wrong_length(marks.size) }
+
       repairs = list_run_repairs(marks, fit.word, fit.start)
       Repaired { details: fit.details, code: print(fit.word), repairs }
     }

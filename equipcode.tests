@@ -286,7 +286,7 @@ test "two hyphens that may be two wrong characters aren't taken for a run" {
 }
 
 test "other hyphens don't stop a run from being repaired" {
-  typed = each("16X1 3-7 7MG2 3XRH", "16X1-37-7MG2-3XRH", "16X1-3--7 7MG2 3XRH")
+  typed = each("16X1 3-7 7MG2 3XRH", "16X1-37-7MG2-3XRH", "16X1-37-7MG2 3XRH")
   expect decode(typed) == laptop_with([left_out(6, '0'), left_out(7, 'J')])
 }
 
@@ -408,10 +408,15 @@ test "refusals don't count punctuation either" {
   expect decode("16X1:30J7:7MG2:3XRH") fails :wrong_length(19)
 }
 
-test "hyphens are read beside punctuation as they are without it" {
+test "among other signs, one in place of a character is a character left out" {
   typed = each("16X1 3-J7 7MG2 3XRH.", "16X1–3-J7–7MG2–3XRH", ".16X1-3-J7-7MG2-3XRH")
-  expect decode(typed) == laptop_with([corrected(6, '0')])
+  expect decode(typed) == laptop_with([left_out(6, '0')])
+  expect decode("16X1 30J7 7MG2 3X-?.") == laptop_with([left_out(15, 'R'), filled(16, 'H')])
   expect decode(each("16X1, 3--7, 7MG2, 3XRH", "16X1-3--7-7MG2-3XRH.")) fails :wrong_length(14)
+}
+
+test "so only two question marks may stand beside it" {
+  expect decode(each("16?1 3.J7 7M?2 3X?H.", "16X1 0?7-7MG2 3??H.")) fails :wrong_length(15)
 }
 
 test "punctuation in place of a character is located, even beside three question marks" {
@@ -423,7 +428,7 @@ test "punctuation in place of a character is located, even beside three question
 }
 
 test "a lone hyphen doesn't take its place" {
-  expect decode("16X130J7-7MG23.RH") == laptop_with([corrected(14, 'X')])
+  expect decode("16X130J7-7MG23.RH") == laptop_with([left_out(14, 'X')])
 }
 
 test "two wrong characters are refused even if they're punctuation" {

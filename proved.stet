@@ -4,8 +4,8 @@
 // They count characters by src/typed_text.stet and describe a sticker by src/sticker_format.stet,
 // which share no code with the library. Only the steps below a law's claims name its helpers.
 //
-// A code with 16 places is padded only if it has 15 characters, a hyphen and one mark of
-// punctuation. The laws about punctuation cover that.
+// Signs take up places only in README.md's step A. So the laws about 16 places cover that step, and
+// the laws about runs cover step B.
 part of equipcode
 
 // Rule 1. The text of a code, up to its zero byte, gives back its details.
@@ -16,7 +16,6 @@ pub proof fn a_code_reads_back(computer: Details) {
 
   word = reed_solomon.add_checks(details.pack(computer))
   printed_code_reads_back(encode(computer), word)
-  padding_needs_a_wrong_hyphen(encode(computer).text[..19])
   prove repair.wrong_count(marks_in(encode(computer).text[..19]), word) == 0
   clean_marks_are_exact(marks_in(encode(computer).text[..19]), computer)
 }
@@ -26,7 +25,7 @@ pub proof fn a_code_reads_back(computer: Details) {
 pub proof fn a_slip_is_repaired(computer: Details, typed: [u8]) {
   spec places = places_in(typed)
 
-  require details.fits(computer), places.size == 16, not is_padded(characters_in(typed))
+  require details.fits(computer), places.size == 16
 
   spec wrong = wrong_characters(places, encode(computer).text)
 
@@ -46,28 +45,21 @@ pub proof fn a_slip_is_repaired(computer: Details, typed: [u8]) {
 // ignored. Its claim doesn't use `places_in`, so a wrong character can't escape the rule by being
 // called a separator there.
 pub proof fn any_character_can_be_the_slip(computer: Details, typed: [u8]) {
-  spec written = without_joins(without_spaces(characters_in(typed)))
+  spec written = as_it_stands(typed)
 
   require details.fits(computer), written.size == 16
   require wrong_characters(written, encode(computer).text) == 1, question_marks(written) <= 3
 
   claim decode(typed) is :repaired(repaired) and repaired.details == computer
 
-  whole_layout_is_counted(characters_in(typed))
-  if is_padded(characters_in(typed)) {
-    a_punctuation_slip_is_repaired(computer, typed)
-  } else {
-    // There's at most one hyphen, so it takes up a place.
-    separators_are_wrong(written, computer, 16)
-    a_slip_is_repaired(computer, typed)
-  }
+  a_slip_is_repaired(computer, typed)
 }
 
 // Rule 3. Any two wrong characters are refused, however many question marks there are.
 pub proof fn two_slips_are_refused(computer: Details, typed: [u8]) {
   spec places = places_in(typed)
 
-  require details.fits(computer), places.size == 16, not is_padded(characters_in(typed))
+  require details.fits(computer), places.size == 16
   require wrong_characters(places, encode(computer).text) == 2
 
   claim decode(typed) fails _
@@ -107,7 +99,7 @@ pub proof fn two_slips_among_hyphens_are_refused(computer: Details, typed: [u8])
 pub proof fn never_another_computer(computer: Details, typed: [u8]) {
   spec places = places_in(typed)
 
-  require details.fits(computer), places.size == 16, not is_padded(characters_in(typed))
+  require details.fits(computer), places.size == 16
   require wrong_characters(places, encode(computer).text) <= 2
 
   claim if decode(typed) returns reading { details_in(reading) == computer }
@@ -138,8 +130,6 @@ pub proof fn a_right_copy_is_exact(computer: Details, typed: [u8]) {
 
   claim decode(typed) == :exact(computer)
 
-  padding_needs_a_wrong_hyphen(typed)
-
   // No mark differs from its symbol, so there's nothing to repair.
   compare_as_symbols(typed, computer)
   clean_marks_are_exact(marks_in(typed), computer)
@@ -160,19 +150,14 @@ pub proof fn case_and_look_alikes_are_ignored(a: [u8], b: [u8]) {
   alike_places_give_same_marks(a, b)
 }
 
-// Rule 4. Nor does a space, wherever it's put, or a hyphen unless the code is one character short
-// or its hyphens or punctuation may be slips.
+// Rule 4. Nor does a space, wherever it's put, or a sign unless the code is one or two characters
+// short. `other_signs_are_ignored` covers that.
 pub proof fn spaces_are_ignored(spaced: [u8], plain: [u8], at: Size) {
   spec characters = characters_in(spaced)
-
-  spec hyphens_matter = without_separators(characters).size == 15
-    or may_be_two_slips(characters)
-    or may_be_two_slips(characters_in(plain))
-    or keeping_punctuation(characters).size != 16
-      and (is_padded(characters) or is_padded(characters_in(plain)))
+  spec signs_matter = 14 <= without_separators(characters).size <= 15
 
   require characters.get(at) is some(extra)
-    and (extra.is_space() or extra == '-' and not hyphens_matter)
+    and (extra.is_space() or is_sign(extra) and not signs_matter)
   require characters_in(plain) == characters.without(at)
 
   claim if decode(plain) returns reading { decode(spaced) == reading }
@@ -191,7 +176,6 @@ pub proof fn exact_means_unchanged(typed: [u8], computer: Details) {
   claim places.size == 16
   claim every place in 0..16 { is_as_printed(places, encode(computer).text, place) }
 
-  padded_is_never_exact(typed)
   reading_is_of_a_codeword(typed)
 }
 
@@ -201,7 +185,7 @@ pub proof fn repairs_are_all_reported(typed: [u8], repaired: Repaired) {
   spec places = places_in(typed)
   spec repairs = repaired.repairs
 
-  require places.size == 16, not is_padded(characters_in(typed))
+  require places.size == 16
   require decode(typed) returns :repaired(found) and found == repaired
 
   claim repaired.code == encode(repaired.details) and not repairs.is_empty()
@@ -218,7 +202,6 @@ pub proof fn repairs_are_all_reported(typed: [u8], repaired: Repaired) {
 
   claim every i in 1..repairs.size { repairs[i - 1].position < repairs[i].position }
 
-  // There's no punctuation to choose, so the places are read as they are.
   prove read_marks(marks_in(typed)) == :repaired(repaired)
   reading_is_of_a_codeword(typed)
 }
@@ -229,7 +212,7 @@ pub proof fn repairs_are_all_reported(typed: [u8], repaired: Repaired) {
 pub proof fn no_repair_goes_further(typed: [u8], reading: Reading) {
   spec places = places_in(typed)
 
-  require places.size == 16, not is_padded(characters_in(typed))
+  require places.size == 16
   require decode(typed) returns found and found == reading
 
   claim details.fits(details_in(reading))
@@ -255,9 +238,6 @@ pub proof fn a_refusal_says_why(typed: [u8]) {
   claim if decode(typed) fails :wrong_length(size) { size == places.size }
   claim (decode(typed) fails :too_many_unreadable)
     == (places.size == 16 and question_marks(places) > 4)
-
-  decode_in_steps(typed)
-  question_marks_are_kept(characters_in(typed))
 }
 
 // Two wrong characters, or one beside four question marks, are called too many mistakes.
@@ -265,7 +245,6 @@ pub proof fn too_many_mistakes_are_named(computer: Details, typed: [u8]) {
   spec places = places_in(typed)
 
   require details.fits(computer), places.size == 16, question_marks(places) <= 4
-  require not is_padded(characters_in(typed))
 
   spec wrong = wrong_characters(places, encode(computer).text)
 
@@ -289,14 +268,11 @@ pub proof fn a_run_never_gives_another_computer(computer: Details, typed: [u8]) 
 // Rule 8. Within the limits, it's repaired or else refused because more than one code fits.
 pub proof fn a_run_is_repaired(computer: Details, typed: [u8]) {
   require details.fits(computer), has_one_run(places_in(typed), encode(computer).text)
-  require is_within_run_limits(typed), not punctuation_may_be_slips(typed, 2)
+  require is_within_run_limits(places_in(typed)), not signs_cast_doubt(typed, computer)
 
   claim (decode(typed) fails :several_fit)
     or decode(typed) is :repaired(repaired) and repaired.details == computer
 
-  decode_in_steps(typed)
-  near_words_are_slips(typed)
-  if counted_in(typed) is some(counted) { prove not punctuation.has_two_wrong(counted.marks) }
   own_code_fits(typed, marks_in(typed), computer)
 }
 
@@ -306,7 +282,7 @@ pub proof fn several_fit_only_if_they_do(typed: [u8]) {
 
   require decode(typed) fails :several_fit
 
-  claim is_within_run_limits(typed)
+  claim is_within_run_limits(places)
   claim any a: Details {
     any b: Details {
       a != b
@@ -317,7 +293,6 @@ pub proof fn several_fit_only_if_they_do(typed: [u8]) {
     }
   }
 
-  decode_in_steps(typed)
   prove runs.search(marks_in(typed)) == :several_fit
   prove every a: runs.Fit {
     if runs.is_fit(marks_in(typed), a) {
@@ -331,22 +306,18 @@ pub proof fn several_fit_only_if_they_do(typed: [u8]) {
 }
 
 // The harm behind a run that's repaired too freely. Whatever short or long code is typed, it's
-// repaired only within the limits, and only to a code that it fits with no wrong character. One
-// more question mark is allowed beside punctuation in place of a character.
+// repaired only within the limits, and only to a code that it fits with no wrong character.
 pub proof fn only_a_run_is_repaired(typed: [u8], reading: Reading) {
   spec places = places_in(typed)
 
   require places.size != 16, decode(typed) returns found and found == reading
 
-  claim is_within_run_limits(typed)
-    or places.size == 15 and question_marks(places) == 3 and punctuation_may_be_slips(typed, 1)
+  claim is_within_run_limits(places)
   claim reading is :repaired(repaired)
     and repaired.code == encode(repaired.details)
     and has_one_run(places, repaired.code.text)
 
-  near_words_are_slips(typed)
-  fit_in_place_is_a_slip(typed)
-  if search_in(typed) is :one_fits(fit) { fit_is_a_run(typed, fit) }
+  if runs.search(marks_in(typed)) is :one_fits(fit) { fit_is_a_run(typed, fit) }
 }
 
 // Rule 9. Making the listed repairs to a short or long code gives just the code that's shown.
@@ -361,7 +332,7 @@ pub proof fn the_repairs_give_the_code(typed: [u8], repaired: Repaired) {
     and every place in 0..16 { is_as_printed(mended, repaired.code.text, place) }
 
   spec marks = marks_in(typed)
-  if search_in(typed) is :one_fits(fit) {
+  if runs.search(marks) is :one_fits(fit) {
     prove shows(repaired.code, fit.word)
     repairs_mend_so_far(places, marks, fit.word, fit.start, max(places.size, 16))
     if with_repairs(places, repaired.repairs) is some(text) {
@@ -375,70 +346,18 @@ pub proof fn the_repairs_give_the_code(typed: [u8], repaired: Repaired) {
   }
 }
 
-// Punctuation never changes the result, unless it may be one of at most two wrong characters.
-pub proof fn punctuation_is_ignored(typed: [u8], plain: [u8]) {
-  require characters_in(plain) == without_punctuation(characters_in(typed))
-  require not punctuation_may_be_slips(typed, 1), not punctuation_may_be_slips(typed, 2)
+// Outside step A, signs change nothing but to refuse a repair that they cast doubt on.
+pub proof fn other_signs_are_ignored(typed: [u8], plain: [u8]) {
+  require characters_in(plain) == without_signs(characters_in(typed)), not is_in_step_a(typed)
 
-  claim if decode(plain) returns reading { decode(typed) == reading }
   claim if decode(plain) fails refusal { decode(typed) fails refusal }
-
-  punctuation_is_dropped(characters_in(typed))
-  padding_needs_punctuation(characters_in(plain))
-  prove marks_in(typed) == marks_in(plain)
-  near_words_are_slips(typed)
-  fit_in_place_is_a_slip(typed)
-  if counted_in(typed) is some(counted) {
-    prove not punctuation.has_two_wrong(counted.marks)
-    if repair.find_codeword(counted.marks) is some(word) { prove not is_a_computers(word) }
+  claim if decode(plain) returns reading {
+    if signs_cast_doubt(typed, details_in(reading)) {
+      decode(typed) fails :wrong_length(_)
+    } else {
+      decode(typed) == reading
+    }
   }
-
-  prove chosen_in(typed) == chosen_in(plain)
-  prove search_in(typed) == search_in(plain)
-  decode_in_steps(typed)
-  decode_in_steps(plain)
-}
-
-// Rule 2, where the wrong character is punctuation.
-pub proof fn a_punctuation_slip_is_repaired(computer: Details, typed: [u8]) {
-  spec places = punctuated_places(characters_in(typed))
-
-  require details.fits(computer), is_padded(characters_in(typed))
-  require wrong_characters(places, encode(computer).text) == 1
-
-  claim if decode(typed) returns reading {
-    reading is :repaired(repaired) and repaired.details == computer
-  }
-
-  claim if question_marks(places) <= 3 and no_other_fits(places_in(typed), computer) {
-    decode(typed) succeeds
-  }
-
-  if places_in(typed).size == 16 {
-    slip_beside_a_hyphen(computer, typed)
-  } else {
-    slip_in_a_short_code(computer, typed)
-  }
-}
-
-// Rule 3, where one or both of the wrong characters are punctuation.
-pub proof fn two_slips_with_punctuation_are_refused(computer: Details, typed: [u8]) {
-  require details.fits(computer), is_padded(characters_in(typed))
-  require wrong_characters(punctuated_places(characters_in(typed)), encode(computer).text) == 2
-
-  claim decode(typed) fails _
-
-  decode_in_steps(typed)
-  compare_counted(typed, computer)
-  question_marks_are_kept(characters_in(typed))
-  padding_needs_a_wrong_hyphen(typed)
-  fit_in_place_is_a_slip(typed)
-  if counted_in(typed) is some(counted) {
-    prove punctuation.has_two_wrong(counted.marks)
-    prove repair.find_codeword(counted.marks) is none
-  }
-
-  prove search_in(typed) is not :one_fits(_)
 }
 
 // Rule 7. Every code is printed in the format that README.md describes.
@@ -460,6 +379,11 @@ pub proof fn a_sticker_keeps_its_meaning(sticker: [u8], computer: Details) {
   a_code_reads_back(computer)
 }
 
+// The characters that take up a place in a code.
+spec fn places_in(typed: [u8]) -> [Char] {
+  if is_in_step_a(typed) { as_it_stands(typed) } else { without_separators(characters_in(typed)) }
+}
+
 // Whether the text is read as it stands, with each sign as a wrong character.
 spec fn is_in_step_a(typed: [u8]) -> Bool {
   opaque
@@ -476,24 +400,13 @@ spec fn is_within_two(places: [Char], computer: Details) -> Bool {
     and wrong_characters(places, code.text) <= 2
 }
 
-// Whether the code, if its punctuation is counted, is some computer's with this many wrong.
-spec fn punctuation_may_be_slips(typed: [u8], wrong: Int) -> Bool {
-  is_padded(characters_in(typed)) and any computer: Details {
-    details.fits(computer)
-      and encode(computer) returns code
-      and wrong_characters(punctuated_places(characters_in(typed)), code.text) == wrong
-  }
-}
-
-// Whether no other computer's code gives these places by one run, or by one wrong character.
-spec fn no_other_fits(places: [Char], computer: Details) -> Bool {
-  every other: Details {
-    if other != computer and details.fits(other) and encode(other) returns code {
-      if places.size == 16 {
-        wrong_characters(places, code.text) > 1
-      } else {
-        not has_one_run(places, code.text)
-      }
+// Step B's reasons to refuse a repair to this computer's code. With some of its signs kept, a short
+// text is within two wrong characters of another's, or is this one with two signs for characters.
+spec fn signs_cast_doubt(typed: [u8], computer: Details) -> Bool {
+  others = without_separators(characters_in(typed)).size
+  others < 16 and any copied: List<Char> {
+    copied.size == 16 and can_be_read_as(characters_in(typed), copied) and any meant: Details {
+      is_within_two(copied, meant) and (meant != computer or others == 14)
     }
   }
 }

@@ -1,6 +1,6 @@
 // The characters that a code is written in, and what each character that someone types stands for.
 import ./sticker_format
-import ./typed_text { are_alike, is_punctuation }
+import ./typed_text { are_alike, is_sign }
 
 // There are 29, which is a prime, so the check characters need only arithmetic modulo 29.
 const characters = "0123456789ACDEFGHJKMNPQRTVWXY"
@@ -22,7 +22,7 @@ pub fn printed(symbol: Symbol) -> u8 {
 // Returns what the character in one place of a code stands for.
 pub fn mark_of(typed: Char) -> Mark {
   claim (result == :unreadable) == (typed == '?')
-  claim if typed == '-' or is_punctuation(typed) { result == :stray }
+  claim if is_sign(typed) { result == :stray }
   claim every symbol in 0..radix {
     (result == :symbol(symbol)) == are_alike(typed, Char(printed(symbol)))
   }

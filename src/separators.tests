@@ -1,6 +1,6 @@
-fn places(typed: Str) -> Text {
-  remove(typed.char_list()).characters.map(char => "{char}").join("")
-}
+fn text_of(characters: [Char]) -> Text { characters.map(char => "{char}").join("") }
+
+fn places(typed: Str) -> Text { text_of(remove(typed.char_list()).characters) }
 
 test "spaces and hyphens take up no place" { expect places(" 7\t-A\u{a0}Y\r\n") == "7AY" }
 
@@ -8,46 +8,38 @@ test "no hyphen takes up a place in a code that's complete" {
   expect places(each("16X1-30J7-7MG2-3XRH", "-16X130J7--7MG23XRH-")) == "16X130J77MG23XRH"
 }
 
-test "a hyphen fills the one place that's missing" {
-  expect places(each("16X1 -0J7 7MG2 3XRH", "16X1--0J7-7MG2-3XRH")) == "16X1-0J77MG23XRH"
-}
-
 test "a hyphen that joins two of the four groups doesn't hide a missing character" {
   expect places("16X1-30J-7MG2-3XRH") == "16X130J7MG23XRH"
   expect places("16X1-30J7-7MG2-3") == "16X130J77MG23"
 }
 
-test "no hyphen is chosen from several that could fill the place" {
-  expect places("16X1 3-J7-7MG2 3XRH") == "16X13J77MG23XRH"
-}
-
-fn hides_two(typed: Str) -> Bool { remove(typed.char_list()).may_hide_two_slips }
-
-test "two hyphens beside 14 characters may be two slips, wherever they are" {
-  expect hides_two(each("16X1 3--7 7MG2 3XRH", "-6X1 30J7 7MG2 3XR-", "16X1-30J7-MG23XR"))
-  expect hides_two(each("16X1-3--7-7MG2-3XRH", "16X1-37---7MG2-3XRH", "-6X1 - 30J7 - 7MG2 - 3XR-"))
-}
-
-test "no other hyphens are taken for two slips" {
-  expect not hides_two(each("16X1 37 7MG2 3XRH", "16X1 3-7 7MG2 3XRH", "16X1-37-7MG2-3XRH"))
-  expect not hides_two(each("16X1 3---7MG2 3XRH", "16X1-3---7MG2-3XRH", "16X1-3----7MG2-3XRH"))
-  expect not hides_two(each("16X1--37-7MG2--3XRH", "16X1-3-J7-7MG2-3XRH", "16X1 3--J7 7MG2 3XRH"))
-}
-
-test "a hyphen after a whole layout is still counted" {
-  expect not hides_two(each("16X1 3--7 7MG2 3XRH-", "16X1-3--7-7MG2-3XRH-"))
-  expect places("16X1-3-J7-7MG2-3XRH-") == "16X13J77MG23XRH"
-}
-
-test "punctuation takes up no place, and other signs do" {
+test "punctuation takes up no place, and other characters do" {
   expect places(",7.A/Y–—") == "7AY"
   expect places("#:;\\\u{2012}\u{2015}\u{2212}…") == "#:;\\\u{2012}\u{2015}\u{2212}…"
 }
 
-fn punctuation_at(typed: Str) -> Place? { remove(typed.char_list()).punctuated?.at }
+fn standing(typed: Str) -> Text? { text_of(try remove(typed.char_list()).as_it_stands) }
 
-test "punctuation may be a slip only if the code comes to 16 with all of it" {
-  typed = each("16X1 3.J7 7MG2 3XRH", "16X1-3,/7-7MG2 3XRH", "16X1-3—-7-7MG2-3XRH")
-  expect punctuation_at(typed) == some(5)
-  expect punctuation_at(each("16X1 30J7 7MG2 3XRH", "16X1 3.J7 7MG2 3XRH.", "16X1 3.J7")) is none
+test "a text stands with all its signs, apart from three hyphens that join its groups" {
+  expect standing(each("16X1 -0J7 7MG2 3XRH", "16X1--0J7-7MG2-3XRH")) == "16X1-0J77MG23XRH"
+  expect standing(each("-6X1 30J7 7MG2 3XR-", "-6X1 - 30J7 - 7MG2 - 3XR-")) == "-6X130J77MG23XR-"
+  expect standing("16X1 3.J7 7MG2 3XRH") == "16X13.J77MG23XRH"
+  expect standing("16X1-3—-7-7MG2-3XRH") == "16X13—-77MG23XRH"
+  expect standing("16X1-37---7MG2-3XRH") == "16X137--7MG23XRH"
+  expect standing("16X1-30J7-MG23XR") == "16X1-30J7-MG23XR"
+}
+
+test "it doesn't if that comes to more or fewer than 16" {
+  expect standing(each("16X1 3.J7", "16X1 3-7 7MG2 3XRH", "16X1-37-7MG2-3XRH")) is none
+  expect standing(each("16X1 3-J7-7MG2 3XRH", "16X1-3,/7-7MG2 3XRH")) is none
+  expect standing(each("16X1--37-7MG2--3XRH", "16X1–3-J7–7MG2–3XRH")) is none
+}
+
+test "a sign after a whole layout is still counted" {
+  expect standing(each("16X1 3.J7 7MG2 3XRH.", "16X1-3-J7-7MG2-3XRH-")) is none
+}
+
+test "signs are counted by the characters before them, including hyphens that join the groups" {
+  expect remove("- 16X1-3, /7-7MG2-3XRH...".char_list()).sign_counts
+    == [1, 0, 0, 0, 1, 2, 1, 0, 0, 0, 1, 0, 0, 0, 3, 0]
 }

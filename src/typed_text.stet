@@ -15,66 +15,26 @@ pub spec fn without_spaces(characters: [Char]) -> [Char] {
   characters.filter(char => not char.is_space())
 }
 
-pub spec fn is_punctuation(char: Char) -> Bool {
-  char == ',' or char == '.' or char == '/' or char == '–' or char == '—'
+pub spec fn is_sign(char: Char) -> Bool {
+  char == '-' or char == ',' or char == '.' or char == '/' or char == '–' or char == '—'
 }
 
-pub spec fn is_sign(char: Char) -> Bool { char == '-' or is_punctuation(char) }
-
-pub spec fn without_punctuation(characters: [Char]) -> [Char] {
-  characters.filter(char => not is_punctuation(char))
+pub spec fn without_signs(characters: [Char]) -> [Char] {
+  characters.filter(char => not is_sign(char))
 }
 
 pub spec fn without_separators(characters: [Char]) -> [Char] {
-  characters.filter(char => not char.is_space() and char != '-' and not is_punctuation(char))
+  characters.filter(char => not char.is_space() and not is_sign(char))
 }
 
-// The same, but each keeps one kind of separator.
-pub spec fn keeping_hyphens(characters: [Char]) -> [Char] {
-  characters.filter(char => not char.is_space() and not is_punctuation(char))
-}
+// How many signs have just `gap` other characters before them.
+pub spec fn signs_in_gap(characters: [Char], gap: Int) -> Int {
+  claim 0 <= result <= characters.size
 
-pub spec fn keeping_punctuation(characters: [Char]) -> [Char] {
-  characters.filter(char => not char.is_space() and char != '-')
-}
-
-// The characters that take up a place in a code.
-pub spec fn places_in(typed: [u8]) -> [Char] { places_among(characters_in(typed)) }
-
-// A hyphen takes up a place only beside 15 other characters, as in "16X1 3-J7 7MG2 3XRH" or
-// "16X1-3-J7-7MG2-3XRH".
-pub spec fn places_among(characters: [Char]) -> [Char] {
-  others = without_separators(characters)
-  written = keeping_hyphens(characters)
-  if others.size == 15 and written.size == 16 { return written }
-  if others.size == 15 and is_hyphenated(written) { return without_joins(written) }
-
-  others
-}
-
-// 14 characters with just two hyphens, or just two besides the three that join four groups of four.
-pub spec fn may_be_two_slips(characters: [Char]) -> Bool {
-  written = keeping_hyphens(characters)
-  without_separators(characters).size == 14 and (written.size == 16 or is_hyphenated(written))
-}
-
-// The places if punctuation is taken for wrong characters, as any other sign is.
-pub spec fn punctuated_places(characters: [Char]) -> [Char] {
-  unhyphenated = keeping_punctuation(characters)
-  if unhyphenated.size == 16 { unhyphenated } else { without_joins(without_spaces(characters)) }
-}
-
-// Whether punctuation makes a code up to just 16 places, as in "16X1 3.J7 7MG2 3XRH" or
-// "16X1 3J7 7MG2 3XRH.".
-pub spec fn is_padded(characters: [Char]) -> Bool {
-  places = punctuated_places(characters)
-  places.size == 16 and places.any(char => is_punctuation(char))
-}
-
-pub spec fn is_first_punctuation(places: [Char], at: Int) -> Bool {
-  0 <= at < places.size
-    and is_punctuation(places[at])
-    and every place in 0..at { not is_punctuation(places[place]) }
+  last = characters.last() else return 0
+  earlier = characters[..characters.size - 1]
+  is_in_gap = is_sign(last) and without_separators(earlier).size == gap
+  signs_in_gap(earlier, gap) + if is_in_gap { 1 } else { 0 }
 }
 
 // The text with its signs, apart from three hyphens that join four groups of four.
@@ -137,9 +97,6 @@ pub spec fn has_run_at(places: [Char], sticker: [u8], start: Int) -> Bool {
 }
 
 // Whether a short or long code is within README.md's limits for repairing a run.
-pub spec fn is_within_run_limits(typed: [u8]) -> Bool {
-  places = places_in(typed)
-  13 <= places.size <= 20
-    and question_marks(places) + max(16 - places.size, 0) <= 3
-    and not may_be_two_slips(characters_in(typed))
+pub spec fn is_within_run_limits(places: [Char]) -> Bool {
+  13 <= places.size <= 20 and question_marks(places) + max(16 - places.size, 0) <= 3
 }

@@ -14,8 +14,8 @@ _Static_assert(equipcode_Refusal_wrong_length == 0 && equipcode_Refusal_too_many
                equipcode_Refusal_too_many_mistakes == 2 && equipcode_Refusal_never_issued == 3 &&
                equipcode_Refusal_several_fit == 4, "kinds of refusal");
 
-// Every character of the alphabet, one that's outside it, and the hyphen.
-static const char typeable[] = "0123456789ACDEFGHJKMNPQRTVWXY#-";
+// Every character of the alphabet, one that's outside it, and two signs.
+static const char typeable[] = "0123456789ACDEFGHJKMNPQRTVWXY#-.";
 
 static const equipcode_Details laptop = {
   .batch = 1042, .memory_mb = 8192, .disk_gb = 500, .warranty_year = 2028, .warranty_month = 6,
@@ -48,19 +48,19 @@ static void expect_laptop_repaired(equipcode_ReadingOrRefusal result, size_t rep
 
 // Works out what a damaged copy of the laptop's code should give, just by comparing the two.
 static void check_copy(const char *typed) {
-  size_t unreadable = 0, wrong = 0, hyphens = 0;
+  size_t unreadable = 0, wrong = 0, signs = 0;
   for (int i = 0; i < PLACES; i++) {
     if (typed[i] == '?') unreadable++;
     else if (typed[i] != laptop_code[i]) wrong++;
-    if (typed[i] == '-') hyphens++;
+    if (typed[i] == '-' || typed[i] == '.') signs++;
   }
 
   equipcode_ReadingOrRefusal result = decode(typed, PLACES);
   bool is_refused = result.kind == equipcode_ReadingOrRefusal_failed;
   expect(is_refused == (wrong > 1 || unreadable + wrong > MAX_REPAIRS), "what's refused", typed);
-  if (hyphens == 2 && unreadable >= MAX_REPAIRS) {
+  if (signs > 0 && unreadable >= MAX_REPAIRS) {
     expect(result.failed.kind == equipcode_Refusal_wrong_length &&
-           result.failed.wrong_length == PLACES - 2, "too short", typed);
+           result.failed.wrong_length == PLACES - (int)signs, "too short", typed);
   } else if (is_refused) {
     int reason = unreadable > MAX_REPAIRS ? equipcode_Refusal_too_many_unreadable
                                           : equipcode_Refusal_too_many_mistakes;

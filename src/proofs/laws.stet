@@ -8,7 +8,7 @@ fn marks_in(typed: [u8]) -> List<Mark> {
   claim result.size == places.size and repair.unreadable_count(result) == question_marks(places)
   claim every place in 0..places.size { alphabet.mark_of(places[place]) == result[place] }
 
-  marks_of(separators.remove(characters_of(typed)).characters)
+  marks_to_read(separators.remove(characters_of(typed)))
 }
 
 spec fn shows(code: Code, word: Word) -> Bool {
@@ -75,7 +75,7 @@ proof fn reading_is_of_a_codeword(typed: [u8]) {
   spec places = places_in(typed)
   spec marks = marks_in(typed)
 
-  require decode(typed) succeeds, places.size == word_size, not is_padded(characters_in(typed))
+  require decode(typed) succeeds, places.size == word_size
 
   spec code = encode(details_in(decode(typed)))
   claim marks.size == word_size
@@ -97,10 +97,7 @@ proof fn reading_is_of_a_codeword(typed: [u8]) {
 
 proof fn symbol_reads_back(symbol: alphabet.Symbol) {
   spec char = Char(alphabet.printed(symbol))
-  claim alphabet.printed(symbol) < 128
-    and not char.is_space()
-    and char != '-'
-    and not is_punctuation(char)
+  claim alphabet.printed(symbol) < 128 and not char.is_space() and not is_sign(char)
   claim alphabet.mark_of(char) == :symbol(symbol)
 }
 
@@ -109,10 +106,7 @@ spec fn spells(characters: [Char], word: Word, at: Int) -> Bool {
 
   char = characters[at]
   if at % 5 == 4 { return char == ' ' }
-  not char.is_space()
-    and char != '-'
-    and not is_punctuation(char)
-    and alphabet.mark_of(char) == :symbol(word[at - at / 5])
+  not char.is_space() and not is_sign(char) and alphabet.mark_of(char) == :symbol(word[at - at / 5])
 }
 
 proof fn groups_read_back(characters: [Char], word: Word, end: Int) {
@@ -169,8 +163,6 @@ proof fn alike_characters_have_same_separators(a: [Char], b: [Char]) {
   require are_all_alike(a, b)
   claim are_all_alike(without_spaces(a), without_spaces(b))
   claim are_all_alike(without_separators(a), without_separators(b))
-  claim are_all_alike(keeping_hyphens(a), keeping_hyphens(b))
-  claim are_all_alike(keeping_punctuation(a), keeping_punctuation(b))
 
   if a.size > 0 {
     alike_characters_have_same_separators(a[..a.size - 1], b[..b.size - 1])
@@ -179,25 +171,15 @@ proof fn alike_characters_have_same_separators(a: [Char], b: [Char]) {
 
 proof fn alike_characters_give_alike_places(a: [Char], b: [Char]) {
   require are_all_alike(a, b)
-  claim are_all_alike(places_among(a), places_among(b))
-  claim are_all_alike(punctuated_places(a), punctuated_places(b))
-  claim may_be_two_slips(a) == may_be_two_slips(b)
+  claim are_all_alike(without_separators(a), without_separators(b))
+  claim are_all_alike(without_joins(without_spaces(a)), without_joins(without_spaces(b)))
 
   alike_characters_have_same_separators(a, b)
 }
 
 proof fn alike_places_give_same_marks(a: [u8], b: [u8]) {
-  spec first = punctuated_places(characters_in(a))
-  spec second = punctuated_places(characters_in(b))
-
   require are_all_alike(places_in(a), places_in(b))
-  require are_all_alike(first, second)
-    or not is_padded(characters_in(a)) and not is_padded(characters_in(b))
-
   claim marks_in(a) == marks_in(b)
-  claim counted_in(a) == counted_in(b)
-
-  if are_all_alike(first, second) { alike_places_are_counted_alike(a, b) }
 
   prove every i in 0..places_in(a).size { marks_in(a)[i] == marks_in(b)[i] } by {
     alike_character_gives_same_mark(places_in(a)[i], places_in(b)[i])
@@ -206,11 +188,9 @@ proof fn alike_places_give_same_marks(a: [u8], b: [u8]) {
 
 proof fn separator_is_dropped(spaced: [Char], plain: [Char], at: Size) {
   require at < spaced.size, plain == spaced.without(at)
-  require spaced[at].is_space() or spaced[at] == '-' or is_punctuation(spaced[at])
+  require spaced[at].is_space() or is_sign(spaced[at])
   claim without_separators(spaced) == without_separators(plain)
-  claim is_punctuation(spaced[at]) or keeping_punctuation(spaced) == keeping_punctuation(plain)
   claim if spaced[at].is_space() { without_spaces(spaced) == without_spaces(plain) }
-  claim if spaced[at].is_space() { keeping_hyphens(spaced) == keeping_hyphens(plain) }
 
   if at < plain.size {
     separator_is_dropped(spaced[..spaced.size - 1], plain[..plain.size - 1], at)
