@@ -1,7 +1,7 @@
 // Tells the characters of a code from the spaces and signs around them. A sign is a hyphen or
 // punctuation.
 import ./reed_solomon { word_size }
-import ./signs { Counts }
+import ./signs { Counts, max_kept }
 import ./typed_text { signs_in_gap, without_joins, without_separators, without_spaces }
 
 // The size of a code whose four groups are joined by hyphens.
@@ -19,7 +19,10 @@ pub fn remove(typed: [Char]) -> Places {
   spec whole = without_joins(without_spaces(typed))
 
   claim result.characters == without_separators(typed)
-  claim every gap in 0..word_size { result.sign_counts[gap] == signs_in_gap(typed, gap) }
+  claim every gap in 0..word_size {
+    result.sign_counts[gap] == min(signs_in_gap(typed, gap), max_kept)
+  }
+
   claim (result.as_it_stands is not none) == (whole.size == word_size)
   claim if result.as_it_stands is some(characters) { characters == whole }
 
@@ -31,14 +34,16 @@ pub fn remove(typed: [Char]) -> Places {
     invariant others == without_separators(typed[..at])
     invariant written.size == min(without_spaces(typed[..at]).size, hyphenated_size + 1)
     invariant if written.size <= hyphenated_size { written == without_spaces(typed[..at]) }
-    invariant every gap in 0..word_size { sign_counts[gap] == signs_in_gap(typed[..at], gap) }
+    invariant every gap in 0..word_size {
+      sign_counts[gap] == min(signs_in_gap(typed[..at], gap), max_kept)
+    }
 
     if char.is_space() { continue }
 
     if written.size <= hyphenated_size { written.push(char) }
     if not is_sign(char) {
       others.push(char)
-    } else if others.size < word_size {
+    } else if others.size < word_size and sign_counts[others.size] < max_kept {
       sign_counts[others.size] += 1
     }
   }

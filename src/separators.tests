@@ -39,7 +39,7 @@ test "a sign after a whole layout is still counted" {
   expect standing(each("16X1 3.J7 7MG2 3XRH.", "16X1-3-J7-7MG2-3XRH-")) is none
 }
 
-test "signs are counted by the characters before them, including hyphens that join the groups" {
+test "up to two signs are counted before each character, including hyphens that join the groups" {
   expect remove("- 16X1-3, /7-7MG2-3XRH...".char_list()).sign_counts
-    == [1, 0, 0, 0, 1, 2, 1, 0, 0, 0, 1, 0, 0, 0, 3, 0]
+    == [1, 0, 0, 0, 1, 2, 1, 0, 0, 0, 1, 0, 0, 0, 2, 0]
 }

@@ -5,7 +5,11 @@ import ./details
 import ./reed_solomon { Place, Word, passes_checks, payload_of, word_size }
 import ./repair
 
+// Three signs would be three wrong characters, so step B never keeps more than this.
+pub const max_kept = 2
+
 // How many signs were typed before the first of the other characters, before the second, and so on.
+// Each count stops at `max_kept`.
 pub type Counts = [Size; word_size]
 
 // Whether `word` is a computer's code, and the marks are that with at most two wrong characters.
@@ -29,7 +33,7 @@ pub fn are_wrong_characters(marks: [Mark]) -> Bool {
 }
 
 // Step B in README.md. Whether keeping some of the signs gives a reason not to repair the marks to
-// `word`. Three signs would be three wrong characters, so only one or two are ever kept.
+// `word`.
 pub fn cast_doubt(marks: [Mark], counts: Counts, word: Word) -> Bool {
   require marks.count(mark => mark is :unreadable) < repair.max_repairs
 

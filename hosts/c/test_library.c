@@ -239,6 +239,22 @@ static void check_odd_input(void) {
   expect(equipcode_encode(&absurd).kind == equipcode_CodeOrBadDetail_failed, "refused", "a year");
 }
 
+// Signs in every gap can be kept in more ways than could ever be tried one at a time.
+static void check_short_code_among_signs(void) {
+  size_t size = 10 * 1000 * 1000, step = size / PLACES;
+  char *huge = malloc(size);
+  for (size_t i = 0; i < size; i++) huge[i] = "-,./"[i % 4];
+  for (int i = 0; i < PLACES - 2; i++) huge[step * (i + 1)] = laptop_code[i];
+  equipcode_ReadingOrRefusal result = decode(huge, size);
+  expect(result.kind == equipcode_ReadingOrRefusal_failed &&
+         result.failed.kind == equipcode_Refusal_wrong_length &&
+         result.failed.wrong_length == PLACES - 2, "refused", "14 characters in 10 MB of signs");
+
+  huge[step * (PLACES - 1)] = laptop_code[PLACES - 2];
+  expect_laptop_repaired(decode(huge, size), 1, "15 characters in 10 MB of signs");
+  free(huge);
+}
+
 // Counts the library's blocks, since a leak would in time crash a program that's left running.
 static long blocks_made, blocks_freed;
 
@@ -270,6 +286,7 @@ int main(void) {
 
   expect(equipcode_encode(&laptop).kind == equipcode_CodeOrBadDetail_ok, "a code", "the laptop");
   check_odd_input();
+  check_short_code_among_signs();
   check_high_bytes();
   check_runs();
 
