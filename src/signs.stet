@@ -1,5 +1,7 @@
 // A sign, which is a hyphen or punctuation, may have been typed in place of a character. This tells
 // when it could have been, in a text with fewer than 16 other characters.
+part proofs/signs
+
 import ./alphabet { Mark }
 import ./details
 import ./reed_solomon { Place, Word, passes_checks, payload_of, word_size }
@@ -19,6 +21,28 @@ pub spec fn is_near(marks: [Mark], word: Word) -> Bool {
     and repair.wrong_count(marks, word) <= 2
 }
 
+// The places of the signs that are kept, which are the same if there's one, and the code they give.
+pub spec data Doubt { first: Place, second: Place, word: Word }
+
+pub spec fn is_doubt(marks: [Mark], counts: Counts, word: Word, doubt: Doubt) -> Bool {
+  is_doubt_of_one(marks, counts, word, doubt) or is_doubt_of_two(marks, counts, doubt)
+}
+
+spec fn is_doubt_of_one(short: [Mark], counts: Counts, word: Word, doubt: Doubt) -> Bool {
+  short.size == 15
+    and doubt.first == doubt.second
+    and counts[doubt.first] > 0
+    and is_near(with_stray(short, doubt.first), doubt.word)
+    and doubt.word != word
+}
+
+spec fn is_doubt_of_two(short: [Mark], counts: Counts, doubt: Doubt) -> Bool {
+  short.size == 14
+    and doubt.first < doubt.second
+    and can_fill(counts, doubt.first, doubt.second)
+    and is_near(with_stray(with_stray(short, doubt.first), doubt.second), doubt.word)
+}
+
 // Step A in README.md. Whether 16 marks, with the signs among them as strays, are read as they are.
 pub fn are_wrong_characters(marks: [Mark]) -> Bool {
   require marks.size == word_size
@@ -36,6 +60,7 @@ pub fn are_wrong_characters(marks: [Mark]) -> Bool {
 // `word`.
 pub fn cast_doubt(marks: [Mark], counts: Counts, word: Word) -> Bool {
   require marks.count(mark => mark is :unreadable) < repair.max_repairs
+  claim result == any doubt: Doubt { is_doubt(marks, counts, word, doubt) }
 
   match word_size - marks.size {
     1 => one_gives_another_code(marks, counts, word)
@@ -46,9 +71,20 @@ pub fn cast_doubt(marks: [Mark], counts: Counts, word: Word) -> Bool {
 
 fn one_gives_another_code(short: [Mark], counts: Counts, word: Word) -> Bool {
   require short.size == word_size - 1, short.count(mark => mark is :unreadable) < repair.max_repairs
+  claim result == any doubt: Doubt { is_doubt_of_one(short, counts, word, doubt) }
 
   for sign in 0..word_size {
-    if counts[sign] > 0 and is_near_a_code(with_stray(short, sign), sign, word) { return true }
+    invariant every doubt: Doubt {
+      doubt.first >= sign or not is_doubt_of_one(short, counts, word, doubt)
+    }
+
+    if counts[sign] > 0 and is_near_a_code(with_stray(short, sign), sign, word) {
+      prove any other: Word {
+        is_doubt_of_one(short, counts, word, Doubt { first: sign, second: sign, word: other })
+      }
+
+      return true
+    }
   }
 
   false
@@ -56,13 +92,27 @@ fn one_gives_another_code(short: [Mark], counts: Counts, word: Word) -> Bool {
 
 fn two_give_a_code(short: [Mark], counts: Counts) -> Bool {
   require short.size == word_size - 2, short.count(mark => mark is :unreadable) < repair.max_repairs
+  claim result == any doubt: Doubt { is_doubt_of_two(short, counts, doubt) }
 
   for second in 1..word_size {
+    invariant every doubt: Doubt {
+      doubt.second >= second or not is_doubt_of_two(short, counts, doubt)
+    }
+
     for first in 0..second {
+      invariant every doubt: Doubt {
+        if doubt.second == second and doubt.first < first {
+          not is_doubt_of_two(short, counts, doubt)
+        }
+      }
+
       if not can_fill(counts, first, second) { continue }
 
       whole = with_stray(with_stray(short, first), second)
-      if code_apart_from(whole, first, second) is not none { return true }
+      proof two_strays_are_all_that_is_wrong(whole, first, second)
+      word = code_apart_from(whole, first, second) else continue
+      prove is_doubt_of_two(short, counts, Doubt { first, second, word })
+      return true
     }
   }
 
@@ -79,6 +129,8 @@ fn can_fill(counts: Counts, first: Place, second: Place) -> Bool {
 
 fn with_stray(marks: [Mark], at: Size) -> List<Mark> {
   require at <= marks.size < word_size
+  claim result.size == marks.size + 1 and result[at] is :stray
+  claim repair.unreadable_count(result) == repair.unreadable_count(marks)
 
   marks[..at] + [Mark.stray] + marks[at..]
 }
@@ -90,8 +142,20 @@ fn is_near_a_code(marks: [Mark], sign: Place, other_than: Word?) -> Bool {
   claim result == any word: Word { is_near(marks, word) and some(word) != other_than }
 
   for suspect in 0..word_size {
+    invariant every meant: Word {
+      if is_near(marks, meant) and some(meant) != other_than {
+        every tried in 0..suspect { not repair.is_wrong_only_at(marks, meant, sign, tried) }
+      }
+    }
+
     word = code_apart_from(marks, sign, suspect) else continue
     if some(word) != other_than { return true }
+  }
+
+  prove every meant: Word {
+    if is_near(marks, meant) { some(meant) == other_than }
+  } by {
+    some_suspect_is_guilty(marks, meant, sign)
   }
 
   false
@@ -100,6 +164,12 @@ fn is_near_a_code(marks: [Mark], sign: Place, other_than: Word?) -> Bool {
 // Returns the computer's code that the marks show if these two places are corrected.
 fn code_apart_from(marks: [Mark], first: Place, second: Place) -> Word? {
   require marks.size == word_size, marks.count(mark => mark is :unreadable) < repair.max_repairs
+  claim if result is some(found) { is_near(marks, found) }
+  claim every meant: Word {
+    if is_near(marks, meant) and repair.is_wrong_only_at(marks, meant, first, second) {
+      result == some(meant)
+    }
+  }
 
   word = try repair.correct_two(marks, first, second)
   if details.unpack(payload_of(word)) is none { none } else { word }

@@ -29,7 +29,8 @@ pub spec fn without_separators(characters: [Char]) -> [Char] {
 
 // How many signs have just `gap` other characters before them.
 pub spec fn signs_in_gap(characters: [Char], gap: Int) -> Int {
-  claim 0 <= result <= characters.size
+  claim result >= 0
+  claim if gap > without_separators(characters).size { result == 0 }
 
   last = characters.last() else return 0
   earlier = characters[..characters.size - 1]
