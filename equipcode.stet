@@ -16,8 +16,8 @@ import ./src/signs
 import ./src/sticker_format { character_at, is_sticker_for }
 import ./src/typed_text {
   are_alike, as_it_stands, can_be_read_as, characters_in, has_one_run, has_run_at, is_as_printed,
-  is_hyphenated, is_sign, is_within_run_limits, question_marks, without_joins, without_separators,
-  without_signs, without_spaces, wrong_characters,
+  is_hyphenated, is_sign, is_within_run_limits, question_marks, signs_in_gap, without_joins,
+  without_separators, without_signs, without_spaces, wrong_characters,
 }
 
 const group_size = 4

@@ -52,6 +52,7 @@ pub proof fn any_character_can_be_the_slip(computer: Details, typed: [u8]) {
 
   claim decode(typed) is :repaired(repaired) and repaired.details == computer
 
+  whole_layout_is_counted(computer, typed)
   a_slip_is_repaired(computer, typed)
 }
 
@@ -146,8 +147,11 @@ pub proof fn case_and_look_alikes_are_ignored(a: [u8], b: [u8]) {
   claim if decode(a) returns reading { decode(b) == reading }
   claim if decode(a) fails refusal { decode(b) fails refusal }
 
-  alike_characters_give_alike_places(first, second)
+  alike_characters_have_same_separators(first, second)
   alike_places_give_same_marks(a, b)
+  prove counts_in(a) == counts_in(b)
+  decode_in_steps(a)
+  decode_in_steps(b)
 }
 
 // Rule 4. Nor does a space, wherever it's put, or a sign unless the code is one or two characters
@@ -164,7 +168,17 @@ pub proof fn spaces_are_ignored(spaced: [u8], plain: [u8], at: Size) {
   claim if decode(plain) fails refusal { decode(spaced) fails refusal }
 
   separator_is_dropped(characters, characters_in(plain), at)
-  alike_places_give_same_marks(spaced, plain)
+  if characters[at].is_space() {
+    alike_places_give_same_marks(spaced, plain)
+    prove counts_in(spaced) == counts_in(plain)
+  } else {
+    step_a_has_at_most_two_signs(spaced)
+    step_a_has_at_most_two_signs(plain)
+    prove marks_in(spaced) == marks_in(plain)
+  }
+
+  decode_in_steps(spaced)
+  decode_in_steps(plain)
 }
 
 // Rule 5. Whatever is typed, it's called exact only if it's the very code of the details returned.
@@ -238,6 +252,8 @@ pub proof fn a_refusal_says_why(typed: [u8]) {
   claim if decode(typed) fails :wrong_length(size) { size == places.size }
   claim (decode(typed) fails :too_many_unreadable)
     == (places.size == 16 and question_marks(places) > 4)
+
+  decode_in_steps(typed)
 }
 
 // Two wrong characters, or one beside four question marks, are called too many mistakes.
@@ -387,6 +403,12 @@ spec fn places_in(typed: [u8]) -> [Char] {
 // Whether the text is read as it stands, with each sign as a wrong character.
 spec fn is_in_step_a(typed: [u8]) -> Bool {
   opaque
+
+  claim if result {
+    without_separators(characters_in(typed)).size < as_it_stands(typed).size
+      and as_it_stands(typed).size == 16
+  }
+
   without_separators(characters_in(typed)).size < 16
     and as_it_stands(typed).size == 16
     and question_marks(as_it_stands(typed)) <= 3

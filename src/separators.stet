@@ -7,12 +7,14 @@ import ./typed_text { signs_in_gap, without_joins, without_separators, without_s
 // The size of a code whose four groups are joined by hyphens.
 const hyphenated_size = 19
 
+pub type WholeCode = List<Char> where it.size == word_size
+
 pub data Places {
   // All but the spaces and signs.
   characters: List<Char>,
   sign_counts: Counts,
   // The text with its signs, apart from three hyphens that join its groups, if that comes to 16.
-  as_it_stands: List<Char>?,
+  as_it_stands: WholeCode?,
 }
 
 pub fn remove(typed: [Char]) -> Places {

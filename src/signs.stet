@@ -59,7 +59,7 @@ pub fn are_wrong_characters(marks: [Mark]) -> Bool {
 // Step B in README.md. Whether keeping some of the signs gives a reason not to repair the marks to
 // `word`.
 pub fn cast_doubt(marks: [Mark], counts: Counts, word: Word) -> Bool {
-  require marks.count(mark => mark is :unreadable) < repair.max_repairs
+  proved require marks.count(mark => mark is :unreadable) < repair.max_repairs
   claim result == any doubt: Doubt { is_doubt(marks, counts, word, doubt) }
 
   match word_size - marks.size {

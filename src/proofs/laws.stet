@@ -8,7 +8,35 @@ fn marks_in(typed: [u8]) -> List<Mark> {
   claim result.size == places.size and repair.unreadable_count(result) == question_marks(places)
   claim every place in 0..places.size { alphabet.mark_of(places[place]) == result[place] }
 
-  marks_to_read(separators.remove(characters_of(typed)))
+  parts = separators.remove(characters_of(typed))
+  proof if parts.characters.size < word_size and parts.as_it_stands is some(characters) {
+    step_a_is_recognized(typed, marks_of(characters))
+  } else {
+    unfold is_in_step_a(typed)
+  }
+
+  marks_to_read(parts)
+}
+
+fn counts_in(typed: [u8]) -> signs.Counts {
+  claim every gap in 0..word_size {
+    result[gap] == min(signs_in_gap(characters_in(typed), gap), 2)
+  }
+
+  separators.remove(characters_of(typed)).sign_counts
+}
+
+// What `decode` does once it has the marks and the counts of signs.
+fn answer_to(marks: [Mark], counts: signs.Counts) -> Reading fails Refusal {
+  if marks.size == word_size { read_marks(marks) } else { :repaired(repair_run(marks, counts)) }
+}
+
+proof fn decode_in_steps(typed: [u8]) {
+  spec marks = marks_in(typed)
+  spec counts = counts_in(typed)
+
+  claim if answer_to(marks, counts) returns reading { decode(typed) == reading }
+  claim if answer_to(marks, counts) fails refusal { decode(typed) fails refusal }
 }
 
 spec fn shows(code: Code, word: Word) -> Bool {
@@ -163,26 +191,34 @@ proof fn alike_characters_have_same_separators(a: [Char], b: [Char]) {
   require are_all_alike(a, b)
   claim are_all_alike(without_spaces(a), without_spaces(b))
   claim are_all_alike(without_separators(a), without_separators(b))
+  claim every gap in 0..word_size { signs_in_gap(a, gap) == signs_in_gap(b, gap) }
 
   if a.size > 0 {
     alike_characters_have_same_separators(a[..a.size - 1], b[..b.size - 1])
   }
 }
 
-proof fn alike_characters_give_alike_places(a: [Char], b: [Char]) {
+proof fn alike_characters_give_same_marks(a: [Char], b: [Char]) {
   require are_all_alike(a, b)
-  claim are_all_alike(without_separators(a), without_separators(b))
-  claim are_all_alike(without_joins(without_spaces(a)), without_joins(without_spaces(b)))
+  claim marks_of(a) == marks_of(b)
 
-  alike_characters_have_same_separators(a, b)
+  prove every i in 0..a.size { marks_of(a)[i] == marks_of(b)[i] } by {
+    alike_character_gives_same_mark(a[i], b[i])
+  }
 }
 
 proof fn alike_places_give_same_marks(a: [u8], b: [u8]) {
-  require are_all_alike(places_in(a), places_in(b))
+  require are_all_alike(without_separators(characters_in(a)), without_separators(characters_in(b)))
+  require are_all_alike(without_spaces(characters_in(a)), without_spaces(characters_in(b)))
+
   claim marks_in(a) == marks_in(b)
 
-  prove every i in 0..places_in(a).size { marks_in(a)[i] == marks_in(b)[i] } by {
-    alike_character_gives_same_mark(places_in(a)[i], places_in(b)[i])
+  spec first = separators.remove(characters_of(a))
+  spec second = separators.remove(characters_of(b))
+  prove are_all_alike(as_it_stands(a), as_it_stands(b))
+  alike_characters_give_same_marks(first.characters, second.characters)
+  if first.as_it_stands is some(one) and second.as_it_stands is some(other) {
+    alike_characters_give_same_marks(one, other)
   }
 }
 
@@ -191,6 +227,9 @@ proof fn separator_is_dropped(spaced: [Char], plain: [Char], at: Size) {
   require spaced[at].is_space() or is_sign(spaced[at])
   claim without_separators(spaced) == without_separators(plain)
   claim if spaced[at].is_space() { without_spaces(spaced) == without_spaces(plain) }
+  claim if spaced[at].is_space() {
+    every gap in 0..word_size { signs_in_gap(spaced, gap) == signs_in_gap(plain, gap) }
+  }
 
   if at < plain.size {
     separator_is_dropped(spaced[..spaced.size - 1], plain[..plain.size - 1], at)

@@ -1,11 +1,12 @@
-// The steps behind the laws about signs that are typed in place of characters.
+// The steps behind the laws about step A, where a text is read as it stands.
 part of equipcode
 
 // Dropping some separators first makes no difference to dropping more.
 proof fn separators_drop_in_any_order(characters: [Char]) {
-  spec written = without_spaces(characters)
   spec others = without_separators(characters)
-  claim without_separators(written) == others
+  claim without_separators(without_spaces(characters)) == others
+  claim without_separators(without_signs(characters)) == others
+  claim without_spaces(without_signs(characters)) == others
 
   if characters.size > 0 {
     separators_drop_in_any_order(characters[..characters.size - 1])
@@ -30,6 +31,25 @@ proof fn no_separator_is_a_question_mark(characters: [Char]) {
   }
 }
 
+// As it stands, a text has just its signs besides its other characters.
+proof fn other_characters_are_kept(typed: [u8]) {
+  spec others = without_separators(characters_in(typed))
+  spec standing = as_it_stands(typed)
+
+  claim without_separators(standing) == others and others.size <= standing.size
+  claim question_marks(standing) == question_marks(others)
+  claim if others.size == standing.size {
+    others == standing
+  } else {
+    standing.any(char => is_sign(char))
+  }
+
+  separators_drop_in_any_order(characters_in(typed))
+  joining_hyphens_are_dropped(without_spaces(characters_in(typed)))
+  no_separator_is_a_question_mark(standing)
+  prove every char in standing { not char.is_space() }
+}
+
 // No code has a separator in it, so each one that takes up a place is a wrong character.
 proof fn separators_are_wrong(places: [Char], computer: Details, end: Int) {
   require places.size == word_size, details.fits(computer), 0 <= end <= word_size
@@ -44,17 +64,6 @@ proof fn separators_are_wrong(places: [Char], computer: Details, end: Int) {
   }
 }
 
-proof fn whole_layout_is_refused(computer: Details, typed: [u8]) {
-  spec groups = without_joins(without_spaces(characters_in(typed)))
-
-  require details.fits(computer), groups.size == word_size
-  require wrong_characters(groups, encode(computer).text) == 2
-
-  claim decode(typed) fails _
-
-  if places_in(typed).size == 16 { two_slips_are_refused(computer, typed) }
-}
-
 proof fn word_is_its_computers(word: Word, computer: Details) {
   require reed_solomon.passes_checks(word)
   require details.unpack(reed_solomon.payload_of(word)) == some(computer)
@@ -62,4 +71,100 @@ proof fn word_is_its_computers(word: Word, computer: Details) {
 
   details.pack_undoes_unpack(reed_solomon.payload_of(word))
   reed_solomon.payload_decides_checks(word)
+}
+
+spec fn are_marks_of(marks: [Mark], places: [Char]) -> Bool {
+  marks.size == places.size
+    and every place in 0..places.size { alphabet.mark_of(places[place]) == marks[place] }
+}
+
+proof fn near_code_is_near_word(places: [Char], marks: [Mark], computer: Details) {
+  require places.size == word_size, are_marks_of(marks, places), details.fits(computer)
+
+  spec word = reed_solomon.add_checks(details.pack(computer))
+  claim is_within_two(places, computer) == signs.is_near(marks, word)
+
+  characters_match_symbols(places, marks, encode(computer), word)
+}
+
+proof fn near_word_is_near_code(places: [Char], marks: [Mark], word: Word) {
+  require places.size == word_size, are_marks_of(marks, places), signs.is_near(marks, word)
+  claim details.unpack(reed_solomon.payload_of(word)) is some(computer)
+    and is_within_two(places, computer)
+    and reed_solomon.add_checks(details.pack(computer)) == word
+
+  if details.unpack(reed_solomon.payload_of(word)) is some(computer) {
+    word_is_its_computers(word, computer)
+    near_code_is_near_word(places, marks, computer)
+  }
+}
+
+proof fn step_a_is_recognized(typed: [u8], marks: [Mark]) {
+  spec standing = as_it_stands(typed)
+
+  require without_separators(characters_in(typed)).size < word_size, standing.size == word_size
+  require are_marks_of(marks, standing), repair.unreadable_count(marks) == question_marks(standing)
+
+  claim signs.are_wrong_characters(marks) == is_in_step_a(typed)
+
+  unfold is_in_step_a(typed)
+  other_characters_are_kept(typed)
+  prove standing.find_where(char => is_sign(char)) is some(place) and marks[place] is :stray
+  prove every computer: Details {
+    if is_within_two(standing, computer) {
+      any word: Word { signs.is_near(marks, word) }
+    }
+  } by {
+    near_code_is_near_word(standing, marks, computer)
+  }
+
+  prove every word: Word {
+    if signs.is_near(marks, word) {
+      any computer: Details { is_within_two(standing, computer) }
+    }
+  } by {
+    near_word_is_near_code(standing, marks, word)
+  }
+}
+
+proof fn step_a_has_at_most_two_signs(typed: [u8]) {
+  spec others = without_separators(characters_in(typed))
+  claim if is_in_step_a(typed) { 14 <= others.size <= 15 and as_it_stands(typed).size == 16 }
+
+  unfold is_in_step_a(typed)
+  other_characters_are_kept(typed)
+  prove every computer: Details {
+    if as_it_stands(typed).size == 16 and is_within_two(as_it_stands(typed), computer) {
+      others.size >= 14
+    }
+  } by {
+    separators_are_wrong(as_it_stands(typed), computer, 16)
+  }
+}
+
+// A whole layout has 16 characters of any kind, with all of its groups joined by hyphens or none.
+proof fn whole_layout_is_counted(computer: Details, typed: [u8]) {
+  spec standing = as_it_stands(typed)
+
+  require details.fits(computer), standing.size == word_size
+  require wrong_characters(standing, encode(computer).text) <= 2
+
+  claim places_in(typed) == standing
+    or places_in(typed).size < word_size and question_marks(standing) > 3
+  claim question_marks(places_in(typed)) == question_marks(standing)
+
+  unfold is_in_step_a(typed)
+  other_characters_are_kept(typed)
+  prove is_within_two(standing, computer)
+}
+
+proof fn whole_layout_is_refused(computer: Details, typed: [u8]) {
+  require details.fits(computer), as_it_stands(typed).size == word_size
+  require wrong_characters(as_it_stands(typed), encode(computer).text) == 2
+
+  claim decode(typed) fails _
+
+  whole_layout_is_counted(computer, typed)
+  decode_in_steps(typed)
+  if places_in(typed).size == 16 { two_slips_are_refused(computer, typed) }
 }
