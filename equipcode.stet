@@ -1,14 +1,15 @@
 // Turns a donated computer's details into a short code for copying by hand, and reads such a code
 // back, repairing a slip or a run of characters that was left out or added.
 
-part proved, src/proofs/laws, src/proofs/run_laws, src/proofs/sign_laws, src/proofs/stickers
+part proved, src/proofs/doubt_laws, src/proofs/laws, src/proofs/run_laws, src/proofs/sign_laws
+part src/proofs/stickers
 
 // Rule 6 in NOTES.md. A panic would abort the C program.
 must not panic
 
 import ./src/alphabet { Mark }
 import ./src/details { BadDetail, Details }
-import ./src/reed_solomon { Word, word_size }
+import ./src/reed_solomon { Place, Word, word_size }
 import ./src/repair
 import ./src/runs
 import ./src/separators

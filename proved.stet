@@ -119,6 +119,22 @@ pub proof fn added_signs_never_give_another_computer(
   require wrong_characters(copied, encode(computer).text) <= 2, not is_in_step_a(typed)
 
   claim if decode(typed) returns reading { details_in(reading) == computer }
+
+  only_separators_are_dropped(characters_in(typed), copied)
+  if places_in(typed).size == 16 {
+    // No sign was a slip, so the places are just what was copied.
+    kept_signs_were_typed(characters_in(typed), copied, 16, 16)
+    prove places_in(typed) == copied
+    never_another_computer(computer, typed)
+  } else {
+    // What was copied casts doubt on a repair to any other code.
+    prove is_within_two(copied, computer)
+    decode_in_steps(typed)
+    if runs.search(marks_in(typed)) is :one_fits(fit) {
+      doubt_is_recognized(typed, fit)
+      unfold signs_cast_doubt(typed, fit.details)
+    }
+  }
 }
 
 // Rules 1, 5 and 11. A copy with nothing wrong or unreadable is exact, however it's spaced,
@@ -289,7 +305,9 @@ pub proof fn a_run_is_repaired(computer: Details, typed: [u8]) {
   claim (decode(typed) fails :several_fit)
     or decode(typed) is :repaired(repaired) and repaired.details == computer
 
+  decode_in_steps(typed)
   own_code_fits(typed, marks_in(typed), computer)
+  if runs.search(marks_in(typed)) is :one_fits(fit) { doubt_is_recognized(typed, fit) }
 }
 
 // That refusal is only given within the limits, and if two computers' codes really do fit.
@@ -374,6 +392,13 @@ pub proof fn other_signs_are_ignored(typed: [u8], plain: [u8]) {
       decode(typed) == reading
     }
   }
+
+  signs_are_dropped(typed, plain)
+  decode_in_steps(typed)
+  decode_in_steps(plain)
+  if marks_in(typed).size != 16 and runs.search(marks_in(typed)) is :one_fits(fit) {
+    doubt_is_recognized(typed, fit)
+  }
 }
 
 // Rule 7. Every code is printed in the format that README.md describes.
@@ -425,6 +450,10 @@ spec fn is_within_two(places: [Char], computer: Details) -> Bool {
 // Step B's reasons to refuse a repair to this computer's code. With some of its signs kept, a short
 // text is within two wrong characters of another's, or is this one with two signs for characters.
 spec fn signs_cast_doubt(typed: [u8], computer: Details) -> Bool {
+  opaque
+
+  claim if result { without_separators(characters_in(typed)).size < 16 }
+
   others = without_separators(characters_in(typed)).size
   others < 16 and any copied: List<Char> {
     copied.size == 16 and can_be_read_as(characters_in(typed), copied) and any meant: Details {

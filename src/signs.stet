@@ -127,7 +127,7 @@ fn can_fill(counts: Counts, first: Place, second: Place) -> Bool {
   if second == first + 1 { counts[first] > 1 } else { counts[first] > 0 and counts[second - 1] > 0 }
 }
 
-fn with_stray(marks: [Mark], at: Size) -> List<Mark> {
+pub fn with_stray(marks: [Mark], at: Size) -> List<Mark> {
   require at <= marks.size < word_size
   claim result.size == marks.size + 1 and result[at] is :stray
   claim repair.unreadable_count(result) == repair.unreadable_count(marks)
