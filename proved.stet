@@ -16,7 +16,6 @@ pub proof fn a_code_reads_back(computer: Details) {
 
   word = reed_solomon.add_checks(details.pack(computer))
   printed_code_reads_back(encode(computer), word)
-  prove repair.wrong_count(marks_in(encode(computer).text[..19]), word) == 0
   clean_marks_are_exact(marks_in(encode(computer).text[..19]), computer)
 }
 

@@ -74,10 +74,6 @@ fn one_gives_another_code(short: [Mark], counts: Counts, word: Word) -> Bool {
   claim result == any doubt: Doubt { is_doubt_of_one(short, counts, word, doubt) }
 
   for sign in 0..word_size {
-    invariant every doubt: Doubt {
-      doubt.first >= sign or not is_doubt_of_one(short, counts, word, doubt)
-    }
-
     if counts[sign] > 0 and is_near_a_code(with_stray(short, sign), sign, word) {
       prove any other: Word {
         is_doubt_of_one(short, counts, word, Doubt { first: sign, second: sign, word: other })

@@ -119,13 +119,9 @@ proof fn at_most_two_signs(copied: [Char], computer: Details) {
   claim has_signs_at(copied, first_sign(copied), last_sign(copied)) and last_sign(copied) < 16
 
   spec marks = marks_of(copied)
-  spec word = reed_solomon.add_checks(details.pack(computer))
   near_code_is_near_word(copied, marks, computer)
   if first_sign(copied) != last_sign(copied) {
     signs.two_strays_are_all_that_is_wrong(marks, first_sign(copied), last_sign(copied))
-    prove every i in 0..word_size {
-      if is_sign(copied[i]) { repair.is_wrong(marks, word, i) }
-    }
   }
 }
 
@@ -170,7 +166,6 @@ proof fn doubt_gives_a_reading(typed: [u8], computer: Details, doubt: signs.Doub
   kept_signs_were_typed(characters, copied, doubt.first, doubt.second)
   kept_signs_are_strays(copied, without_separators(characters), marks, doubt.first, doubt.second)
   near_word_is_near_code(copied, marks_keeping(marks, doubt.first, doubt.second), doubt.word)
-  unfold signs_cast_doubt(typed, computer)
 }
 
 proof fn doubt_is_recognized(typed: [u8], fit: runs.Fit) {
@@ -221,5 +216,4 @@ proof fn signs_are_dropped(typed: [u8], plain: [u8]) {
 
   separators_drop_in_any_order(characters_in(typed))
   no_sign_is_counted(characters_in(plain))
-  prove not is_in_step_a(plain)
 }

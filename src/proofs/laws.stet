@@ -11,8 +11,6 @@ fn marks_in(typed: [u8]) -> List<Mark> {
   parts = separators.remove(characters_of(typed))
   proof if parts.characters.size < word_size and parts.as_it_stands is some(characters) {
     step_a_is_recognized(typed, marks_of(characters))
-  } else {
-    unfold is_in_step_a(typed)
   }
 
   marks_to_read(parts)

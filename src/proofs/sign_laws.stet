@@ -107,9 +107,7 @@ proof fn step_a_is_recognized(typed: [u8], marks: [Mark]) {
 
   claim signs.are_wrong_characters(marks) == is_in_step_a(typed)
 
-  unfold is_in_step_a(typed)
   other_characters_are_kept(typed)
-  prove standing.find_where(char => is_sign(char)) is some(place) and marks[place] is :stray
   prove every computer: Details {
     if is_within_two(standing, computer) {
       any word: Word { signs.is_near(marks, word) }
@@ -131,7 +129,6 @@ proof fn step_a_has_at_most_two_signs(typed: [u8]) {
   spec others = without_separators(characters_in(typed))
   claim if is_in_step_a(typed) { 14 <= others.size <= 15 and as_it_stands(typed).size == 16 }
 
-  unfold is_in_step_a(typed)
   other_characters_are_kept(typed)
   prove every computer: Details {
     if as_it_stands(typed).size == 16 and is_within_two(as_it_stands(typed), computer) {
@@ -153,9 +150,7 @@ proof fn whole_layout_is_counted(computer: Details, typed: [u8]) {
     or places_in(typed).size < word_size and question_marks(standing) > 3
   claim question_marks(places_in(typed)) == question_marks(standing)
 
-  unfold is_in_step_a(typed)
   other_characters_are_kept(typed)
-  prove is_within_two(standing, computer)
 }
 
 proof fn whole_layout_is_refused(computer: Details, typed: [u8]) {
@@ -165,6 +160,5 @@ proof fn whole_layout_is_refused(computer: Details, typed: [u8]) {
   claim decode(typed) fails _
 
   whole_layout_is_counted(computer, typed)
-  decode_in_steps(typed)
   if places_in(typed).size == 16 { two_slips_are_refused(computer, typed) }
 }

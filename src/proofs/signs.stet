@@ -18,6 +18,5 @@ pub proof fn two_strays_are_all_that_is_wrong(marks: [Mark], first: Place, secon
     if is_near(marks, word) { repair.is_wrong_only_at(marks, word, first, second) }
   } by {
     prove repair.is_wrong_only_at(marks, word, first, repair.other_culprit(marks, word, first))
-    prove repair.is_wrong(marks, word, second)
   }
 }
