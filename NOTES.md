@@ -41,7 +41,7 @@ A sign is a hyphen or one of the five marks that README.md lists. Steps A and B 
 - A code whose ninth and tenth characters are both 0, such as a row of zeros, is never issued. It's
   refused even if its check characters are right, or would be after a repair. But if a slip in a
   real code put a 0 there, that's repaired like any other. A short or long code is never repaired to
-  one, and it doesn't count as a second code that fits.
+  one, and it doesn't count as a second code that fits, or as a computer's code in step A or B.
 - If several details don't fit, the first is named, in the order batch, memory, disk, year, month.
 - The sticker program shows repaired details only after an answer of just `y` or `yes`, in any case.
 - It exits with 1 for a refusal or a repair that isn't confirmed, with 2 for bad arguments, and with

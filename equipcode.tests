@@ -216,6 +216,10 @@ test "a slip in a code that's never issued doesn't make it a computer's" {
   expect decode(each("16X1 30J7 007K CEF?", "16X1 30J7 017K CEFN")) fails :never_issued
 }
 
+test "nor does a sign, which is then a character left out" {
+  expect decode(each("16X1 30J7 007K CEF-", "16X1 30J7 007K CEF.")) fails :wrong_length(15)
+}
+
 test "a slip that leaves zeros in the ninth and tenth places is repaired like any other" {
   oldest = computer(0, 0, 0, 2010, 1)
   repaired = Repaired { details: oldest, code: encode(oldest), repairs: [corrected(10, '1')] }
