@@ -74,19 +74,16 @@ the sum of `digit * position^(3k)` over positions 1 to 16 a multiple of 29, for 
 
 Details outside those ranges are refused, and never rounded.
 
-When a code is read, case and spaces are ignored. So is punctuation, which here means five marks:
-the comma `,`, the full stop `.`, the slash `/`, the en dash `–` (U+2013) and the em dash `—`
-(U+2014). There can be any number of them, anywhere, and they don't count toward a code's length or
-a repair's position.
+When a code is read, case and spaces are ignored. A *sign* is a hyphen or one of five marks: the
+comma `,`, the full stop `.`, the slash `/`, the en dash `–` (U+2013) and the em dash `—` (U+2014).
+With 16 or more other characters, signs are ignored too. There can be any number of them, anywhere,
+and they don't count toward a code's length or a repair's position. With fewer, see "Signs in a code
+that's short".
 
 These look-alikes are the same character, and aren't reported as repairs: `0 O`, `1 I L`, `2 Z`,
 `5 S`, `8 B` and `V U`. A `?` stands for one unreadable place. Any other character, such as `#` or
 `:`, counts as a wrong one. So does a byte that isn't valid UTF-8, or a UTF-8 character that's cut
 short, however many of its bytes are left.
-
-Hyphens are ignored too, unless the code is one character short without them. Then a hyphen counts
-as a wrong character if it's the only one, as in `16X1 3-J7 7MG2 3XRH`, or the only one besides the
-three that join the groups, as in `16X1-3-J7-7MG2-3XRH`.
 
 A code that comes to 16 characters is read like this:
 
@@ -118,9 +115,6 @@ A code fits if such a run gives it, unless it's one that's never issued.
 | More than one | Refused as `several_fit` |
 | None, or a limit is passed | Refused as `wrong_length` |
 
-14 characters with just two hyphens, or just two besides the three that join four groups of four,
-are refused for their length too, since those may be two wrong characters.
-
 | A repair's `damage` | Its `position` | Its `character` |
 |-|-|-|
 | `left_out`, `unreadable` or `wrong` | On the sticker, from 1 to 16 | The one that belongs there |
@@ -143,25 +137,42 @@ If two runs bring the code back to 16 characters, it's read as any other code of
 and no other slip, more than one code fits about once in 4,000 times if three places are unknown,
 and hardly ever otherwise.
 
-## Punctuation in place of a character
+## Signs in a code that's short
 
-A mark may itself be a slip, such as a `/` for a `7`. So there's one exception to ignoring it.
-That's a *padded* code, which comes to just 16 characters with all its punctuation, if it's then
-within two wrong characters of a computer's code.
+A sign may itself be a slip, such as a `/` for a `7`, and a text can't always show whether it is. So
+one with fewer than 16 other characters is read in two steps.
 
-| Wrong, counting the marks | Result | Example |
+**A. The text as it stands.** If it has 19 characters, counting signs, and the 5th, 10th and 15th
+are hyphens, those three are set aside. Step A applies if it then has just 16 characters, counting
+signs, has at most three question marks, and is within two wrong characters of a computer's code.
+Each sign is one of those wrong characters, as a `#` would be. One is repaired, and two are too many
+mistakes.
+
+**B. Any other text** is answered as it would be with all its signs removed. But a repair becomes a
+refusal for its length, not counting signs, if the signs *cast doubt* on it. They do if keeping some
+where they were typed, and dropping the rest, leaves 16 characters that are:
+- a different computer's code with at most two wrong characters, counting the kept signs; or
+- the same code, with two signs in place of two characters.
+
+| Text | Step | Result |
 |-|-|-|
-| One | Repaired as left out where the mark is, beside up to three question marks | `16X1 30J7 /MG2 3XRH` |
-| One, but another computer's code fits without the mark | Refused | `TV4V TEGF ?01? Y7Y.` |
-| Two | Refused | `16X1 3..7 7MG2 3XRH`, `16X1 30J7 7MG2 3XH.` |
+| `16X1 30J7 /MG2 3XRH` or `16X1-30J7-/MG2-3XRH` | A | Character 9 was wrong |
+| `16X1 3..7 7MG2 3XRH` | A | Too many mistakes |
+| `16X1 3J7 7MG2 3XRH.` or `16X1 3-J7 7MG2 3XRH.` | B | Character 6 was left out |
+| `16X1, 30J7, CMG?, 3XR/` | B | Refused for a length of 15 |
+| `- 16X1 3--7 7MG2 3XRH` | B | Refused for a length of 14 |
 
-With 15 characters, one mark and a hyphen that would count as a wrong character, either could be the
-sixteenth. The table is tried first, and a mark that's repaired is then reported as wrong. Otherwise
-it's the hyphen, as in `16X1 3-J7 7MG2 3XRH.`.
-
-In random trials, the last row refused about 1 in 15 codes that had a closing full stop and one
-character left out or typed as a hyphen. Nearly always it was the fifteenth. With a hyphen and three
-question marks, it was 2 in 5.
+This rule has limits:
+- **One character left out and one stray sign can fall under step A.** The code is then sometimes
+  refused, as `16X1 30J7 7MG2 3XH.` is, or the sign is reported as a repair. Rarely, another
+  computer's code is offered. In random trials that was about 1 in 1,000 beside three question
+  marks, and at most 1 in 25,000 beside fewer.
+- **In step B, a sign in place of a character is a character left out,** so only two question marks
+  may stand beside it.
+- **Step B refuses some codes that would be repaired without their signs.** With three or four
+  signs, it's up to about 1 in 30 beside two question marks. With one in every gap, it's 1 in 9.
+- **In step B, a sign and another wrong character are repaired** if they also read as the same code
+  with one character left out.
 
 ## What's proved
 
@@ -175,53 +186,43 @@ Making a code:
   details. So a change to the library can't alter what a printed sticker means and still be proved.
 
 Reading any code:
-- A copy with all 16 characters right is exact, whatever punctuation is added. Nothing else is
-  called exact.
+- A copy with all 16 characters right is exact, whatever signs are added. Nothing else is called
+  exact.
 - Case, spaces and the look-alikes never change the result.
-- Punctuation never changes the result, unless the code is padded.
-- A hyphen never changes the result, unless the code has just 15 other characters, or 14 and the two
-  hyphens described above, or is padded with or without that hyphen.
+- Outside step A, a text gets just the answer that it would without its signs, unless they cast
+  doubt on a repair. Then it's refused for its length.
+- Outside step A, one or two wrong characters never give another computer's details, whatever signs
+  are added anywhere. The wrong characters can be signs too.
 - Neither call panics or hangs.
 
-A code that has 16 characters without its punctuation, and isn't padded:
+A code whose groups are joined by spaces, nothing or three hyphens, with nothing added:
+- Any one wrong character is corrected beside up to three question marks, and any two are refused.
+  They can be anything but spaces.
+
+A code that has 16 characters without its signs, or with them in step A:
 - One wrong character is corrected and question marks are filled in, up to four repairs in all. It's
-  never repaired further than that. The wrong one can be anything but a space or punctuation.
+  never repaired further than that.
 - Two wrong characters are refused, however many question marks there are.
 - The repairs list just the places that differ, each with its position and the right character.
 - It's refused for its question marks just when it has more than four. The other refusals in its
   table are for too many mistakes. It's never refused for its length, or because several codes fit.
 
-A padded code, in which each mark was typed in place of a character:
-- If one mark is the only wrong character, it never gives another computer's details. Beside up to
-  three question marks, it's repaired unless another computer's code fits.
-- If two characters are wrong, counting the marks, it's refused.
-
-A short or long code:
+A short or long code, outside step A:
 - If its only slip besides question marks is one run, however long, it never gives another
-  computer's details.
-- Within the limits above, it then gives its own, unless more than one computer's code fits, or it's
-  padded and could have two wrong characters.
-- It's repaired only to a code that fits, and only within those limits. But a padded code with one
-  character left out may have three question marks.
-- Two hyphens in place of characters are refused, if all the groups are joined by hyphens or none
-  are.
+  computer's details, whatever signs are added.
+- Within the limits above, it then gives its own, unless more than one computer's code fits, or its
+  signs cast doubt on the repair.
+- It's repaired only to a code that fits, and only within those limits.
 - Making the listed repairs to what was typed, in their order, gives just the code that's shown.
 - It's refused only for its length, which is reported rightly, or because more than one code fits.
   That's only said if two computers' codes do fit.
 
 ## Where the proofs stop
 
-Each of these slips can give another computer's details, as a repair to be confirmed. REVIEWS.md has
-examples of the first three.
-- **Two wrong characters, where one is a hyphen and the code also has one mark,** such as a closing
-  full stop. The mark can be taken for the sixteenth character, as in `16X1 30J- 7MG? A?RH.`. This
-  is a known bug.
-- **Two wrong characters, where one is a mark and the code has other punctuation too,** as in
-  `16X1, 30J7, CMG?, 3XR/`. Unless a code is padded, a mark in place of a character is just a
-  character left out, as a space is.
-- **One character left out of a code that has just one hyphen,** as in `16X1 0?7-7MG2 3??H.`. The
-  hyphen brings it back to 16 characters, so it isn't read as a short code.
-- **Two wrong characters, where one is a hyphen and only some of the groups are joined by hyphens.**
+Each of these slips can give another computer's details, as a repair to be confirmed.
+- **A slip and a stray sign that together fall under step A.** `TV4V TEGF ?01? Y7Y.` is one
+  computer's code with a character left out and a closing full stop. It's also another's with its
+  last character wrong, and that's the one that's offered.
 - **More slips than the rules above cover:** three or more wrong characters, a run beside another
   slip, or one character left out and another added, which can shift many places.
 
@@ -241,11 +242,10 @@ The proofs also rest on these:
 - When a code is refused as never issued.
 - That a run's repairs are listed from left to right, and that of several places for it, the one
   with the fewest repairs and then the earliest is taken. These are compared with a plain model.
-- The position that's reported for punctuation in place of a character, and all the repairs that
-  are listed when a hyphen could have taken that place.
 - How many characters invalid UTF-8 counts as.
 - That 40 sample codes are refused when shifted, backward or with their first two groups swapped.
 - The C interface and the sticker program. test/hosts.sh runs both. Through the built library, it
   tries every one or two wrong characters of one code, every run of up to four left out of it, and
-  some runs added in every place. It checks that no memory leaks, that the kinds of repair and
-  refusal keep their numbers, that only a yes confirms a repair and that lost output is reported.
+  some runs added in every place. It reads codes of 14 to 16 characters among 10 MB of signs. It
+  checks that no memory leaks, that the kinds of repair and refusal keep their numbers, that only a
+  yes confirms a repair and that lost output is reported.
