@@ -169,8 +169,9 @@ This rule has limits:
   marks, and at most 1 in 25,000 beside fewer.
 - **In step B, a sign in place of a character is a character left out,** so only two question marks
   may stand beside it.
-- **Step B refuses some codes that would be repaired without their signs.** With three or four
-  signs, it's up to about 1 in 30 beside two question marks. With one in every gap, it's 1 in 9.
+- **Step B refuses some codes that would be repaired without their signs.** For one character left
+  out beside two question marks, it's up to about 1 in 30 with three or four signs. With a sign in
+  every gap, it's 1 in 9.
 - **In step B, a sign and another wrong character are repaired** if they also read as the same code
   with one character left out.
 
@@ -229,7 +230,8 @@ Each of these slips can give another computer's details, as a repair to be confi
 The proofs also rest on these:
 - The laws describe a sticker by src/sticker_format.stet, and count what's typed by
   src/typed_text.stet. Neither uses any of the library's code. That they say what this page says is
-  for a reader to check, and an edit to either changes what's proved.
+  for a reader to check, and an edit to either changes what's proved. The same goes for the
+  definitions of steps A and B at the end of proved.stet.
 - What UTF-8, a space and upper case are comes from Stet's standard library, which is trusted, as
   is the compiler.
 - Running out of memory would abort the program. `decode` takes about 8 bytes for each byte that
