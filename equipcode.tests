@@ -421,6 +421,7 @@ test "among other signs, one in place of a character is a character left out" {
 
 test "so only two question marks may stand beside it" {
   expect decode(each("16?1 3.J7 7M?2 3X?H.", "16X1 0?7-7MG2 3??H.")) fails :wrong_length(15)
+  expect decode("6X130J.77??23??H") fails :wrong_length(15)
 }
 
 test "punctuation in place of a character is located, even beside three question marks" {

@@ -13,6 +13,8 @@ test "they aren't further from one, beside four question marks, or in a code tha
 
 // Each of `gaps` is a sign, as the number of other characters before it.
 fn is_doubted(short: Str, gaps: [Place]) -> Bool {
+  require short.count("?") < repair.max_repairs
+
   var counts: Counts = [0; 16]
   for gap in gaps { counts[gap] += 1 }
   cast_doubt(marks(short), counts, reed_solomon.add_checks([1, 6, 27, 1, 3, 0, 17, 7, 7, 19]))
