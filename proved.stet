@@ -107,8 +107,8 @@ pub proof fn never_another_computer(computer: Details, typed: [u8]) {
   compare_as_symbols(typed, computer)
 }
 
-// The same harm, whichever of the signs were slips and whichever were added. `copied` is the 16
-// characters that were meant as the code, and the library isn't told which those are.
+// Rule 10. The same harm, whichever of the signs were slips and whichever were added. `copied` is
+// the 16 characters that were meant as the code, and the library isn't told which those are.
 pub proof fn added_signs_never_give_another_computer(
   computer: Details,
   typed: [u8],
@@ -136,7 +136,7 @@ pub proof fn added_signs_never_give_another_computer(
   }
 }
 
-// Rules 1, 5 and 11. A copy with nothing wrong or unreadable is exact, however it's spaced,
+// Rules 1 and 5. A copy with nothing wrong or unreadable is exact, however it's spaced,
 // punctuated or spelled.
 pub proof fn a_right_copy_is_exact(computer: Details, typed: [u8]) {
   spec places = places_in(typed)
@@ -254,7 +254,7 @@ pub proof fn no_repair_goes_further(typed: [u8], reading: Reading) {
   }
 }
 
-// A code is refused for its length or its question marks only when those are at fault. Rule 10: one
+// A code is refused for its length or its question marks only when those are at fault. Rule 9: one
 // with 16 characters gets none of the refusals that a short or long one does.
 pub proof fn a_refusal_says_why(typed: [u8]) {
   spec places = places_in(typed)
@@ -353,7 +353,7 @@ pub proof fn only_a_run_is_repaired(typed: [u8], reading: Reading) {
   if runs.search(marks_in(typed)) is :one_fits(fit) { fit_is_a_run(typed, fit) }
 }
 
-// Rule 9. Making the listed repairs to a short or long code gives just the code that's shown.
+// Rule 5. Making the listed repairs to a short or long code gives just the code that's shown.
 // `only_a_run_is_repaired` says that it's never called exact.
 pub proof fn the_repairs_give_the_code(typed: [u8], repaired: Repaired) {
   spec places = places_in(typed)
