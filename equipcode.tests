@@ -1,3 +1,5 @@
+import ./src/helpers { text_of }
+
 const laptop = Details {
   batch: 1042,
   memory_mb: 8192,
@@ -85,8 +87,8 @@ test "if several details don't fit, the first is named" {
   expect encode(computer(1042, 8192, 500, 2028, 0)) fails :warranty_month
 }
 
-fn laptop_with(repairs: [Repair]) -> Reading {
-  :repaired(Repaired { details: laptop, code: encode(laptop), repairs })
+fn repaired_by(repairs: [Repair], to: Details = laptop) -> Reading {
+  :repaired(Repaired { details: to, code: encode(to), repairs })
 }
 
 fn corrected(position: Position, character: u8) -> Repair {
@@ -126,35 +128,35 @@ test "case, spaces, hyphens and look-alikes aren't repairs" {
 }
 
 test "a wrong character is reported with its position, which doesn't count spaces" {
-  expect decode("  16X1 30J7 7NG2 3XRH") == laptop_with([corrected(10, 'M')])
-  expect decode("76X1 30J7 7MG2 3XRH") == laptop_with([corrected(1, '1')])
-  expect decode("16X1 30J7 7MG2 3XRA") == laptop_with([corrected(16, 'H')])
+  expect decode("  16X1 30J7 7NG2 3XRH") == repaired_by([corrected(10, 'M')])
+  expect decode("76X1 30J7 7MG2 3XRH") == repaired_by([corrected(1, '1')])
+  expect decode("16X1 30J7 7MG2 3XRA") == repaired_by([corrected(16, 'H')])
 }
 
 test "a character that no code has is a wrong character" {
   stray = each("#", "é", "😀", "\u{0}")
-  expect decode("16{stray}1 30J7 7MG2 3XRH") == laptop_with([corrected(3, 'X')])
+  expect decode("16{stray}1 30J7 7MG2 3XRH") == repaired_by([corrected(3, 'X')])
   expect decode("16{stray}1 30J7 7MG2 3XR{stray}") fails :too_many_mistakes
   expect decode("16{stray}1 30J7 7NG2 3XRH") fails :too_many_mistakes
 }
 
 test "a byte that isn't UTF-8 is a wrong character" {
-  expect decode(concat(["16", [u8(0xe9)], "1 30J7 7MG2 3XRH"])) == laptop_with([corrected(3, 'X')])
+  expect decode(concat(["16", [u8(0xe9)], "1 30J7 7MG2 3XRH"])) == repaired_by([corrected(3, 'X')])
 }
 
 test "a UTF-8 character that's cut short takes one place, and swallows none" {
   cut_short: List<u8> = [0xe2, 0x82]
-  expect decode(concat(["16", cut_short, "1 30J7 7MG2 3XRH"])) == laptop_with([corrected(3, 'X')])
+  expect decode(concat(["16", cut_short, "1 30J7 7MG2 3XRH"])) == repaired_by([corrected(3, 'X')])
   expect decode(concat(["16", cut_short, " 30J7 7MG2 3XRH"])) fails :wrong_length(15)
 }
 
 test "a space in place of a character is a character left out" {
-  expect decode("16 1 30J7 7MG2 3XRH") == laptop_with([left_out(3, 'X')])
+  expect decode("16 1 30J7 7MG2 3XRH") == repaired_by([left_out(3, 'X')])
 }
 
 test "a hyphen in place of a character is a wrong character" {
   typed = each("16X1 3-J7 7MG2 3XRH", "16X1-3-J7-7MG2-3XRH")
-  expect decode(typed) == laptop_with([corrected(6, '0')])
+  expect decode(typed) == repaired_by([corrected(6, '0')])
 }
 
 // The laptop's code with one character replaced, and with `gap` between its groups.
@@ -188,17 +190,17 @@ test "every key but a space gives the right computer, in any place, however the 
 }
 
 test "a question mark is reported, even where a 0 belongs" {
-  expect decode("16X1 3?J7 7MG2 3XRH") == laptop_with([filled(6, '0')])
+  expect decode("16X1 3?J7 7MG2 3XRH") == repaired_by([filled(6, '0')])
 }
 
 test "a whole group can be unreadable" {
   repairs = [filled(5, '3'), filled(6, '0'), filled(7, 'J'), filled(8, '7')]
-  expect decode("16X1 ???? 7MG2 3XRH") == laptop_with(repairs)
+  expect decode("16X1 ???? 7MG2 3XRH") == repaired_by(repairs)
 }
 
 test "repairs of both kinds are listed from left to right" {
   repairs = [filled(1, '1'), corrected(10, 'M'), filled(15, 'R'), filled(16, 'H')]
-  expect decode("?6X1 30J7 7NG2 3X??") == laptop_with(repairs)
+  expect decode("?6X1 30J7 7NG2 3X??") == repaired_by(repairs)
 }
 
 test "a refusal says why" {
@@ -222,8 +224,7 @@ test "nor does a sign, which is then a character left out" {
 
 test "a slip that leaves zeros in the ninth and tenth places is repaired like any other" {
   oldest = computer(0, 0, 0, 2010, 1)
-  repaired = Repaired { details: oldest, code: encode(oldest), repairs: [corrected(10, '1')] }
-  expect decode("0000 0000 00H9 AEGR") == :repaired(repaired)
+  expect decode("0000 0000 00H9 AEGR") == repaired_by([corrected(10, '1')], to: oldest)
 }
 
 // These change more than two places, so nothing promises to catch them. But with the locators
@@ -237,44 +238,44 @@ test "a code that's shifted, backward or has its groups out of order is refused"
 
 test "a character that's left out is put back at its earliest place, whatever the spacing" {
   typed = each("16X1 3J7 7MG2 3XRH", "16X1 3 J7 7MG2 3XRH", "16X1-3J7-7MG2-3XRH")
-  expect decode(typed) == laptop_with([left_out(6, '0')])
-  expect decode("16X1 30J7 MG2 3XRH") == laptop_with([left_out(8, '7')])
+  expect decode(typed) == repaired_by([left_out(6, '0')])
+  expect decode("16X1 30J7 MG2 3XRH") == repaired_by([left_out(8, '7')])
 }
 
 test "a run of up to three that's left out is put back" {
-  expect decode("16X1 30J7 7MG2 3XR") == laptop_with([left_out(16, 'H')])
-  expect decode("16X1 37 7MG2 3XRH") == laptop_with([left_out(6, '0'), left_out(7, 'J')])
+  expect decode("16X1 30J7 7MG2 3XR") == repaired_by([left_out(16, 'H')])
+  expect decode("16X1 37 7MG2 3XRH") == repaired_by([left_out(6, '0'), left_out(7, 'J')])
   expect decode("16X1 30 MG2 3XRH")
-    == laptop_with([left_out(7, 'J'), left_out(8, '7'), left_out(9, '7')])
+    == repaired_by([left_out(7, 'J'), left_out(8, '7'), left_out(9, '7')])
   expect decode("16X1 30J7 7MG2 3")
-    == laptop_with([left_out(14, 'X'), left_out(15, 'R'), left_out(16, 'H')])
+    == repaired_by([left_out(14, 'X'), left_out(15, 'R'), left_out(16, 'H')])
 }
 
 test "a run of up to four extras is reported by where it was typed" {
-  expect decode("16X1 30J7 77MG2 3XRH") == laptop_with([extra(8)])
+  expect decode("16X1 30J7 77MG2 3XRH") == repaired_by([extra(8)])
   expect decode("16X1 30J7 7MG2 7MG2 3XRH")
-    == laptop_with([extra(9), extra(10), extra(11), extra(12)])
-  expect decode("SN: 16X1 30J7 7MG2 3XRH") == laptop_with([extra(1), extra(2), extra(3)])
+    == repaired_by([extra(9), extra(10), extra(11), extra(12)])
+  expect decode("SN: 16X1 30J7 7MG2 3XRH") == repaired_by([extra(1), extra(2), extra(3)])
   expect decode("16X1 30J7 7MG2 3XRH 3XRé")
-    == laptop_with([extra(17), extra(18), extra(19), extra(20)])
+    == repaired_by([extra(17), extra(18), extra(19), extra(20)])
 }
 
 test "question marks are filled in beside a run that's left out, up to three places in all" {
   expect decode("l6?1 3j7 7mg2 3x?h")
-    == laptop_with([filled(3, 'X'), left_out(6, '0'), filled(15, 'R')])
+    == repaired_by([filled(3, 'X'), left_out(6, '0'), filled(15, 'R')])
   expect decode("l6?1 3j7 7m?2 3x?h") fails :wrong_length(15)
 }
 
 test "question marks are filled in beside extras, and can be extra themselves" {
-  expect decode("16?1 300J7 7MG2 3X?H") == laptop_with([filled(3, 'X'), extra(6), filled(15, 'R')])
-  expect decode("16X1 30J7 7M??2 3XRH") == laptop_with([extra(11), filled(11, 'G')])
-  expect decode("16X1 30J7 7MG2 3XRH?") == laptop_with([extra(17)])
+  expect decode("16?1 300J7 7MG2 3X?H") == repaired_by([filled(3, 'X'), extra(6), filled(15, 'R')])
+  expect decode("16X1 30J7 7M??2 3XRH") == repaired_by([extra(11), filled(11, 'G')])
+  expect decode("16X1 30J7 7MG2 3XRH?") == repaired_by([extra(17)])
   expect decode("16X1 30J7 7MG2 3XRH????") fails :wrong_length(20)
 }
 
 test "repairs are listed as they were typed, even if a position goes down" {
   expect decode("16X1 ### ?0J7 7MG2 3XRH")
-    == laptop_with([extra(5), extra(6), extra(7), filled(5, '3')])
+    == repaired_by([extra(5), extra(6), extra(7), filled(5, '3')])
 }
 
 test "a short or long code that nothing fits is refused for its length" {
@@ -291,7 +292,7 @@ test "two hyphens that may be two wrong characters aren't taken for a run" {
 
 test "other hyphens don't stop a run from being repaired" {
   typed = each("16X1 3-7 7MG2 3XRH", "16X1-37-7MG2-3XRH", "16X1-37-7MG2 3XRH")
-  expect decode(typed) == laptop_with([left_out(6, '0'), left_out(7, 'J')])
+  expect decode(typed) == repaired_by([left_out(6, '0'), left_out(7, 'J')])
 }
 
 test "a code is refused if more than one fits, and one more character settles it" {
@@ -301,8 +302,7 @@ test "a code is refused if more than one fits, and one more character settles it
   desktop = computer(351, 16_384, 500, 2029, 9)
   repairs = [left_out(15, 'Q'), left_out(16, 'X')]
   expect encode(desktop).as_text() == "0D32 60J7 85A9 E4QX"
-  expect decode("0D32 60J7 85A9 E4")
-    == :repaired(Repaired { details: desktop, code: encode(desktop), repairs })
+  expect decode("0D32 60J7 85A9 E4") == repaired_by(repairs, to: desktop)
 }
 
 // Each has a second reading with 00 in the ninth and tenth places, one earlier and one later.
@@ -315,19 +315,19 @@ test "a code that's never issued isn't a second code that fits" {
 
 // A slow model of the ticket. It makes each possible run good by hand, and reads the 16 characters
 // that result. `typed` is ASCII, with no spaces or hyphens.
-fn plain_repair(typed: Str) -> Repaired fails Refusal {
+fn run_model(typed: Str) -> Reading fails Refusal {
   missing = max(16 - typed.size, 0)
   if not 13 <= typed.size <= 20 or typed.count("?") + missing > 3 { fail :wrong_length(typed.size) }
 
   fits = List
     .filled_by(min(typed.size, 16) + 1, start => start)
-    .filter_map(start => plain_fit(typed, start))
+    .filter_map(start => modeled_fit(typed, start))
   best = fits.min_by(fit => fit.repairs.size) else fail :wrong_length(typed.size)
   if fits.any(fit => fit.code != best.code) { fail :several_fit }
-  best
+  :repaired(best)
 }
 
-fn plain_fit(typed: Str, start: Int) -> Repaired? {
+fn modeled_fit(typed: Str, start: Int) -> Repaired? {
   missing = max(16 - typed.size, 0)
   added = max(typed.size - 16, 0)
   whole = "{typed[..start]}{"?".repeat(missing)}{typed[start + added..]}"
@@ -346,13 +346,13 @@ fn plain_fit(typed: Str, start: Int) -> Repaired? {
   Repaired { ..found, repairs: before + run + found.repairs[before.size + missing..] }
 }
 
-fn expect_as_modeled(typed: Str) {
-  expected = plain_repair(typed) catch refusal {
+fn expect_as_modeled(typed: Str, model: fn(Str) -> Reading fails Refusal) {
+  expected = model(typed) catch refusal {
     expect decode(typed) fails refusal
     return
   }
 
-  expect decode(typed) == :repaired(expected)
+  expect decode(typed) == expected
 }
 
 // With so few keys, a run often fits in several places.
@@ -376,14 +376,19 @@ test "a short or long code gets the model's answer" (
   for (place, key) in overtyped { code = "{code[..place]}{key.text}{code[place + 1..]}" }
 
   for start in 0..=16 {
-    expect_as_modeled("{code[..start]}{added.map(key => key.text).join("")}{code[start..]}")
-    for end in start + 1..=min(start + 4, 16) { expect_as_modeled("{code[..start]}{code[end..]}") }
+    expect_as_modeled(
+      "{code[..start]}{added.map(key => key.text).join("")}{code[start..]}",
+      run_model,
+    )
+    for end in start + 1..=min(start + 4, 16) {
+      expect_as_modeled("{code[..start]}{code[end..]}", run_model)
+    }
   }
 }
 
-test "so does one that two codes fit" { expect_as_modeled("0D3260J785A9E") }
+test "so does one that two codes fit" { expect_as_modeled("0D3260J785A9E", run_model) }
 
-const ignored_marks: List<Char> = [',', '.', '/', '–', '—']
+const all_signs: List<Char> = ['-', ',', '.', '/', '–', '—']
 
 test "punctuation between the groups isn't a repair" {
   gap = each(", ", ".", "/", " – ", "—")
@@ -397,12 +402,12 @@ test "nor is punctuation anywhere else" {
 }
 
 test "slips and runs are repaired beside punctuation, which positions don't count" {
-  expect decode("16?1, 30J7, 7NG2, 3XRH.") == laptop_with([filled(3, 'X'), corrected(10, 'M')])
-  expect decode("16X1, 3#J7, 7MG2, 3XRH") == laptop_with([corrected(6, '0')])
-  expect decode("16X1, 3J7, 7MG2, 3XRH") == laptop_with([left_out(6, '0')])
-  expect decode("16X1 3J7 7MG2 3XRH.") == laptop_with([left_out(6, '0')])
-  expect decode("16X1/30J7/77MG2/3XRH") == laptop_with([extra(8)])
-  expect decode("S/N 16X1 30J7 7MG2 3XRH") == laptop_with([extra(1), extra(2)])
+  expect decode("16?1, 30J7, 7NG2, 3XRH.") == repaired_by([filled(3, 'X'), corrected(10, 'M')])
+  expect decode("16X1, 3#J7, 7MG2, 3XRH") == repaired_by([corrected(6, '0')])
+  expect decode("16X1, 3J7, 7MG2, 3XRH") == repaired_by([left_out(6, '0')])
+  expect decode("16X1 3J7 7MG2 3XRH.") == repaired_by([left_out(6, '0')])
+  expect decode("16X1/30J7/77MG2/3XRH") == repaired_by([extra(8)])
+  expect decode("S/N 16X1 30J7 7MG2 3XRH") == repaired_by([extra(1), extra(2)])
 }
 
 test "refusals don't count punctuation either" {
@@ -414,8 +419,8 @@ test "refusals don't count punctuation either" {
 
 test "among other signs, one in place of a character is a character left out" {
   typed = each("16X1 3-J7 7MG2 3XRH.", "16X1–3-J7–7MG2–3XRH", ".16X1-3-J7-7MG2-3XRH")
-  expect decode(typed) == laptop_with([left_out(6, '0')])
-  expect decode("16X1 30J7 7MG2 3X-?.") == laptop_with([left_out(15, 'R'), filled(16, 'H')])
+  expect decode(typed) == repaired_by([left_out(6, '0')])
+  expect decode("16X1 30J7 7MG2 3X-?.") == repaired_by([left_out(15, 'R'), filled(16, 'H')])
   expect decode(each("16X1, 3--7, 7MG2, 3XRH", "16X1-3--7-7MG2-3XRH.")) fails :wrong_length(14)
 }
 
@@ -425,27 +430,27 @@ test "so only two question marks may stand beside it" {
 }
 
 test "punctuation in place of a character is located, even beside three question marks" {
-  mark = each(ignored_marks)
-  expect decode("16X1 30J7 {mark}MG2 3XRH") == laptop_with([corrected(9, '7')])
-  expect decode("16X1-30J7-{mark}MG2-3XRH") == laptop_with([corrected(9, '7')])
+  mark = each(all_signs)
+  expect decode("16X1 30J7 {mark}MG2 3XRH") == repaired_by([corrected(9, '7')])
+  expect decode("16X1-30J7-{mark}MG2-3XRH") == repaired_by([corrected(9, '7')])
   expect decode("16?1 3{mark}J7 7M?2 3X?H")
-    == laptop_with([filled(3, 'X'), corrected(6, '0'), filled(11, 'G'), filled(15, 'R')])
+    == repaired_by([filled(3, 'X'), corrected(6, '0'), filled(11, 'G'), filled(15, 'R')])
 }
 
 test "a lone hyphen doesn't take its place" {
-  expect decode("16X130J7-7MG23.RH") == laptop_with([left_out(14, 'X')])
+  expect decode("16X130J7-7MG23.RH") == repaired_by([left_out(14, 'X')])
 }
 
 test "two wrong characters are refused even if they're punctuation" {
   gap = each("", "-")
-  (mark, other) = (each(ignored_marks), each('/', '-', '#', 'A'))
+  (mark, other) = (each(all_signs), each('/', '-', '#', 'A'))
   for first in 0..16 {
     for second in 0..16 {
       if first == second { continue }
 
       var typed = mistyped(first, mark, gap).char_list()
       typed[second + second / 4 * gap.size] = other
-      expect decode(typed.map(char => "{char}").join("")) fails :too_many_mistakes
+      expect decode(text_of(typed)) fails :too_many_mistakes
     }
   }
 }
@@ -468,38 +473,34 @@ test "a closing full stop that may be the one wrong character is taken for it" {
 }
 
 type Gap = Int where 0 <= it <= 19
-type MarkIndex = Int where 0 <= it < 5
+type SignIndex = Int where 0 <= it < 6
 
 test "a right copy is exact with any punctuation anywhere" (
   batch: Batch,
-  added: List<(Gap, MarkIndex)>,
+  added: List<(Gap, SignIndex)>,
 ) {
   original = Details { ..laptop, batch }
   var typed = encode(original).as_text().char_list()
-  for (gap, mark) in added { typed.insert(gap, ignored_marks[mark]) }
-  expect decode(typed.map(char => "{char}").join("")) == :exact(original)
-}
-
-fn repaired_to(details: Details, repairs: [Repair]) -> Reading {
-  :repaired(Repaired { details, code: encode(details), repairs })
+  for (gap, mark) in added { typed.insert(gap, all_signs[mark]) }
+  expect decode(text_of(typed)) == :exact(original)
 }
 
 // Without its sign, each is also another computer's code with one character left out.
 test "a sign in place of a character is corrected even where another code fits" {
   expect decode("08N0 H15F 821H H5P/")
-    == repaired_to(computer(252, 4096, 1000, 2029, 6), [corrected(16, 'D')])
+    == repaired_by([corrected(16, 'D')], to: computer(252, 4096, 1000, 2029, 6))
   expect decode("HR99 R/3J DY6A 804X")
-    == repaired_to(computer(14_132, 72_704, 6832, 2041, 4), [corrected(6, '8')])
+    == repaired_by([corrected(6, '8')], to: computer(14_132, 72_704, 6832, 2041, 4))
 
   repairs = [filled(9, 'X'), filled(12, '7'), corrected(16, 'M')]
   expect decode("TV4V TEGF ?01? Y7Y.")
-    == repaired_to(computer(20_913, 191_744, 11_382, 2075, 3), repairs)
+    == repaired_by(repairs, to: computer(20_913, 191_744, 11_382, 2075, 3))
 }
 
 test "a wrong mark beside one hyphen doesn't give another computer's details" {
   expect decode(each("16X1 /0J7-7MG? ??RH.", "16X1–/0J7-7MG?–??RH")) fails :wrong_length(15)
   expect decode("0PV0-?044–7E5/–WA40") fails :several_fit
-  expect decode("16X1 /0J7-7MG2 3XRH.") == laptop_with([left_out(5, '3')])
+  expect decode("16X1 /0J7-7MG2 3XRH.") == repaired_by([left_out(5, '3')])
 }
 
 test "nor do two wrong characters, where one is a mark among other marks" {
@@ -518,16 +519,12 @@ test "nor two wrong hyphens among others" {
 }
 
 test "a stray sign doesn't stop a character that's left out from being put back" {
-  expect decode("16X1-30J7–7MG2–3RH") == laptop_with([left_out(14, 'X')])
-  expect decode("- 16X1 30J7 7MG2 3XR") == laptop_with([left_out(16, 'H')])
-  expect decode("16X1, 307, 7MG2, 3XRH") == laptop_with([left_out(7, 'J')])
+  expect decode("16X1-30J7–7MG2–3RH") == repaired_by([left_out(14, 'X')])
+  expect decode("- 16X1 30J7 7MG2 3XR") == repaired_by([left_out(16, 'H')])
+  expect decode("16X1, 307, 7MG2, 3XRH") == repaired_by([left_out(7, 'J')])
 }
 
 // The rest is a slow model of steps A and B, which gives `decode` only texts that have no signs.
-const all_signs: List<Char> = ['-', ',', '.', '/', '–', '—']
-
-fn text_of(characters: [Char]) -> Text { characters.map(char => "{char}").join("") }
-
 fn with_hashes(characters: [Char]) -> List<Char> {
   characters.map(char => if all_signs.has(char) { '#' } else { char })
 }
@@ -558,8 +555,8 @@ fn ways_to_keep(written: [Char], count: Int) -> List<List<Char>> {
   ways_to_keep(earlier, count) + ways_to_keep(earlier, count - 1).map(way => way + [last])
 }
 
-// `written` has no spaces.
-fn plain_decode(written: [Char]) -> Reading fails Refusal {
+fn sign_model(typed: Str) -> Reading fails Refusal {
+  written = typed.char_list().filter(char => not char.is_space())
   others = written.filter(char => not all_signs.has(char))
   if others.size >= 16 { return decode(text_of(others)) }
 
@@ -582,16 +579,6 @@ fn plain_decode(written: [Char]) -> Reading fails Refusal {
   :repaired(repaired)
 }
 
-fn expect_signs_as_modeled(written: [Char]) {
-  expected = plain_decode(written) catch refusal {
-    expect decode(text_of(written)) fails refusal
-    return
-  }
-
-  expect decode(text_of(written)) == expected
-}
-
-type SignIndex = Int where 0 <= it < 6
 type Slip = sign(SignIndex) | other_character | skipped
 type Slips = List<(reed_solomon.Place, Slip)> where 1 <= it.size <= 3
 type Smudges = List<reed_solomon.Place> where it.size <= 4
@@ -616,9 +603,9 @@ test "a code with slips and signs gets the model's answer" (
     }
   }
 
-  expect_signs_as_modeled(typed.filter(char => char != ' '))
+  expect_as_modeled(text_of(typed), sign_model)
   for (gap, index) in added {
     typed.insert(gap, all_signs[index])
-    expect_signs_as_modeled(typed.filter(char => char != ' '))
+    expect_as_modeled(text_of(typed), sign_model)
   }
 }

@@ -1,4 +1,4 @@
-fn marks(typed: Str) -> List<Mark> { typed.char_list().map(char => mark_of(char)) }
+import ./helpers { marks }
 
 test "each printed character is read as its own symbol, in either case" {
   symbol = each(0..radix)

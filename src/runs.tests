@@ -1,9 +1,8 @@
 import ./details { Payload }
+import ./helpers { marks }
 
 type Start = Int where 0 <= it <= 16
 type Extras = List<Mark> where 1 <= it.size <= 4
-
-fn marks(typed: Str) -> List<Mark> { typed.char_list().map(char => alphabet.mark_of(char)) }
 
 // Where the run is taken to be, if just the code 16X130J77MG23XRH fits.
 fn start_of_run(typed: Str) -> Size? {

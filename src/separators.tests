@@ -1,4 +1,4 @@
-fn text_of(characters: [Char]) -> Text { characters.map(char => "{char}").join("") }
+import ./helpers { text_of }
 
 fn places(typed: Str) -> Text { text_of(remove(typed.char_list()).characters) }
 

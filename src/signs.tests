@@ -1,5 +1,5 @@
 // Unless a test says otherwise, the code is 16X130J77MG23XRH.
-fn marks(typed: Str) -> List<Mark> { typed.char_list().map(char => alphabet.mark_of(char)) }
+import ./helpers { marks }
 
 test "signs are wrong characters within two of a computer's code" {
   typed = each("16X130J7.MG23XRH", "-6X130J77MG23XR-", "16X130J7.MG23XRA", "???130J7.MG23XRA")
