@@ -10,11 +10,63 @@ const laptop = Details {
 
 const laptop_code = "16X1 30J7 7MG2 3XRH"
 
+const all_signs: List<Char> = ['-', ',', '.', '/', '–', '—']
+
+type Batch = Int where 0 <= it <= 24_388
+type MemorySteps = Int where 0 <= it <= 840
+type Disk = Int where 0 <= it <= 24_388
+type Year = Int where 2010 <= it <= 2079
+type Month = Int where 1 <= it <= 12
+
+type Gap = Int where 0 <= it <= 19
+type SignIndex = Int where 0 <= it < 6
+
 fn computer(batch: Int, memory_mb: Int, disk_gb: Int, year: Int, month: Int) -> Details {
   Details { batch, memory_mb, disk_gb, warranty_year: year, warranty_month: month }
 }
 
 fn Code.as_text(self) -> Text { @text[..code_size - 1].utf8_lossy() }
+
+// The laptop's code with one character replaced, and with `gap` between its groups.
+fn mistyped(place: Int, slip: Char, gap: Str) -> Text {
+  code = laptop_code.replace(" ", "")
+  var typed = ""
+  for at in 0..16 {
+    if at > 0 and at % 4 == 0 { typed.add(gap) }
+    typed.push_char(if at == place { slip } else { Char(code[at]) })
+  }
+
+  typed
+}
+
+fn repaired_by(repairs: [Repair], to: Details = laptop) -> Reading {
+  :repaired(Repaired { details: to, code: encode(to), repairs })
+}
+
+fn corrected(position: Position, character: u8) -> Repair {
+  Repair { position, damage: :wrong, character }
+}
+
+fn filled(position: Position, character: u8) -> Repair {
+  Repair { position, damage: :unreadable, character }
+}
+
+fn left_out(position: Position, character: u8) -> Repair {
+  Repair { position, damage: :left_out, character }
+}
+
+fn extra(position: Position) -> Repair { Repair { position, damage: :extra, character: 0 } }
+
+fn expect_as_modeled(typed: Str, model: fn(Str) -> Reading fails Refusal) {
+  expected = model(typed) catch refusal {
+    expect decode(typed) fails refusal
+    return
+  }
+
+  expect decode(typed) == expected
+}
+
+// ---- Making a code ----
 
 // These were worked out apart from the library, by solving the six check equations. If one changes,
 // stickers that are already on computers stop working.
@@ -87,29 +139,7 @@ test "if several details don't fit, the first is named" {
   expect encode(computer(1042, 8192, 500, 2028, 0)) fails :warranty_month
 }
 
-fn repaired_by(repairs: [Repair], to: Details = laptop) -> Reading {
-  :repaired(Repaired { details: to, code: encode(to), repairs })
-}
-
-fn corrected(position: Position, character: u8) -> Repair {
-  Repair { position, damage: :wrong, character }
-}
-
-fn filled(position: Position, character: u8) -> Repair {
-  Repair { position, damage: :unreadable, character }
-}
-
-fn left_out(position: Position, character: u8) -> Repair {
-  Repair { position, damage: :left_out, character }
-}
-
-fn extra(position: Position) -> Repair { Repair { position, damage: :extra, character: 0 } }
-
-type Batch = Int where 0 <= it <= 24_388
-type MemorySteps = Int where 0 <= it <= 840
-type Disk = Int where 0 <= it <= 24_388
-type Year = Int where 2010 <= it <= 2079
-type Month = Int where 1 <= it <= 12
+// ---- A code that's copied correctly ----
 
 test "a code gives back its details" (
   batch: Batch,
@@ -126,6 +156,29 @@ test "case, spaces, hyphens and look-alikes aren't repairs" {
   typed = each("16x130j77mg23xrh", " 1 6X1\t30J7-7MG2\u{a0}3XRH\r\n", "l6XI 3oJ7 7MGz 3XRH")
   expect decode(typed) == :exact(laptop)
 }
+
+test "punctuation between the groups isn't a repair" {
+  gap = each(", ", ".", "/", " – ", "—")
+  expect decode("16X1{gap}30J7{gap}7MG2{gap}3XRH") == :exact(laptop)
+}
+
+test "nor is punctuation anywhere else" {
+  expect decode("16X1 30J7 7MG2 3XRH.") == :exact(laptop)
+  expect decode("...l6x1-3oj7/7m,g2 3xrh...") == :exact(laptop)
+  expect decode("1,6,X,1,3,0,J,7,7,M,G,2,3,X,R,H") == :exact(laptop)
+}
+
+test "a right copy is exact with any punctuation anywhere" (
+  batch: Batch,
+  added: List<(Gap, SignIndex)>,
+) {
+  original = Details { ..laptop, batch }
+  var typed = encode(original).as_text().char_list()
+  for (gap, mark) in added { typed.insert(gap, all_signs[mark]) }
+  expect decode(text_of(typed)) == :exact(original)
+}
+
+// ---- Wrong and unreadable characters ----
 
 test "a wrong character is reported with its position, which doesn't count spaces" {
   expect decode("  16X1 30J7 7NG2 3XRH") == repaired_by([corrected(10, 'M')])
@@ -148,27 +201,6 @@ test "a UTF-8 character that's cut short takes one place, and swallows none" {
   cut_short: List<u8> = [0xe2, 0x82]
   expect decode(concat(["16", cut_short, "1 30J7 7MG2 3XRH"])) == repaired_by([corrected(3, 'X')])
   expect decode(concat(["16", cut_short, " 30J7 7MG2 3XRH"])) fails :wrong_length(15)
-}
-
-test "a space in place of a character is a character left out" {
-  expect decode("16 1 30J7 7MG2 3XRH") == repaired_by([left_out(3, 'X')])
-}
-
-test "a hyphen in place of a character is a wrong character" {
-  typed = each("16X1 3-J7 7MG2 3XRH", "16X1-3-J7-7MG2-3XRH")
-  expect decode(typed) == repaired_by([corrected(6, '0')])
-}
-
-// The laptop's code with one character replaced, and with `gap` between its groups.
-fn mistyped(place: Int, slip: Char, gap: Str) -> Text {
-  code = laptop_code.replace(" ", "")
-  var typed = ""
-  for at in 0..16 {
-    if at > 0 and at % 4 == 0 { typed.add(gap) }
-    typed.push_char(if at == place { slip } else { Char(code[at]) })
-  }
-
-  typed
 }
 
 test "every key but a space gives the right computer, in any place, however the groups are joined" {
@@ -218,10 +250,6 @@ test "a slip in a code that's never issued doesn't make it a computer's" {
   expect decode(each("16X1 30J7 007K CEF?", "16X1 30J7 017K CEFN")) fails :never_issued
 }
 
-test "nor does a sign, which is then a character left out" {
-  expect decode(each("16X1 30J7 007K CEF-", "16X1 30J7 007K CEF.")) fails :wrong_length(15)
-}
-
 test "a slip that leaves zeros in the ninth and tenth places is repaired like any other" {
   oldest = computer(0, 0, 0, 2010, 1)
   expect decode("0000 0000 00H9 AEGR") == repaired_by([corrected(10, '1')], to: oldest)
@@ -236,10 +264,16 @@ test "a code that's shifted, backward or has its groups out of order is refused"
   expect decode(code[4..8] + code[..4] + code[8..]) fails :too_many_mistakes
 }
 
+// ---- A run that's left out or added ----
+
 test "a character that's left out is put back at its earliest place, whatever the spacing" {
   typed = each("16X1 3J7 7MG2 3XRH", "16X1 3 J7 7MG2 3XRH", "16X1-3J7-7MG2-3XRH")
   expect decode(typed) == repaired_by([left_out(6, '0')])
   expect decode("16X1 30J7 MG2 3XRH") == repaired_by([left_out(8, '7')])
+}
+
+test "a space in place of a character is a character left out" {
+  expect decode("16 1 30J7 7MG2 3XRH") == repaired_by([left_out(3, 'X')])
 }
 
 test "a run of up to three that's left out is put back" {
@@ -286,15 +320,6 @@ test "a short or long code that nothing fits is refused for its length" {
   expect decode("0".repeat(15)) fails :wrong_length(15)
 }
 
-test "two hyphens that may be two wrong characters aren't taken for a run" {
-  expect decode(each("16X1 3--7 7MG2 3XRH", "16X1-3--7-7MG2-3XRH")) fails :too_many_mistakes
-}
-
-test "other hyphens don't stop a run from being repaired" {
-  typed = each("16X1 3-7 7MG2 3XRH", "16X1-37-7MG2-3XRH", "16X1-37-7MG2 3XRH")
-  expect decode(typed) == repaired_by([left_out(6, '0'), left_out(7, 'J')])
-}
-
 test "a code is refused if more than one fits, and one more character settles it" {
   expect decode("0D32 60J7 85A9 E") fails :several_fit
   expect decode("0D32 68YJ 0J78 5A9E") is :exact(_)
@@ -312,6 +337,8 @@ test "a code that's never issued isn't a second code that fits" {
 
   expect decode(typed) is :repaired(repaired) and repaired.code.as_text() == code
 }
+
+// ---- Runs, compared with a slow model ----
 
 // A slow model of the ticket. It makes each possible run good by hand, and reads the 16 characters
 // that result. `typed` is ASCII, with no spaces or hyphens.
@@ -344,15 +371,6 @@ fn modeled_fit(typed: Str, start: Int) -> Repaired? {
   run = gap.map(listed => left_out(listed.position, listed.character))
     + List.filled_by(added, i => extra(start + i + 1))
   Repaired { ..found, repairs: before + run + found.repairs[before.size + missing..] }
-}
-
-fn expect_as_modeled(typed: Str, model: fn(Str) -> Reading fails Refusal) {
-  expected = model(typed) catch refusal {
-    expect decode(typed) fails refusal
-    return
-  }
-
-  expect decode(typed) == expected
 }
 
 // With so few keys, a run often fits in several places.
@@ -388,45 +406,11 @@ test "a short or long code gets the model's answer" (
 
 test "so does one that two codes fit" { expect_as_modeled("0D3260J785A9E", run_model) }
 
-const all_signs: List<Char> = ['-', ',', '.', '/', '–', '—']
+// ---- Step A: signs that are read as wrong characters ----
 
-test "punctuation between the groups isn't a repair" {
-  gap = each(", ", ".", "/", " – ", "—")
-  expect decode("16X1{gap}30J7{gap}7MG2{gap}3XRH") == :exact(laptop)
-}
-
-test "nor is punctuation anywhere else" {
-  expect decode("16X1 30J7 7MG2 3XRH.") == :exact(laptop)
-  expect decode("...l6x1-3oj7/7m,g2 3xrh...") == :exact(laptop)
-  expect decode("1,6,X,1,3,0,J,7,7,M,G,2,3,X,R,H") == :exact(laptop)
-}
-
-test "slips and runs are repaired beside punctuation, which positions don't count" {
-  expect decode("16?1, 30J7, 7NG2, 3XRH.") == repaired_by([filled(3, 'X'), corrected(10, 'M')])
-  expect decode("16X1, 3#J7, 7MG2, 3XRH") == repaired_by([corrected(6, '0')])
-  expect decode("16X1, 3J7, 7MG2, 3XRH") == repaired_by([left_out(6, '0')])
-  expect decode("16X1 3J7 7MG2 3XRH.") == repaired_by([left_out(6, '0')])
-  expect decode("16X1/30J7/77MG2/3XRH") == repaired_by([extra(8)])
-  expect decode("S/N 16X1 30J7 7MG2 3XRH") == repaired_by([extra(1), extra(2)])
-}
-
-test "refusals don't count punctuation either" {
-  expect decode("16X1, 30J7, 7NG2, 3XRA") fails :too_many_mistakes
-  expect decode("16X1, 30J7, 3XRH.") fails :wrong_length(12)
-  expect decode("...") fails :wrong_length(0)
-  expect decode("16X1:30J7:7MG2:3XRH") fails :wrong_length(19)
-}
-
-test "among other signs, one in place of a character is a character left out" {
-  typed = each("16X1 3-J7 7MG2 3XRH.", "16X1–3-J7–7MG2–3XRH", ".16X1-3-J7-7MG2-3XRH")
-  expect decode(typed) == repaired_by([left_out(6, '0')])
-  expect decode("16X1 30J7 7MG2 3X-?.") == repaired_by([left_out(15, 'R'), filled(16, 'H')])
-  expect decode(each("16X1, 3--7, 7MG2, 3XRH", "16X1-3--7-7MG2-3XRH.")) fails :wrong_length(14)
-}
-
-test "so only two question marks may stand beside it" {
-  expect decode(each("16?1 3.J7 7M?2 3X?H.", "16X1 0?7-7MG2 3??H.")) fails :wrong_length(15)
-  expect decode("6X130J.77??23??H") fails :wrong_length(15)
+test "a hyphen in place of a character is a wrong character" {
+  typed = each("16X1 3-J7 7MG2 3XRH", "16X1-3-J7-7MG2-3XRH")
+  expect decode(typed) == repaired_by([corrected(6, '0')])
 }
 
 test "punctuation in place of a character is located, even beside three question marks" {
@@ -437,8 +421,22 @@ test "punctuation in place of a character is located, even beside three question
     == repaired_by([filled(3, 'X'), corrected(6, '0'), filled(11, 'G'), filled(15, 'R')])
 }
 
-test "a lone hyphen doesn't take its place" {
-  expect decode("16X130J7-7MG23.RH") == repaired_by([left_out(14, 'X')])
+// Without its sign, each is also another computer's code with one character left out.
+test "a sign in place of a character is corrected even where another code fits" {
+  expect decode("08N0 H15F 821H H5P/")
+    == repaired_by([corrected(16, 'D')], to: computer(252, 4096, 1000, 2029, 6))
+  expect decode("HR99 R/3J DY6A 804X")
+    == repaired_by([corrected(6, '8')], to: computer(14_132, 72_704, 6832, 2041, 4))
+
+  repairs = [filled(9, 'X'), filled(12, '7'), corrected(16, 'M')]
+  expect decode("TV4V TEGF ?01? Y7Y.")
+    == repaired_by(repairs, to: computer(20_913, 191_744, 11_382, 2075, 3))
+}
+
+// Each is also another computer's code with one character left out.
+test "a closing full stop that may be the one wrong character is taken for it" {
+  typed = each("TV4V TEGF ?01? Y7Y.", "Y?EQ XEJ? C1?M VCT.")
+  expect decode(typed) == decode(typed.replace(".", "#"))
 }
 
 test "two wrong characters are refused even if they're punctuation" {
@@ -466,36 +464,60 @@ test "and two that may be a run that's left out of the same code" {
   expect decode(each("16X1 3..7 7MG2 3XRH", "16X1 30J7 7MG2 3XH.")) fails :too_many_mistakes
 }
 
-// Each is also another computer's code with one character left out.
-test "a closing full stop that may be the one wrong character is taken for it" {
-  typed = each("TV4V TEGF ?01? Y7Y.", "Y?EQ XEJ? C1?M VCT.")
-  expect decode(typed) == decode(typed.replace(".", "#"))
+test "two hyphens that may be two wrong characters aren't taken for a run" {
+  expect decode(each("16X1 3--7 7MG2 3XRH", "16X1-3--7-7MG2-3XRH")) fails :too_many_mistakes
 }
 
-type Gap = Int where 0 <= it <= 19
-type SignIndex = Int where 0 <= it < 6
+// ---- Step B, and codes that aren't short: signs that are ignored ----
 
-test "a right copy is exact with any punctuation anywhere" (
-  batch: Batch,
-  added: List<(Gap, SignIndex)>,
-) {
-  original = Details { ..laptop, batch }
-  var typed = encode(original).as_text().char_list()
-  for (gap, mark) in added { typed.insert(gap, all_signs[mark]) }
-  expect decode(text_of(typed)) == :exact(original)
+test "slips and runs are repaired beside punctuation, which positions don't count" {
+  expect decode("16?1, 30J7, 7NG2, 3XRH.") == repaired_by([filled(3, 'X'), corrected(10, 'M')])
+  expect decode("16X1, 3#J7, 7MG2, 3XRH") == repaired_by([corrected(6, '0')])
+  expect decode("16X1, 3J7, 7MG2, 3XRH") == repaired_by([left_out(6, '0')])
+  expect decode("16X1 3J7 7MG2 3XRH.") == repaired_by([left_out(6, '0')])
+  expect decode("16X1/30J7/77MG2/3XRH") == repaired_by([extra(8)])
+  expect decode("S/N 16X1 30J7 7MG2 3XRH") == repaired_by([extra(1), extra(2)])
 }
 
-// Without its sign, each is also another computer's code with one character left out.
-test "a sign in place of a character is corrected even where another code fits" {
-  expect decode("08N0 H15F 821H H5P/")
-    == repaired_by([corrected(16, 'D')], to: computer(252, 4096, 1000, 2029, 6))
-  expect decode("HR99 R/3J DY6A 804X")
-    == repaired_by([corrected(6, '8')], to: computer(14_132, 72_704, 6832, 2041, 4))
-
-  repairs = [filled(9, 'X'), filled(12, '7'), corrected(16, 'M')]
-  expect decode("TV4V TEGF ?01? Y7Y.")
-    == repaired_by(repairs, to: computer(20_913, 191_744, 11_382, 2075, 3))
+test "refusals don't count punctuation either" {
+  expect decode("16X1, 30J7, 7NG2, 3XRA") fails :too_many_mistakes
+  expect decode("16X1, 30J7, 3XRH.") fails :wrong_length(12)
+  expect decode("...") fails :wrong_length(0)
+  expect decode("16X1:30J7:7MG2:3XRH") fails :wrong_length(19)
 }
+
+test "a stray sign doesn't stop a character that's left out from being put back" {
+  expect decode("16X1-30J7–7MG2–3RH") == repaired_by([left_out(14, 'X')])
+  expect decode("- 16X1 30J7 7MG2 3XR") == repaired_by([left_out(16, 'H')])
+  expect decode("16X1, 307, 7MG2, 3XRH") == repaired_by([left_out(7, 'J')])
+}
+
+test "other hyphens don't stop a run from being repaired" {
+  typed = each("16X1 3-7 7MG2 3XRH", "16X1-37-7MG2-3XRH", "16X1-37-7MG2 3XRH")
+  expect decode(typed) == repaired_by([left_out(6, '0'), left_out(7, 'J')])
+}
+
+test "among other signs, one in place of a character is a character left out" {
+  typed = each("16X1 3-J7 7MG2 3XRH.", "16X1–3-J7–7MG2–3XRH", ".16X1-3-J7-7MG2-3XRH")
+  expect decode(typed) == repaired_by([left_out(6, '0')])
+  expect decode("16X1 30J7 7MG2 3X-?.") == repaired_by([left_out(15, 'R'), filled(16, 'H')])
+  expect decode(each("16X1, 3--7, 7MG2, 3XRH", "16X1-3--7-7MG2-3XRH.")) fails :wrong_length(14)
+}
+
+test "a lone hyphen doesn't take its place" {
+  expect decode("16X130J7-7MG23.RH") == repaired_by([left_out(14, 'X')])
+}
+
+test "so only two question marks may stand beside it" {
+  expect decode(each("16?1 3.J7 7M?2 3X?H.", "16X1 0?7-7MG2 3??H.")) fails :wrong_length(15)
+  expect decode("6X130J.77??23??H") fails :wrong_length(15)
+}
+
+test "nor does a sign, which is then a character left out" {
+  expect decode(each("16X1 30J7 007K CEF-", "16X1 30J7 007K CEF.")) fails :wrong_length(15)
+}
+
+// ---- Step B: signs that cast doubt on a repair ----
 
 test "a wrong mark beside one hyphen doesn't give another computer's details" {
   expect decode(each("16X1 /0J7-7MG? ??RH.", "16X1–/0J7-7MG?–??RH")) fails :wrong_length(15)
@@ -518,13 +540,33 @@ test "nor two wrong hyphens among others" {
   expect decode(typed) fails :wrong_length(14)
 }
 
-test "a stray sign doesn't stop a character that's left out from being put back" {
-  expect decode("16X1-30J7–7MG2–3RH") == repaired_by([left_out(14, 'X')])
-  expect decode("- 16X1 30J7 7MG2 3XR") == repaired_by([left_out(16, 'H')])
-  expect decode("16X1, 307, 7MG2, 3XRH") == repaired_by([left_out(7, 'J')])
+// ---- Steps A and B, compared with a slow model ----
+
+// Follows README.md's steps by hand, and gives `decode` only texts that have no signs.
+fn sign_model(typed: Str) -> Reading fails Refusal {
+  written = typed.char_list().filter(char => not char.is_space())
+  others = written.filter(char => not all_signs.has(char))
+  if others.size >= 16 { return decode(text_of(others)) }
+
+  var standing = copy written
+  if written.size == 19 and [4, 9, 14].all(at => written[at] == '-') {
+    for at in [14, 9, 4] { _ = standing.remove(at) }
+  }
+
+  if standing.size == 16 and text_of(standing).count("?") <= 3 and codes_near(standing).size > 0 {
+    return decode(text_of(with_hashes(standing)))
+  }
+
+  :repaired(repaired) = decode(text_of(others)) else panic("a short code was called exact")
+  for way in ways_to_keep(written, 16 - others.size) {
+    for code in codes_near(way) {
+      if code != repaired.code or others.size == 14 { fail :wrong_length(others.size) }
+    }
+  }
+
+  :repaired(repaired)
 }
 
-// The rest is a slow model of steps A and B, which gives `decode` only texts that have no signs.
 fn with_hashes(characters: [Char]) -> List<Char> {
   characters.map(char => if all_signs.has(char) { '#' } else { char })
 }
@@ -553,30 +595,6 @@ fn ways_to_keep(written: [Char], count: Int) -> List<List<Char>> {
   if count == 0 { return ways_to_keep(earlier, 0) }
 
   ways_to_keep(earlier, count) + ways_to_keep(earlier, count - 1).map(way => way + [last])
-}
-
-fn sign_model(typed: Str) -> Reading fails Refusal {
-  written = typed.char_list().filter(char => not char.is_space())
-  others = written.filter(char => not all_signs.has(char))
-  if others.size >= 16 { return decode(text_of(others)) }
-
-  var standing = copy written
-  if written.size == 19 and [4, 9, 14].all(at => written[at] == '-') {
-    for at in [14, 9, 4] { _ = standing.remove(at) }
-  }
-
-  if standing.size == 16 and text_of(standing).count("?") <= 3 and codes_near(standing).size > 0 {
-    return decode(text_of(with_hashes(standing)))
-  }
-
-  :repaired(repaired) = decode(text_of(others)) else panic("a short code was called exact")
-  for way in ways_to_keep(written, 16 - others.size) {
-    for code in codes_near(way) {
-      if code != repaired.code or others.size == 14 { fail :wrong_length(others.size) }
-    }
-  }
-
-  :repaired(repaired)
 }
 
 type Slip = sign(SignIndex) | other_character | skipped
