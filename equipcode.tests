@@ -118,7 +118,7 @@ test "a sticker with any character in any place keeps its meaning" {
   }
 }
 
-test "those stickers leave out no character" {
+test "the fixed stickers have every character in every place" {
   codes = stickers.map(sticker => sticker.0.replace(" ", ""))
   for place in 0..16 {
     expect codes.map(code => code[place]).sorted() == "0123456789ACDEFGHJKMNPQRTVWXY".bytes
@@ -157,24 +157,21 @@ test "case, spaces, hyphens and look-alikes aren't repairs" {
   expect decode(typed) == :exact(laptop)
 }
 
-test "punctuation between the groups isn't a repair" {
+test "signs between the groups aren't repairs" {
   gap = each(", ", ".", "/", " – ", "—")
   expect decode("16X1{gap}30J7{gap}7MG2{gap}3XRH") == :exact(laptop)
 }
 
-test "nor is punctuation anywhere else" {
+test "signs around a code or inside its groups aren't repairs" {
   expect decode("16X1 30J7 7MG2 3XRH.") == :exact(laptop)
   expect decode("...l6x1-3oj7/7m,g2 3xrh...") == :exact(laptop)
   expect decode("1,6,X,1,3,0,J,7,7,M,G,2,3,X,R,H") == :exact(laptop)
 }
 
-test "a right copy is exact with any punctuation anywhere" (
-  batch: Batch,
-  added: List<(Gap, SignIndex)>,
-) {
+test "a right copy is exact with any signs anywhere" (batch: Batch, added: List<(Gap, SignIndex)>) {
   original = Details { ..laptop, batch }
   var typed = encode(original).as_text().char_list()
-  for (gap, mark) in added { typed.insert(gap, all_signs[mark]) }
+  for (gap, index) in added { typed.insert(gap, all_signs[index]) }
   expect decode(text_of(typed)) == :exact(original)
 }
 
@@ -230,7 +227,7 @@ test "a whole group can be unreadable" {
   expect decode("16X1 ???? 7MG2 3XRH") == repaired_by(repairs)
 }
 
-test "repairs of both kinds are listed from left to right" {
+test "wrong and unreadable characters are listed from left to right" {
   repairs = [filled(1, '1'), corrected(10, 'M'), filled(15, 'R'), filled(16, 'H')]
   expect decode("?6X1 30J7 7NG2 3X??") == repaired_by(repairs)
 }
@@ -340,8 +337,8 @@ test "a code that's never issued isn't a second code that fits" {
 
 // ---- Runs, compared with a slow model ----
 
-// A slow model of the ticket. It makes each possible run good by hand, and reads the 16 characters
-// that result. `typed` is ASCII, with no spaces or hyphens.
+// Makes each possible run good by hand, and reads the 16 characters that result. `typed` is ASCII,
+// with no spaces or signs.
 fn run_model(typed: Str) -> Reading fails Refusal {
   missing = max(16 - typed.size, 0)
   if not 13 <= typed.size <= 20 or typed.count("?") + missing > 3 { fail :wrong_length(typed.size) }
@@ -404,20 +401,19 @@ test "a short or long code gets the model's answer" (
   }
 }
 
-test "so does one that two codes fit" { expect_as_modeled("0D3260J785A9E", run_model) }
+test "a short code that two codes fit gets the model's answer" {
+  expect_as_modeled("0D3260J785A9E", run_model)
+}
 
 // ---- Step A: signs that are read as wrong characters ----
 
-test "a hyphen in place of a character is a wrong character" {
-  typed = each("16X1 3-J7 7MG2 3XRH", "16X1-3-J7-7MG2-3XRH")
-  expect decode(typed) == repaired_by([corrected(6, '0')])
-}
-
-test "punctuation in place of a character is located, even beside three question marks" {
-  mark = each(all_signs)
-  expect decode("16X1 30J7 {mark}MG2 3XRH") == repaired_by([corrected(9, '7')])
-  expect decode("16X1-30J7-{mark}MG2-3XRH") == repaired_by([corrected(9, '7')])
-  expect decode("16?1 3{mark}J7 7M?2 3X?H")
+test "a sign in place of a character is located, even beside three question marks" {
+  sign = each(all_signs)
+  expect decode("16X1 30J7 {sign}MG2 3XRH") == repaired_by([corrected(9, '7')])
+  expect decode("16X1-30J7-{sign}MG2-3XRH") == repaired_by([corrected(9, '7')])
+  expect decode("16X1 3{sign}J7 7MG2 3XRH") == repaired_by([corrected(6, '0')])
+  expect decode("16X1-3{sign}J7-7MG2-3XRH") == repaired_by([corrected(6, '0')])
+  expect decode("16?1 3{sign}J7 7M?2 3X?H")
     == repaired_by([filled(3, 'X'), corrected(6, '0'), filled(11, 'G'), filled(15, 'R')])
 }
 
@@ -427,26 +423,24 @@ test "a sign in place of a character is corrected even where another code fits" 
     == repaired_by([corrected(16, 'D')], to: computer(252, 4096, 1000, 2029, 6))
   expect decode("HR99 R/3J DY6A 804X")
     == repaired_by([corrected(6, '8')], to: computer(14_132, 72_704, 6832, 2041, 4))
+}
 
+// Without its full stop, each is also another computer's code with one character left out.
+test "a closing full stop that may be the one wrong character is read as a # would be" {
   repairs = [filled(9, 'X'), filled(12, '7'), corrected(16, 'M')]
-  expect decode("TV4V TEGF ?01? Y7Y.")
+  expect decode("TV4V TEGF ?01? Y7Y" + each(".", "#"))
     == repaired_by(repairs, to: computer(20_913, 191_744, 11_382, 2075, 3))
+  expect decode("Y?EQ XEJ? C1?M VCT.") == decode("Y?EQ XEJ? C1?M VCT#")
 }
 
-// Each is also another computer's code with one character left out.
-test "a closing full stop that may be the one wrong character is taken for it" {
-  typed = each("TV4V TEGF ?01? Y7Y.", "Y?EQ XEJ? C1?M VCT.")
-  expect decode(typed) == decode(typed.replace(".", "#"))
-}
-
-test "two wrong characters are refused even if they're punctuation" {
+test "two wrong characters are refused even if they're signs" {
   gap = each("", "-")
-  (mark, other) = (each(all_signs), each('/', '-', '#', 'A'))
+  (sign, other) = (each(all_signs), each('/', '-', '#', 'A'))
   for first in 0..16 {
     for second in 0..16 {
       if first == second { continue }
 
-      var typed = mistyped(first, mark, gap).char_list()
+      var typed = mistyped(first, sign, gap).char_list()
       typed[second + second / 4 * gap.size] = other
       expect decode(text_of(typed)) fails :too_many_mistakes
     }
@@ -454,23 +448,20 @@ test "two wrong characters are refused even if they're punctuation" {
 }
 
 // The stickers are 0WQ3 VXG9 EGM7 ACX3 and EJVX N842 JAJT GRQJ.
-test "that includes two that would fit another computer's code as a run" {
+test "a sign and a wrong character are refused even if a run would give another code" {
   typed = each("YWQ3 ?X.? EGM7 ACX3", "PJVX N84? J?JT GRQ.")
   expect decode(typed.replace(".", "")) is :repaired(_)
   expect decode(typed) fails :too_many_mistakes
 }
 
-test "and two that may be a run that's left out of the same code" {
-  expect decode(each("16X1 3..7 7MG2 3XRH", "16X1 30J7 7MG2 3XH.")) fails :too_many_mistakes
-}
-
-test "two hyphens that may be two wrong characters aren't taken for a run" {
+test "signs that make two wrong characters aren't taken for a run left out of the same code" {
   expect decode(each("16X1 3--7 7MG2 3XRH", "16X1-3--7-7MG2-3XRH")) fails :too_many_mistakes
+  expect decode(each("16X1 3..7 7MG2 3XRH", "16X1 30J7 7MG2 3XH.")) fails :too_many_mistakes
 }
 
 // ---- Step B, and codes that aren't short: signs that are ignored ----
 
-test "slips and runs are repaired beside punctuation, which positions don't count" {
+test "slips and runs are repaired beside signs, which positions don't count" {
   expect decode("16?1, 30J7, 7NG2, 3XRH.") == repaired_by([filled(3, 'X'), corrected(10, 'M')])
   expect decode("16X1, 3#J7, 7MG2, 3XRH") == repaired_by([corrected(6, '0')])
   expect decode("16X1, 3J7, 7MG2, 3XRH") == repaired_by([left_out(6, '0')])
@@ -479,65 +470,56 @@ test "slips and runs are repaired beside punctuation, which positions don't coun
   expect decode("S/N 16X1 30J7 7MG2 3XRH") == repaired_by([extra(1), extra(2)])
 }
 
-test "refusals don't count punctuation either" {
+test "signs don't count toward the length of a code that's refused" {
   expect decode("16X1, 30J7, 7NG2, 3XRA") fails :too_many_mistakes
   expect decode("16X1, 30J7, 3XRH.") fails :wrong_length(12)
   expect decode("...") fails :wrong_length(0)
   expect decode("16X1:30J7:7MG2:3XRH") fails :wrong_length(19)
 }
 
-test "a stray sign doesn't stop a character that's left out from being put back" {
+test "added signs don't stop a run that's left out from being put back" {
   expect decode("16X1-30J7–7MG2–3RH") == repaired_by([left_out(14, 'X')])
   expect decode("- 16X1 30J7 7MG2 3XR") == repaired_by([left_out(16, 'H')])
   expect decode("16X1, 307, 7MG2, 3XRH") == repaired_by([left_out(7, 'J')])
-}
-
-test "other hyphens don't stop a run from being repaired" {
-  typed = each("16X1 3-7 7MG2 3XRH", "16X1-37-7MG2-3XRH", "16X1-37-7MG2 3XRH")
-  expect decode(typed) == repaired_by([left_out(6, '0'), left_out(7, 'J')])
+  expect decode(each("16X1 3-7 7MG2 3XRH", "16X1-37-7MG2-3XRH", "16X1-37-7MG2 3XRH"))
+    == repaired_by([left_out(6, '0'), left_out(7, 'J')])
 }
 
 test "among other signs, one in place of a character is a character left out" {
   typed = each("16X1 3-J7 7MG2 3XRH.", "16X1–3-J7–7MG2–3XRH", ".16X1-3-J7-7MG2-3XRH")
   expect decode(typed) == repaired_by([left_out(6, '0')])
   expect decode("16X1 30J7 7MG2 3X-?.") == repaired_by([left_out(15, 'R'), filled(16, 'H')])
-  expect decode(each("16X1, 3--7, 7MG2, 3XRH", "16X1-3--7-7MG2-3XRH.")) fails :wrong_length(14)
-}
-
-test "a lone hyphen doesn't take its place" {
   expect decode("16X130J7-7MG23.RH") == repaired_by([left_out(14, 'X')])
+  expect decode("16X1 /0J7-7MG2 3XRH.") == repaired_by([left_out(5, '3')])
 }
 
-test "so only two question marks may stand beside it" {
+test "a sign that's read as a character left out is refused if more than one code fits" {
+  expect decode("0PV0-?044–7E5/–WA40") fails :several_fit
+}
+
+test "a sign that's read as a character left out is refused beside three or more question marks" {
+  expect decode(each("16X1 /0J7-7MG? ??RH.", "16X1–/0J7-7MG?–??RH")) fails :wrong_length(15)
   expect decode(each("16?1 3.J7 7M?2 3X?H.", "16X1 0?7-7MG2 3??H.")) fails :wrong_length(15)
   expect decode("6X130J.77??23??H") fails :wrong_length(15)
 }
 
-test "nor does a sign, which is then a character left out" {
+test "a sign in a code that's never issued is a character left out" {
   expect decode(each("16X1 30J7 007K CEF-", "16X1 30J7 007K CEF.")) fails :wrong_length(15)
 }
 
 // ---- Step B: signs that cast doubt on a repair ----
 
-test "a wrong mark beside one hyphen doesn't give another computer's details" {
-  expect decode(each("16X1 /0J7-7MG? ??RH.", "16X1–/0J7-7MG?–??RH")) fails :wrong_length(15)
-  expect decode("0PV0-?044–7E5/–WA40") fails :several_fit
-  expect decode("16X1 /0J7-7MG2 3XRH.") == repaired_by([left_out(5, '3')])
-}
-
-test "nor do two wrong characters, where one is a mark among other marks" {
+test "a sign and a wrong character among other signs don't give another computer's details" {
   typed = each("16X1, 30J7, CMG?, 3XR/", "16X1 30J7 CMG? 3XR/.", "29AY H08K/70T0 .HAT")
   expect decode(typed) fails :wrong_length(15)
-}
-
-test "nor two where one is a hyphen among other signs" {
   expect decode(each("16X1 30J- 7MG? A?RH.", "26K0 H1-F 8NPY 2XD?.")) fails :wrong_length(15)
   expect decode(each("- 16X1 30J7 7M?2 H?R-", "1691--?0J?--7MG2--3-RH")) fails :wrong_length(15)
 }
 
-test "nor two wrong hyphens among others" {
+test "two signs in place of characters are refused among other signs" {
   typed = each("- 1JX0 -044 7H4Y -ET4", "- 16X1 3--7 7MG2 3XRH", "16X1-3--7 7MG2 3XRH")
   expect decode(typed) fails :wrong_length(14)
+  expect decode(each("16X1, 3--7, 7MG2, 3XRH", "16X1-3--7-7MG2-3XRH.")) fails :wrong_length(14)
 }
 
 // ---- Steps A and B, compared with a slow model ----

@@ -32,7 +32,7 @@ test "question marks and characters left out may come to three" {
   expect start_of_run("??X13#0J77M?23X?H") is none
 }
 
-test "extra question marks count toward those three" {
+test "extra question marks count toward the limit of three" {
   expect start_of_run("16X130J77MG23XRH???#") == some(16)
   expect start_of_run(each("16X130J77MG23XRH????", "?6X130J77MG23XRH???")) is none
 }
@@ -67,7 +67,11 @@ test "a run that's left out never leads to another code" (payload: Payload) {
   }
 }
 
-test "nor does a run that's added" (payload: Payload, start: Start, extras: Extras) {
+test "a run that's added never leads to another code" (
+  payload: Payload,
+  start: Start,
+  extras: Extras,
+) {
   if details.unpack(payload) is none { return }
 
   word = reed_solomon.add_checks(payload)

@@ -29,7 +29,7 @@ test "a text stands with all its signs, apart from three hyphens that join its g
   expect standing("16X1-30J7-MG23XR") == "16X1-30J7-MG23XR"
 }
 
-test "it doesn't if that comes to more or fewer than 16" {
+test "a text isn't kept as it stands if that comes to more or fewer than 16" {
   expect standing(each("16X1 3.J7", "16X1 3-7 7MG2 3XRH", "16X1-37-7MG2-3XRH")) is none
   expect standing(each("16X1 3-J7-7MG2 3XRH", "16X1-3,/7-7MG2 3XRH")) is none
   expect standing(each("16X1--37-7MG2--3XRH", "16X1–3-J7–7MG2–3XRH")) is none

@@ -1,12 +1,12 @@
 // Unless a test says otherwise, the code is 16X130J77MG23XRH.
 import ./helpers { marks }
 
-test "signs are wrong characters within two of a computer's code" {
+test "step A applies within two wrong characters of a computer's code" {
   typed = each("16X130J7.MG23XRH", "-6X130J77MG23XR-", "16X130J7.MG23XRA", "???130J7.MG23XRA")
   expect are_wrong_characters(marks(typed))
 }
 
-test "they aren't further from one, beside four question marks, or in a code that's never issued" {
+test "step A doesn't apply to three wrong characters, four question marks or a code never issued" {
   typed = each("16X1...77MG23XRH", "16X13J77MG23XRH.", "????30J7.MG23XRH", "16X130J7007KCEF.")
   expect not are_wrong_characters(marks(typed))
 }
@@ -25,7 +25,7 @@ test "one sign casts no doubt where it only gives the same code" {
 }
 
 // With a sign in its seventh place, this is two wrong characters from 6X130J177XG23PPH.
-test "it does where it gives another computer's" {
+test "one sign casts doubt where it gives another computer's code" {
   expect is_doubted("6X130J77MG23??H", [6])
   expect not is_doubted("6X130J77MG23??H", [each(5, 7)])
 }
