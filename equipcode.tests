@@ -269,6 +269,12 @@ test "a character that's left out is put back at its earliest place, whatever th
   expect decode("16X1 30J7 MG2 3XRH") == repaired_by([left_out(8, '7')])
 }
 
+test "a run among repeated characters is put at the first of them" {
+  expect decode("YYYY YYYY YNC FDHT")
+    == repaired_by([left_out(1, 'Y')], to: computer(24_388, 215_040, 24_388, 2079, 12))
+  expect decode("0000 0000 001H9 AEGR") == repaired_by([extra(1)], to: computer(0, 0, 0, 2010, 1))
+}
+
 test "a space in place of a character is a character left out" {
   expect decode("16 1 30J7 7MG2 3XRH") == repaired_by([left_out(3, 'X')])
 }
@@ -417,6 +423,10 @@ test "a sign in place of a character is located, even beside three question mark
     == repaired_by([filled(3, 'X'), corrected(6, '0'), filled(11, 'G'), filled(15, 'R')])
 }
 
+test "a sign in place of a character is located among look-alikes in lower case" {
+  expect decode("l6xi-3oj7-/mgz-3xrh") == repaired_by([corrected(9, '7')])
+}
+
 // Without its sign, each is also another computer's code with one character left out.
 test "a sign in place of a character is corrected even where another code fits" {
   expect decode("08N0 H15F 821H H5P/")
@@ -431,6 +441,11 @@ test "a closing full stop that may be the one wrong character is read as a # wou
   expect decode("TV4V TEGF ?01? Y7Y" + each(".", "#"))
     == repaired_by(repairs, to: computer(20_913, 191_744, 11_382, 2075, 3))
   expect decode("Y?EQ XEJ? C1?M VCT.") == decode("Y?EQ XEJ? C1?M VCT#")
+}
+
+test "a closing full stop that takes the last place changes which repairs are listed" {
+  expect decode("16X1 30J7 7MG2 3X?.") == repaired_by([filled(15, 'R'), corrected(16, 'H')])
+  expect decode("16X1 30J7 7MG2 3X?") == repaired_by([left_out(15, 'R'), filled(16, 'H')])
 }
 
 test "two wrong characters are refused even if they're signs" {
@@ -468,6 +483,8 @@ test "slips and runs are repaired beside signs, which positions don't count" {
   expect decode("16X1 3J7 7MG2 3XRH.") == repaired_by([left_out(6, '0')])
   expect decode("16X1/30J7/77MG2/3XRH") == repaired_by([extra(8)])
   expect decode("S/N 16X1 30J7 7MG2 3XRH") == repaired_by([extra(1), extra(2)])
+  expect decode("S/N: 16X1-30J7-7M?2-3XRH.")
+    == repaired_by([extra(1), extra(2), extra(3), filled(11, 'G')])
 }
 
 test "signs don't count toward the length of a code that's refused" {
@@ -491,6 +508,21 @@ test "among other signs, one in place of a character is a character left out" {
   expect decode("16X1 30J7 7MG2 3X-?.") == repaired_by([left_out(15, 'R'), filled(16, 'H')])
   expect decode("16X130J7-7MG23.RH") == repaired_by([left_out(14, 'X')])
   expect decode("16X1 /0J7-7MG2 3XRH.") == repaired_by([left_out(5, '3')])
+}
+
+test "a second sign takes a text out of step A" {
+  expect decode("16X1 30J7 7MG2 3XH/") fails :too_many_mistakes
+  expect decode("16X1 30J7 7MG2 3XH/.") == repaired_by([left_out(15, 'R')])
+}
+
+test "three signs in place of characters are a run that's left out, but ### isn't" {
+  expect decode("16X1 ---7 7MG2 3XRH")
+    == repaired_by([left_out(5, '3'), left_out(6, '0'), left_out(7, 'J')])
+  expect decode("16X1 ###7 7MG2 3XRH") fails :too_many_mistakes
+}
+
+test "signs don't choose between two codes that fit" {
+  expect decode(each("0D32, 60J7, 85A9, E.", "0D32 60J7 85A9 E...")) fails :several_fit
 }
 
 test "a sign that's read as a character left out is refused if more than one code fits" {
@@ -520,6 +552,12 @@ test "two signs in place of characters are refused among other signs" {
   typed = each("- 1JX0 -044 7H4Y -ET4", "- 16X1 3--7 7MG2 3XRH", "16X1-3--7 7MG2 3XRH")
   expect decode(typed) fails :wrong_length(14)
   expect decode(each("16X1, 3--7, 7MG2, 3XRH", "16X1-3--7-7MG2-3XRH.")) fails :wrong_length(14)
+}
+
+test "the hyphens that join the groups can cast doubt on a repair" {
+  expect decode("16?1-3J7-7?G2-3XRH") fails :wrong_length(15)
+  expect decode("16?1 3J7 7?G2 3XRH")
+    == repaired_by([filled(3, 'X'), left_out(6, '0'), filled(10, 'M')])
 }
 
 // ---- Steps A and B, compared with a slow model ----
