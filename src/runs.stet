@@ -41,8 +41,8 @@ pub fn search(marks: [Mark]) -> Search {
 
 // Tries the run in every place. If one code fits in several, this returns the place that needs the
 // fewest repairs, and then the earliest.
-pub fn try_every_start(marks: [Mark]) -> Search {
-  require marks.size != word_size, count_unknown(marks) <= repair.max_repairs
+fn try_every_start(marks: [Mark]) -> Search {
+  require marks.size != word_size, count_unknown(marks) <= max_unknown
   claim match result {
     :nothing_fits => every fit: Fit { not is_fit(marks, fit) }
     :one_fits(found) => is_fit(marks, found) and every fit: Fit {
@@ -78,12 +78,12 @@ fn is_within_limits(marks: [Mark]) -> Bool {
   marks.size <= max_size and count_unknown(marks) <= max_unknown
 }
 
-pub fn count_unknown(marks: [Mark]) -> Int {
+fn count_unknown(marks: [Mark]) -> Int {
   marks.count(mark => mark is :unreadable) + max(word_size - marks.size, 0)
 }
 
-pub fn fit_at(marks: [Mark], start: Size) -> Fit? {
-  require count_unknown(marks) <= repair.max_repairs, start <= min(marks.size, word_size)
+fn fit_at(marks: [Mark], start: Size) -> Fit? {
+  require count_unknown(marks) <= max_unknown, start <= min(marks.size, word_size)
   claim if result is some(found) { is_fit(marks, found) and found.start == start }
   claim every fit: Fit {
     if is_fit(marks, fit) and fit.start == start { result == some(fit) }

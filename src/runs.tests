@@ -37,13 +37,12 @@ test "extra question marks count toward the limit of three" {
   expect start_of_run(each("16X130J77MG23XRH????", "?6X130J77MG23XRH???")) is none
 }
 
-test "two codes that fit aren't chosen between" {
-  expect search(marks("0D3260J785A9E")) == :several_fit
+test "four unknown places aren't searched, even where two codes would fit" {
+  expect search(marks("Y?EQXEJ?C1?MVCT")) == :nothing_fits
 }
 
-test "what fits can still be found with four places unknown" {
-  expect try_every_start(marks("1?X13J77M?23X?H")) is :one_fits(fit) and fit.start == 5
-  expect try_every_start(marks("Y?EQXEJ?C1?MVCT")) == :several_fit
+test "two codes that fit aren't chosen between" {
+  expect search(marks("0D3260J785A9E")) == :several_fit
 }
 
 test "a code that's never issued doesn't fit" {
