@@ -74,8 +74,8 @@ the sum of `digit * position^(3k)` over positions 1 to 16 a multiple of 29, for 
 
 Details outside those ranges are refused, and never rounded.
 
-When a code is read, case and spaces are ignored. A *sign* is a hyphen or one of five marks: the
-comma `,`, the full stop `.`, the slash `/`, the en dash `–` (U+2013) and the em dash `—` (U+2014).
+When a code is read, case and spaces are ignored. A *sign* is one of six characters: the hyphen,
+the comma `,`, the full stop `.`, the slash `/`, the en dash `–` (U+2013) and the em dash `—` (U+2014).
 With 16 or more other characters, signs are ignored too. There can be any number of them, anywhere,
 and they don't count toward a code's length or a repair's position. With fewer, see "Signs in a code
 that's short".

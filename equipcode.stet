@@ -7,7 +7,7 @@ part src/proofs/stickers
 // Rule 6 in NOTES.md. A panic would abort the C program.
 must not panic
 
-import ./src/alphabet { Mark }
+import ./src/alphabet { Token }
 import ./src/details { BadDetail, Details }
 import ./src/reed_solomon { Place, Word, word_size }
 import ./src/repair
@@ -78,10 +78,10 @@ export fn decode(typed: [u8]) -> Reading fails Refusal {
   places = separators.remove(characters_of(typed))
   if places.characters.size > runs.max_size { fail :wrong_length(places.characters.size) }
 
-  marks = marks_to_read(places)
-  if marks.size == word_size { return read_marks(marks) }
+  tokens = tokens_to_read(places)
+  if tokens.size == word_size { return read_tokens(tokens) }
 
-  :repaired(repair_run(marks, places.sign_counts))
+  :repaired(repair_run(tokens, places.sign_counts))
 }
 
 fn characters_of(typed: [u8]) -> List<Char> {
@@ -91,101 +91,101 @@ fn characters_of(typed: [u8]) -> List<Char> {
   if typed.utf8() is some(text) { text.char_list() } else { typed.utf8_lossy().char_list() }
 }
 
-fn marks_of(places: [Char]) -> List<Mark> {
+fn tokens_of(places: [Char]) -> List<Token> {
   claim result.size == places.size and repair.unreadable_count(result) == question_marks(places)
-  claim every place in 0..places.size { alphabet.mark_of(places[place]) == result[place] }
+  claim every place in 0..places.size { alphabet.token_of(places[place]) == result[place] }
 
-  places.map(char => alphabet.mark_of(char))
+  places.map(char => alphabet.token_of(char))
 }
 
 // The text as it stands if README.md's step A applies, and otherwise without its signs.
-fn marks_to_read(places: separators.Places) -> List<Mark> {
+fn tokens_to_read(places: separators.Places) -> List<Token> {
   if places.characters.size < word_size and places.as_it_stands is some(characters) {
-    with_signs = marks_of(characters)
+    with_signs = tokens_of(characters)
     if signs.are_wrong_characters(with_signs) { return with_signs }
   }
 
-  marks_of(places.characters)
+  tokens_of(places.characters)
 }
 
-fn read_marks(marks: [Mark]) -> Reading fails Refusal {
-  require marks.size == word_size
-  claim (fails :too_many_unreadable) == (repair.unreadable_count(marks) > 4)
+fn read_tokens(tokens: [Token]) -> Reading fails Refusal {
+  require tokens.size == word_size
+  claim (fails :too_many_unreadable) == (repair.unreadable_count(tokens) > 4)
   claim if succeeds and result is :exact(_) {
-    repair.find_codeword(marks) is some(found) and repair.has_none_wrong(marks, found)
+    repair.find_codeword(tokens) is some(found) and repair.has_none_wrong(tokens, found)
   }
 
-  if marks.count(mark => mark is :unreadable) > repair.max_repairs { fail :too_many_unreadable }
+  if tokens.count(token => token is :unreadable) > repair.max_repairs { fail :too_many_unreadable }
 
-  word = repair.find_codeword(marks) else fail :too_many_mistakes
+  word = repair.find_codeword(tokens) else fail :too_many_mistakes
   computer = details.unpack(reed_solomon.payload_of(word)) else fail :never_issued
-  repairs = list_repairs(marks, word)
+  repairs = list_repairs(tokens, word)
   if repairs.is_empty() { return :exact(computer) }
 
   :repaired(Repaired { details: computer, code: print(word), repairs })
 }
 
-fn list_repairs(marks: [Mark], word: Word) -> List<Repair> {
-  require marks.size == word_size
-  claim lists_damage(result, marks, word)
+fn list_repairs(tokens: [Token], word: Word) -> List<Repair> {
+  require tokens.size == word_size
+  claim lists_damage(result, tokens, word)
 
   var repairs = List<Repair>()
   for place in 0..word_size {
-    if marks[place] == :symbol(word[place]) { continue }
+    if tokens[place] == :symbol(word[place]) { continue }
 
-    damage: Damage = if marks[place] is :unreadable { :unreadable } else { :wrong }
+    damage: Damage = if tokens[place] is :unreadable { :unreadable } else { :wrong }
     repairs.push(Repair { position: place + 1, damage, character: alphabet.printed(word[place]) })
   }
 
   repairs
 }
 
-fn repair_run(marks: [Mark], sign_counts: signs.Counts) -> Repaired fails Refusal {
-  require marks.size != word_size
+fn repair_run(tokens: [Token], sign_counts: signs.Counts) -> Repaired fails Refusal {
+  require tokens.size != word_size
   claim if fails refusal {
-    refusal == :wrong_length(marks.size) or refusal == :several_fit
+    refusal == :wrong_length(tokens.size) or refusal == :several_fit
   }
 
-  claim if fails :several_fit { runs.search(marks) == :several_fit }
+  claim if fails :several_fit { runs.search(tokens) == :several_fit }
 
-  match runs.search(marks) {
-    :nothing_fits => fail :wrong_length(marks.size)
+  match runs.search(tokens) {
+    :nothing_fits => fail :wrong_length(tokens.size)
     :several_fit => fail :several_fit
     :one_fits(fit) => {
-      if signs.cast_doubt(marks, sign_counts, fit.word) { fail :wrong_length(marks.size) }
+      if signs.cast_doubt(tokens, sign_counts, fit.word) { fail :wrong_length(tokens.size) }
 
-      repairs = list_run_repairs(marks, fit.word, fit.start)
+      repairs = list_run_repairs(tokens, fit.word, fit.start)
       Repaired { details: fit.details, code: print(fit.word), repairs }
     }
   }
 }
 
-fn list_run_repairs(marks: [Mark], word: Word, start: Size) -> List<Repair> {
-  require marks.size <= runs.max_size, start <= min(marks.size, word_size)
-  claim result == run_repairs_before(marks, word, start, max(marks.size, word_size))
+fn list_run_repairs(tokens: [Token], word: Word, start: Size) -> List<Repair> {
+  require tokens.size <= runs.max_size, start <= min(tokens.size, word_size)
+  claim result == run_repairs_before(tokens, word, start, max(tokens.size, word_size))
 
   var repairs = List<Repair>()
-  for at in 0..max(marks.size, word_size) {
-    if run_repair_at(marks, word, start, at) is some(needed) { repairs.push(needed) }
+  for at in 0..max(tokens.size, word_size) {
+    if run_repair_at(tokens, word, start, at) is some(needed) { repairs.push(needed) }
   }
 
   repairs
 }
 
 // `at` counts along the sticker if the code is short, and along what was typed if it's long.
-fn run_repair_at(marks: [Mark], word: Word, start: Size, at: Size) -> Repair? {
-  require marks.size <= runs.max_size, start <= min(marks.size, word_size)
-  require at < max(marks.size, word_size)
+fn run_repair_at(tokens: [Token], word: Word, start: Size, at: Size) -> Repair? {
+  require tokens.size <= runs.max_size, start <= min(tokens.size, word_size)
+  require at < max(tokens.size, word_size)
 
-  extra = max(marks.size - word_size, 0)
-  missing = max(word_size - marks.size, 0)
+  extra = max(tokens.size - word_size, 0)
+  missing = max(word_size - tokens.size, 0)
   if start <= at < start + extra {
     return Repair { position: at + 1, damage: :extra, character: 0 }
   }
 
   (place, typed_at) = if at < start { (at, at) } else { (at - extra, at - missing) }
   is_left_out = start <= at < start + missing
-  if not is_left_out and marks[typed_at] is not :unreadable { return none }
+  if not is_left_out and tokens[typed_at] is not :unreadable { return none }
 
   damage: Damage = if is_left_out { :left_out } else { :unreadable }
   Repair { position: place + 1, damage, character: alphabet.printed(word[place]) }

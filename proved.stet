@@ -16,7 +16,7 @@ pub proof fn a_code_reads_back(computer: Details) {
 
   word = reed_solomon.add_checks(details.pack(computer))
   printed_code_reads_back(encode(computer), word)
-  clean_marks_are_exact(marks_in(encode(computer).text[..19]), computer)
+  clean_tokens_are_exact(tokens_in(encode(computer).text[..19]), computer)
 }
 
 // Rule 2. Any one wrong character is corrected, and question marks are filled in, up to four
@@ -36,8 +36,8 @@ pub proof fn a_slip_is_repaired(computer: Details, typed: [u8]) {
 
   // The codeword is found, and a place differs from it, so it's reported as repaired.
   spec word = reed_solomon.add_checks(details.pack(computer))
-  prove repair.find_codeword(marks_in(typed)) == some(word)
-  some_place_is_damaged(marks_in(typed), word)
+  prove repair.find_codeword(tokens_in(typed)) == some(word)
+  some_place_is_damaged(tokens_in(typed), word)
 }
 
 // Rule 2 as SPEC.md has it, where only spaces and the three hyphens that join the groups are
@@ -129,7 +129,7 @@ pub proof fn added_signs_never_give_another_computer(
     // What was copied casts doubt on a repair to any other code.
     prove is_within_two(copied, computer)
     decode_in_steps(typed)
-    if runs.search(marks_in(typed)) is :one_fits(fit) {
+    if runs.search(tokens_in(typed)) is :one_fits(fit) {
       doubt_is_recognized(typed, fit)
       unfold signs_cast_doubt(typed, fit.details)
     }
@@ -146,9 +146,9 @@ pub proof fn a_right_copy_is_exact(computer: Details, typed: [u8]) {
 
   claim decode(typed) == :exact(computer)
 
-  // No mark differs from its symbol, so there's nothing to repair.
+  // No token differs from its symbol, so there's nothing to repair.
   compare_as_symbols(typed, computer)
-  clean_marks_are_exact(marks_in(typed), computer)
+  clean_tokens_are_exact(tokens_in(typed), computer)
 }
 
 // Rule 4. Changing the case of letters, or swapping look-alikes, never changes the result.
@@ -163,7 +163,7 @@ pub proof fn case_and_look_alikes_are_ignored(a: [u8], b: [u8]) {
   claim if decode(a) fails refusal { decode(b) fails refusal }
 
   alike_characters_have_same_separators(first, second)
-  alike_places_give_same_marks(a, b)
+  alike_places_give_same_tokens(a, b)
   prove counts_in(a) == counts_in(b)
   decode_in_steps(a)
   decode_in_steps(b)
@@ -184,12 +184,12 @@ pub proof fn spaces_are_ignored(spaced: [u8], plain: [u8], at: Size) {
 
   separator_is_dropped(characters, characters_in(plain), at)
   if characters[at].is_space() {
-    alike_places_give_same_marks(spaced, plain)
+    alike_places_give_same_tokens(spaced, plain)
     prove counts_in(spaced) == counts_in(plain)
   } else {
     step_a_has_at_most_two_signs(spaced)
     step_a_has_at_most_two_signs(plain)
-    prove marks_in(spaced) == marks_in(plain)
+    prove tokens_in(spaced) == tokens_in(plain)
   }
 
   decode_in_steps(spaced)
@@ -231,7 +231,7 @@ pub proof fn repairs_are_all_reported(typed: [u8], repaired: Repaired) {
 
   claim every i in 1..repairs.size { repairs[i - 1].position < repairs[i].position }
 
-  prove read_marks(marks_in(typed)) == :repaired(repaired)
+  prove read_tokens(tokens_in(typed)) == :repaired(repaired)
   reading_is_of_a_codeword(typed)
 }
 
@@ -249,8 +249,8 @@ pub proof fn no_repair_goes_further(typed: [u8], reading: Reading) {
   claim wrong_characters(places, encode(details_in(reading)).text) + question_marks(places) <= 4
 
   reading_is_of_a_codeword(typed)
-  if repair.find_codeword(marks_in(typed)) is some(word) {
-    characters_match_symbols(places, marks_in(typed), print(word), word)
+  if repair.find_codeword(tokens_in(typed)) is some(word) {
+    characters_match_symbols(places, tokens_in(typed), print(word), word)
   }
 }
 
@@ -293,7 +293,7 @@ pub proof fn a_run_never_gives_another_computer(computer: Details, typed: [u8]) 
 
   claim if decode(typed) returns reading { details_in(reading) == computer }
 
-  own_code_fits(typed, marks_in(typed), computer)
+  own_code_fits(typed, tokens_in(typed), computer)
 }
 
 // Rule 8. Within the limits, it's repaired or else refused because more than one code fits.
@@ -305,8 +305,8 @@ pub proof fn a_run_is_repaired(computer: Details, typed: [u8]) {
     or decode(typed) is :repaired(repaired) and repaired.details == computer
 
   decode_in_steps(typed)
-  own_code_fits(typed, marks_in(typed), computer)
-  if runs.search(marks_in(typed)) is :one_fits(fit) { doubt_is_recognized(typed, fit) }
+  own_code_fits(typed, tokens_in(typed), computer)
+  if runs.search(tokens_in(typed)) is :one_fits(fit) { doubt_is_recognized(typed, fit) }
 }
 
 // That refusal is only given within the limits, and if two computers' codes really do fit.
@@ -326,9 +326,9 @@ pub proof fn several_fit_only_if_they_do(typed: [u8]) {
     }
   }
 
-  prove runs.search(marks_in(typed)) == :several_fit
+  prove runs.search(tokens_in(typed)) == :several_fit
   prove every a: runs.Fit {
-    if runs.is_fit(marks_in(typed), a) {
+    if runs.is_fit(tokens_in(typed), a) {
       details.fits(a.details)
         and has_one_run(places, encode(a.details).text)
         and reed_solomon.add_checks(details.pack(a.details)) == a.word
@@ -350,7 +350,7 @@ pub proof fn only_a_run_is_repaired(typed: [u8], reading: Reading) {
     and repaired.code == encode(repaired.details)
     and has_one_run(places, repaired.code.text)
 
-  if runs.search(marks_in(typed)) is :one_fits(fit) { fit_is_a_run(typed, fit) }
+  if runs.search(tokens_in(typed)) is :one_fits(fit) { fit_is_a_run(typed, fit) }
 }
 
 // Rule 5. Making the listed repairs to a short or long code gives just the code that's shown.
@@ -364,14 +364,14 @@ pub proof fn the_repairs_give_the_code(typed: [u8], repaired: Repaired) {
     and mended.size == 16
     and every place in 0..16 { is_as_printed(mended, repaired.code.text, place) }
 
-  spec marks = marks_in(typed)
-  if runs.search(marks) is :one_fits(fit) {
+  spec tokens = tokens_in(typed)
+  if runs.search(tokens) is :one_fits(fit) {
     prove shows(repaired.code, fit.word)
-    repairs_mend_so_far(places, marks, fit.word, fit.start, max(places.size, 16))
+    repairs_mend_so_far(places, tokens, fit.word, fit.start, max(places.size, 16))
     if with_repairs(places, repaired.repairs) is some(text) {
       characters_match_symbols(
         text,
-        fit.word.map(symbol => Mark.symbol(symbol)),
+        fit.word.map(symbol => Token.symbol(symbol)),
         repaired.code,
         fit.word,
       )
@@ -395,7 +395,7 @@ pub proof fn other_signs_are_ignored(typed: [u8], plain: [u8]) {
   signs_are_dropped(typed, plain)
   decode_in_steps(typed)
   decode_in_steps(plain)
-  if marks_in(typed).size != 16 and runs.search(marks_in(typed)) is :one_fits(fit) {
+  if tokens_in(typed).size != 16 and runs.search(tokens_in(typed)) is :one_fits(fit) {
     doubt_is_recognized(typed, fit)
   }
 }

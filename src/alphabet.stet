@@ -10,7 +10,7 @@ pub const radix = 29
 pub type Symbol = Int where 0 <= it < radix
 
 // What was typed in one place of a code. A stray is a character that no code has, such as `#`.
-pub type Mark = symbol(Symbol) | unreadable | stray
+pub type Token = symbol(Symbol) | unreadable | stray
 
 // Returns the character that's printed for a symbol.
 pub fn printed(symbol: Symbol) -> u8 {
@@ -20,7 +20,7 @@ pub fn printed(symbol: Symbol) -> u8 {
 }
 
 // Returns what the character in one place of a code stands for.
-pub fn mark_of(typed: Char) -> Mark {
+pub fn token_of(typed: Char) -> Token {
   claim (result == :unreadable) == (typed == '?')
   claim if is_sign(typed) { result == :stray }
   claim every symbol in 0..radix {

@@ -5,15 +5,15 @@ import ./reed_solomon { add_checks }
 type Slip = Int where 1 <= it <= 29
 type Lost = List<Place> where it.size <= 6
 
-// Returns a word's marks, with the `wrong` places changed and then the `lost` ones unreadable.
-fn damaged(word: Word, wrong: [(Place, Slip)], lost: [Place] = []) -> List<Mark> {
-  var marks = word.map(symbol => Mark.symbol(symbol))
+// Returns a word's tokens, with the `wrong` places changed and then the `lost` ones unreadable.
+fn damaged(word: Word, wrong: [(Place, Slip)], lost: [Place] = []) -> List<Token> {
+  var tokens = word.map(symbol => Token.symbol(symbol))
   for (place, slip) in wrong {
-    marks[place] = if slip == 29 { :stray } else { :symbol((word[place] + slip) % 29) }
+    tokens[place] = if slip == 29 { :stray } else { :symbol((word[place] + slip) % 29) }
   }
 
-  for place in lost { marks[place] = :unreadable }
-  marks
+  for place in lost { tokens[place] = :unreadable }
+  tokens
 }
 
 const sample = add_checks([1, 6, 27, 1, 3, 0, 17, 7, 7, 19])

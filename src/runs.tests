@@ -1,13 +1,13 @@
 import ./details { Payload }
-import ./helpers { marks }
+import ./helpers { tokenize }
 
 type Start = Int where 0 <= it <= 16
-type Extras = List<Mark> where 1 <= it.size <= 4
+type Extras = List<Token> where 1 <= it.size <= 4
 
 // Where the run is taken to be, if just the code 16X130J77MG23XRH fits.
 fn start_of_run(typed: Str) -> Size? {
-  :one_fits(fit) = search(marks(typed)) else return none
-  expect fit.word.map(symbol => Mark.symbol(symbol)) == marks("16X130J77MG23XRH")
+  :one_fits(fit) = search(tokenize(typed)) else return none
+  expect fit.word.map(symbol => Token.symbol(symbol)) == tokenize("16X130J77MG23XRH")
   fit.start
 }
 
@@ -38,18 +38,18 @@ test "extra question marks count toward the limit of three" {
 }
 
 test "four unknown places aren't searched, even where two codes would fit" {
-  expect search(marks("Y?EQXEJ?C1?MVCT")) == :nothing_fits
+  expect search(tokenize("Y?EQXEJ?C1?MVCT")) == :nothing_fits
 }
 
 test "two codes that fit aren't chosen between" {
-  expect search(marks("0D3260J785A9E")) == :several_fit
+  expect search(tokenize("0D3260J785A9E")) == :several_fit
 }
 
 test "a code that's never issued doesn't fit" {
-  expect search(marks(each("16X130J7007KCEF", "16X130J7007KCEFN#"))) == :nothing_fits
+  expect search(tokenize(each("16X130J7007KCEF", "16X130J7007KCEFN#"))) == :nothing_fits
 }
 
-fn expect_no_other_code(typed: [Mark], word: Word) {
+fn expect_no_other_code(typed: [Token], word: Word) {
   outcome = search(typed)
   expect outcome is :several_fit or outcome is :one_fits(fit) and fit.word == word
 }
@@ -58,7 +58,7 @@ test "a run that's left out never leads to another code" (payload: Payload) {
   if details.unpack(payload) is none { return }
 
   word = reed_solomon.add_checks(payload)
-  right = word.map(symbol => Mark.symbol(symbol))
+  right = word.map(symbol => Token.symbol(symbol))
   for length in 1..=3 {
     for start in 0..=16 - length {
       expect_no_other_code(right[..start] + right[start + length..], word)
@@ -74,9 +74,9 @@ test "a run that's added never leads to another code" (
   if details.unpack(payload) is none { return }
 
   word = reed_solomon.add_checks(payload)
-  right = word.map(symbol => Mark.symbol(symbol))
+  right = word.map(symbol => Token.symbol(symbol))
   typed = right[..start] + extras + right[start..]
-  if extras.count(mark => mark is :unreadable) == 4 {
+  if extras.count(token => token is :unreadable) == 4 {
     expect search(typed) == :nothing_fits
   } else {
     expect_no_other_code(typed, word)

@@ -2,7 +2,7 @@
 // when it could have been, in a text with fewer than 16 other characters.
 part proofs/signs
 
-import ./alphabet { Mark }
+import ./alphabet { Token }
 import ./details
 import ./reed_solomon { Place, Word, passes_checks, payload_of, word_size }
 import ./repair
@@ -14,21 +14,21 @@ pub const max_kept = 2
 // Each count stops at `max_kept`.
 pub type Counts = [Size; word_size]
 
-// Whether `word` is a computer's code, and the marks are that with at most two wrong characters.
-pub spec fn is_near(marks: [Mark], word: Word) -> Bool {
+// Whether `word` is a computer's code, and the tokens are that with at most two wrong characters.
+pub spec fn is_near(tokens: [Token], word: Word) -> Bool {
   passes_checks(word)
     and details.unpack(payload_of(word)) is not none
-    and repair.wrong_count(marks, word) <= 2
+    and repair.wrong_count(tokens, word) <= 2
 }
 
 // The places of the signs that are kept, which are the same if there's one, and the code they give.
 pub spec data Doubt { first: Place, second: Place, word: Word }
 
-pub spec fn is_doubt(marks: [Mark], counts: Counts, word: Word, doubt: Doubt) -> Bool {
-  is_doubt_of_one(marks, counts, word, doubt) or is_doubt_of_two(marks, counts, doubt)
+pub spec fn is_doubt(tokens: [Token], counts: Counts, word: Word, doubt: Doubt) -> Bool {
+  is_doubt_of_one(tokens, counts, word, doubt) or is_doubt_of_two(tokens, counts, doubt)
 }
 
-spec fn is_doubt_of_one(short: [Mark], counts: Counts, word: Word, doubt: Doubt) -> Bool {
+spec fn is_doubt_of_one(short: [Token], counts: Counts, word: Word, doubt: Doubt) -> Bool {
   short.size == 15
     and doubt.first == doubt.second
     and counts[doubt.first] > 0
@@ -36,41 +36,43 @@ spec fn is_doubt_of_one(short: [Mark], counts: Counts, word: Word, doubt: Doubt)
     and doubt.word != word
 }
 
-spec fn is_doubt_of_two(short: [Mark], counts: Counts, doubt: Doubt) -> Bool {
+spec fn is_doubt_of_two(short: [Token], counts: Counts, doubt: Doubt) -> Bool {
   short.size == 14
     and doubt.first < doubt.second
     and can_fill(counts, doubt.first, doubt.second)
     and is_near(with_stray(with_stray(short, doubt.first), doubt.second), doubt.word)
 }
 
-// Step A in README.md. Whether 16 marks, with the signs among them as strays, are read as they are.
-pub fn are_wrong_characters(marks: [Mark]) -> Bool {
-  require marks.size == word_size
+// Step A in README.md. Whether 16 tokens, with the signs among them as strays, are read as they
+// are.
+pub fn are_wrong_characters(tokens: [Token]) -> Bool {
+  require tokens.size == word_size
   claim result
-    == (marks.has(:stray)
-      and repair.unreadable_count(marks) <= 3
-      and any word: Word { is_near(marks, word) })
+    == (tokens.has(:stray)
+      and repair.unreadable_count(tokens) <= 3
+      and any word: Word { is_near(tokens, word) })
 
-  sign = marks.find(:stray) else return false
-  marks.count(mark => mark is :unreadable) < repair.max_repairs
-    and is_near_a_code(marks, sign, none)
+  sign = tokens.find(:stray) else return false
+  tokens.count(token => token is :unreadable) < repair.max_repairs
+    and is_near_a_code(tokens, sign, none)
 }
 
-// Step B in README.md. Whether keeping some of the signs gives a reason not to repair the marks to
+// Step B in README.md. Whether keeping some of the signs gives a reason not to repair the tokens to
 // `word`.
-pub fn cast_doubt(marks: [Mark], counts: Counts, word: Word) -> Bool {
-  proved require marks.count(mark => mark is :unreadable) < repair.max_repairs
-  claim result == any doubt: Doubt { is_doubt(marks, counts, word, doubt) }
+pub fn cast_doubt(tokens: [Token], counts: Counts, word: Word) -> Bool {
+  proved require tokens.count(token => token is :unreadable) < repair.max_repairs
+  claim result == any doubt: Doubt { is_doubt(tokens, counts, word, doubt) }
 
-  match word_size - marks.size {
-    1 => one_gives_another_code(marks, counts, word)
-    2 => two_give_a_code(marks, counts)
+  match word_size - tokens.size {
+    1 => one_gives_another_code(tokens, counts, word)
+    2 => two_give_a_code(tokens, counts)
     else => false
   }
 }
 
-fn one_gives_another_code(short: [Mark], counts: Counts, word: Word) -> Bool {
-  require short.size == word_size - 1, short.count(mark => mark is :unreadable) < repair.max_repairs
+fn one_gives_another_code(short: [Token], counts: Counts, word: Word) -> Bool {
+  require short.size == word_size - 1,
+    short.count(token => token is :unreadable) < repair.max_repairs
   claim result == any doubt: Doubt { is_doubt_of_one(short, counts, word, doubt) }
 
   for sign in 0..word_size {
@@ -86,8 +88,9 @@ fn one_gives_another_code(short: [Mark], counts: Counts, word: Word) -> Bool {
   false
 }
 
-fn two_give_a_code(short: [Mark], counts: Counts) -> Bool {
-  require short.size == word_size - 2, short.count(mark => mark is :unreadable) < repair.max_repairs
+fn two_give_a_code(short: [Token], counts: Counts) -> Bool {
+  require short.size == word_size - 2,
+    short.count(token => token is :unreadable) < repair.max_repairs
   claim result == any doubt: Doubt { is_doubt_of_two(short, counts, doubt) }
 
   for second in 1..word_size {
@@ -123,50 +126,50 @@ fn can_fill(counts: Counts, first: Place, second: Place) -> Bool {
   if second == first + 1 { counts[first] > 1 } else { counts[first] > 0 and counts[second - 1] > 0 }
 }
 
-pub fn with_stray(marks: [Mark], at: Size) -> List<Mark> {
-  require at <= marks.size < word_size
-  claim result.size == marks.size + 1 and result[at] is :stray
-  claim repair.unreadable_count(result) == repair.unreadable_count(marks)
+pub fn with_stray(tokens: [Token], at: Size) -> List<Token> {
+  require at <= tokens.size < word_size
+  claim result.size == tokens.size + 1 and result[at] is :stray
+  claim repair.unreadable_count(result) == repair.unreadable_count(tokens)
 
-  marks[..at] + [Mark.stray] + marks[at..]
+  tokens[..at] + [Token.stray] + tokens[at..]
 }
 
 // The sign is one wrong character, so each place is suspected in turn of being the other.
-fn is_near_a_code(marks: [Mark], sign: Place, other_than: Word?) -> Bool {
-  require marks.size == word_size, marks[sign] is :stray
-  require marks.count(mark => mark is :unreadable) < repair.max_repairs
-  claim result == any word: Word { is_near(marks, word) and some(word) != other_than }
+fn is_near_a_code(tokens: [Token], sign: Place, other_than: Word?) -> Bool {
+  require tokens.size == word_size, tokens[sign] is :stray
+  require tokens.count(token => token is :unreadable) < repair.max_repairs
+  claim result == any word: Word { is_near(tokens, word) and some(word) != other_than }
 
   for suspect in 0..word_size {
     invariant every meant: Word {
-      if is_near(marks, meant) and some(meant) != other_than {
-        every tried in 0..suspect { not repair.is_wrong_only_at(marks, meant, sign, tried) }
+      if is_near(tokens, meant) and some(meant) != other_than {
+        every tried in 0..suspect { not repair.is_wrong_only_at(tokens, meant, sign, tried) }
       }
     }
 
-    word = code_apart_from(marks, sign, suspect) else continue
+    word = code_apart_from(tokens, sign, suspect) else continue
     if some(word) != other_than { return true }
   }
 
   prove every meant: Word {
-    if is_near(marks, meant) { some(meant) == other_than }
+    if is_near(tokens, meant) { some(meant) == other_than }
   } by {
-    some_suspect_is_guilty(marks, meant, sign)
+    some_suspect_is_guilty(tokens, meant, sign)
   }
 
   false
 }
 
-// Returns the computer's code that the marks show if these two places are corrected.
-fn code_apart_from(marks: [Mark], first: Place, second: Place) -> Word? {
-  require marks.size == word_size, marks.count(mark => mark is :unreadable) < repair.max_repairs
-  claim if result is some(found) { is_near(marks, found) }
+// Returns the computer's code that the tokens show if these two places are corrected.
+fn code_apart_from(tokens: [Token], first: Place, second: Place) -> Word? {
+  require tokens.size == word_size, tokens.count(token => token is :unreadable) < repair.max_repairs
+  claim if result is some(found) { is_near(tokens, found) }
   claim every meant: Word {
-    if is_near(marks, meant) and repair.is_wrong_only_at(marks, meant, first, second) {
+    if is_near(tokens, meant) and repair.is_wrong_only_at(tokens, meant, first, second) {
       result == some(meant)
     }
   }
 
-  word = try repair.correct_two(marks, first, second)
+  word = try repair.correct_two(tokens, first, second)
   if details.unpack(payload_of(word)) is none { none } else { word }
 }

@@ -1,14 +1,14 @@
 // Unless a test says otherwise, the code is 16X130J77MG23XRH.
-import ./helpers { marks }
+import ./helpers { tokenize }
 
 test "step A applies within two wrong characters of a computer's code" {
   typed = each("16X130J7.MG23XRH", "-6X130J77MG23XR-", "16X130J7.MG23XRA", "???130J7.MG23XRA")
-  expect are_wrong_characters(marks(typed))
+  expect are_wrong_characters(tokenize(typed))
 }
 
 test "step A doesn't apply to three wrong characters, four question marks or a code never issued" {
   typed = each("16X1...77MG23XRH", "16X13J77MG23XRH.", "????30J7.MG23XRH", "16X130J7007KCEF.")
-  expect not are_wrong_characters(marks(typed))
+  expect not are_wrong_characters(tokenize(typed))
 }
 
 // Each of `gaps` is a sign, as the number of other characters before it.
@@ -17,7 +17,7 @@ fn is_doubted(short: Str, gaps: [Place]) -> Bool {
 
   var counts: Counts = [0; 16]
   for gap in gaps { counts[gap] += 1 }
-  cast_doubt(marks(short), counts, reed_solomon.add_checks([1, 6, 27, 1, 3, 0, 17, 7, 7, 19]))
+  cast_doubt(tokenize(short), counts, reed_solomon.add_checks([1, 6, 27, 1, 3, 0, 17, 7, 7, 19]))
 }
 
 test "one sign casts no doubt where it only gives the same code" {

@@ -57,7 +57,7 @@ static void measure(Slip slip, const char *name) {
     make_run(typed);
     make_slip(typed, slip);
     int size = (int)strlen(typed), unknown = size < PLACES ? PLACES - size : 0;
-    for (int marks = below(MAX_UNKNOWN + 1); marks > 0; marks--) typed[below(size)] = '?';
+    for (int count = below(MAX_UNKNOWN + 1); count > 0; count--) typed[below(size)] = '?';
     for (int at = 0; at < size; at++) unknown += typed[at] == '?';
     if (size == PLACES || size > 20 || unknown > MAX_UNKNOWN) continue;
 

@@ -87,8 +87,8 @@ proof fn typed_signs_can_be_kept(characters: [Char], first: Int, second: Int) {
   }
 }
 
-// The marks that signs.stet tries for signs in these places.
-fn marks_keeping(short: [Mark], first: Place, second: Place) -> List<Mark> {
+// The tokens that signs.stet tries for signs in these places.
+fn tokens_keeping(short: [Token], first: Place, second: Place) -> List<Token> {
   require first <= second, short.size == if first == second { 15 } else { 14 }
 
   with_first = signs.with_stray(short, first)
@@ -98,14 +98,14 @@ fn marks_keeping(short: [Mark], first: Place, second: Place) -> List<Mark> {
 proof fn kept_signs_are_strays(
   copied: [Char],
   others: [Char],
-  short: [Mark],
+  short: [Token],
   first: Place,
   second: Place,
 ) {
   require copied.size == word_size, has_signs_at(copied, first, second)
-  require has_others_between(copied, others, first, second), are_marks_of(short, others)
+  require has_others_between(copied, others, first, second), are_tokens_of(short, others)
 
-  claim are_marks_of(marks_keeping(short, first, second), copied)
+  claim are_tokens_of(tokens_keeping(short, first, second), copied)
 }
 
 spec fn first_sign(copied: [Char]) -> Int { copied.find_where(char => is_sign(char)) else 0 }
@@ -118,69 +118,69 @@ proof fn at_most_two_signs(copied: [Char], computer: Details) {
 
   claim has_signs_at(copied, first_sign(copied), last_sign(copied)) and last_sign(copied) < 16
 
-  spec marks = marks_of(copied)
-  near_code_is_near_word(copied, marks, computer)
+  spec tokens = tokens_of(copied)
+  near_code_is_near_word(copied, tokens, computer)
   if first_sign(copied) != last_sign(copied) {
-    signs.two_strays_are_all_that_is_wrong(marks, first_sign(copied), last_sign(copied))
+    signs.two_strays_are_all_that_is_wrong(tokens, first_sign(copied), last_sign(copied))
   }
 }
 
 proof fn reading_gives_a_doubt(typed: [u8], computer: Details, copied: [Char], meant: Details) {
   spec characters = characters_in(typed)
   spec others = without_separators(characters)
-  spec marks = marks_in(typed)
+  spec tokens = tokens_in(typed)
 
-  require marks.size < word_size, details.fits(computer)
+  require tokens.size < word_size, details.fits(computer)
   require copied.size == word_size, can_be_read_as(characters, copied), is_within_two(copied, meant)
   require meant != computer or others.size == 14
 
   spec word = reed_solomon.add_checks(details.pack(computer))
-  claim any doubt: signs.Doubt { signs.is_doubt(marks, counts_in(typed), word, doubt) }
+  claim any doubt: signs.Doubt { signs.is_doubt(tokens, counts_in(typed), word, doubt) }
 
   spec first = first_sign(copied)
   spec second = last_sign(copied)
   only_separators_are_dropped(characters, copied)
   at_most_two_signs(copied, meant)
   kept_signs_were_typed(characters, copied, first, second)
-  kept_signs_are_strays(copied, others, marks, first, second)
-  near_code_is_near_word(copied, marks_keeping(marks, first, second), meant)
+  kept_signs_are_strays(copied, others, tokens, first, second)
+  near_code_is_near_word(copied, tokens_keeping(tokens, first, second), meant)
 
   spec found = signs.Doubt { first, second, word: reed_solomon.add_checks(details.pack(meant)) }
-  prove signs.is_doubt(marks, counts_in(typed), word, found)
+  prove signs.is_doubt(tokens, counts_in(typed), word, found)
 }
 
 proof fn doubt_gives_a_reading(typed: [u8], computer: Details, doubt: signs.Doubt) {
   spec characters = characters_in(typed)
-  spec marks = marks_in(typed)
+  spec tokens = tokens_in(typed)
 
   require not is_in_step_a(typed), details.fits(computer)
 
   spec word = reed_solomon.add_checks(details.pack(computer))
 
-  require signs.is_doubt(marks, counts_in(typed), word, doubt)
+  require signs.is_doubt(tokens, counts_in(typed), word, doubt)
 
   claim signs_cast_doubt(typed, computer)
 
   spec copied = keeping_signs(characters, doubt.first, doubt.second)
   typed_signs_can_be_kept(characters, doubt.first, doubt.second)
   kept_signs_were_typed(characters, copied, doubt.first, doubt.second)
-  kept_signs_are_strays(copied, without_separators(characters), marks, doubt.first, doubt.second)
-  near_word_is_near_code(copied, marks_keeping(marks, doubt.first, doubt.second), doubt.word)
+  kept_signs_are_strays(copied, without_separators(characters), tokens, doubt.first, doubt.second)
+  near_word_is_near_code(copied, tokens_keeping(tokens, doubt.first, doubt.second), doubt.word)
 }
 
 proof fn doubt_is_recognized(typed: [u8], fit: runs.Fit) {
-  spec marks = marks_in(typed)
+  spec tokens = tokens_in(typed)
   spec counts = counts_in(typed)
   spec others = without_separators(characters_in(typed)).size
 
-  require marks.size != word_size, runs.search(marks) == :one_fits(fit)
+  require tokens.size != word_size, runs.search(tokens) == :one_fits(fit)
 
-  spec is_doubted = signs.cast_doubt(marks, counts, fit.word)
+  spec is_doubted = signs.cast_doubt(tokens, counts, fit.word)
   claim is_doubted == signs_cast_doubt(typed, fit.details)
 
   word_is_its_computers(fit.word, fit.details)
   prove every doubt: signs.Doubt {
-    if signs.is_doubt(marks, counts, fit.word, doubt) { signs_cast_doubt(typed, fit.details) }
+    if signs.is_doubt(tokens, counts, fit.word, doubt) { signs_cast_doubt(typed, fit.details) }
   } by {
     doubt_gives_a_reading(typed, fit.details, doubt)
   }
@@ -211,7 +211,7 @@ proof fn no_sign_is_counted(characters: [Char]) {
 
 proof fn signs_are_dropped(typed: [u8], plain: [u8]) {
   require characters_in(plain) == without_signs(characters_in(typed)), not is_in_step_a(typed)
-  claim marks_in(plain) == marks_in(typed)
+  claim tokens_in(plain) == tokens_in(typed)
   claim every gap in 0..word_size { counts_in(plain)[gap] == 0 }
 
   separators_drop_in_any_order(characters_in(typed))

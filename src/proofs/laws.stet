@@ -2,18 +2,18 @@
 // which speak of symbols.
 part of equipcode
 
-fn marks_in(typed: [u8]) -> List<Mark> {
+fn tokens_in(typed: [u8]) -> List<Token> {
   spec places = places_in(typed)
 
   claim result.size == places.size and repair.unreadable_count(result) == question_marks(places)
-  claim every place in 0..places.size { alphabet.mark_of(places[place]) == result[place] }
+  claim every place in 0..places.size { alphabet.token_of(places[place]) == result[place] }
 
   parts = separators.remove(characters_of(typed))
   proof if parts.characters.size < word_size and parts.as_it_stands is some(characters) {
-    step_a_is_recognized(typed, marks_of(characters))
+    step_a_is_recognized(typed, tokens_of(characters))
   }
 
-  marks_to_read(parts)
+  tokens_to_read(parts)
 }
 
 fn counts_in(typed: [u8]) -> signs.Counts {
@@ -24,17 +24,17 @@ fn counts_in(typed: [u8]) -> signs.Counts {
   separators.remove(characters_of(typed)).sign_counts
 }
 
-// What `decode` does once it has the marks and the counts of signs.
-fn answer_to(marks: [Mark], counts: signs.Counts) -> Reading fails Refusal {
-  if marks.size == word_size { read_marks(marks) } else { :repaired(repair_run(marks, counts)) }
+// What `decode` does once it has the tokens and the counts of signs.
+fn answer_to(tokens: [Token], counts: signs.Counts) -> Reading fails Refusal {
+  if tokens.size == word_size { read_tokens(tokens) } else { :repaired(repair_run(tokens, counts)) }
 }
 
 proof fn decode_in_steps(typed: [u8]) {
-  spec marks = marks_in(typed)
+  spec tokens = tokens_in(typed)
   spec counts = counts_in(typed)
 
-  claim if answer_to(marks, counts) returns reading { decode(typed) == reading }
-  claim if answer_to(marks, counts) fails refusal { decode(typed) fails refusal }
+  claim if answer_to(tokens, counts) returns reading { decode(typed) == reading }
+  claim if answer_to(tokens, counts) fails refusal { decode(typed) fails refusal }
 }
 
 spec fn shows(code: Code, word: Word) -> Bool {
@@ -47,84 +47,84 @@ spec fn shows(code: Code, word: Word) -> Bool {
     }
 }
 
-// Whether `repairs` are those that the marks need, in order.
-spec fn lists_damage(repairs: [Repair], marks: [Mark], word: Word) -> Bool {
-  if marks.size != word_size { return false }
+// Whether `repairs` are those that the tokens need, in order.
+spec fn lists_damage(repairs: [Repair], tokens: [Token], word: Word) -> Bool {
+  if tokens.size != word_size { return false }
 
   is_ordered = every i in 1..repairs.size { repairs[i - 1].position < repairs[i].position }
   is_complete = every place in 0..word_size {
-    repairs.any(listed => listed.position == place + 1) == (marks[place] != :symbol(word[place]))
+    repairs.any(listed => listed.position == place + 1) == (tokens[place] != :symbol(word[place]))
   }
 
   is_accurate = every listed in repairs {
     listed.position <= word_size
       and listed.character == alphabet.printed(word[listed.position - 1])
       and listed.damage
-        == if marks[listed.position - 1] is :unreadable { :unreadable } else { :wrong }
+        == if tokens[listed.position - 1] is :unreadable { :unreadable } else { :wrong }
   }
 
   is_ordered and is_complete and is_accurate
 }
 
-proof fn characters_match_symbols(places: [Char], marks: [Mark], code: Code, word: Word) {
-  require places.size == word_size, marks.size == word_size, shows(code, word)
-  require every place in 0..word_size { alphabet.mark_of(places[place]) == marks[place] }
+proof fn characters_match_symbols(places: [Char], tokens: [Token], code: Code, word: Word) {
+  require places.size == word_size, tokens.size == word_size, shows(code, word)
+  require every place in 0..word_size { alphabet.token_of(places[place]) == tokens[place] }
 
   claim every place in 0..word_size {
-    is_as_printed(places, code.text, place) == (marks[place] == :symbol(word[place]))
-      and (places[place] == '?') == (marks[place] is :unreadable)
+    is_as_printed(places, code.text, place) == (tokens[place] == :symbol(word[place]))
+      and (places[place] == '?') == (tokens[place] is :unreadable)
   }
 
-  claim wrong_characters(places, code.text) == repair.wrong_count(marks, word)
+  claim wrong_characters(places, code.text) == repair.wrong_count(tokens, word)
 }
 
 proof fn compare_as_symbols(typed: [u8], computer: Details) {
   spec places = places_in(typed)
-  spec marks = marks_in(typed)
+  spec tokens = tokens_in(typed)
 
   require details.fits(computer), places.size == word_size
 
   spec word = reed_solomon.add_checks(details.pack(computer))
-  claim marks.size == word_size and question_marks(places) == repair.unreadable_count(marks)
-  claim wrong_characters(places, encode(computer).text) == repair.wrong_count(marks, word)
+  claim tokens.size == word_size and question_marks(places) == repair.unreadable_count(tokens)
+  claim wrong_characters(places, encode(computer).text) == repair.wrong_count(tokens, word)
 
-  characters_match_symbols(places, marks, encode(computer), word)
+  characters_match_symbols(places, tokens, encode(computer), word)
 }
 
-proof fn some_place_is_damaged(marks: [Mark], word: Word) {
-  require marks.size == word_size
-  require repair.wrong_count(marks, word) + repair.unreadable_count(marks) >= 1
-  claim any place in 0..word_size { marks[place] != :symbol(word[place]) }
+proof fn some_place_is_damaged(tokens: [Token], word: Word) {
+  require tokens.size == word_size
+  require repair.wrong_count(tokens, word) + repair.unreadable_count(tokens) >= 1
+  claim any place in 0..word_size { tokens[place] != :symbol(word[place]) }
 }
 
 proof fn reading_is_of_a_codeword(typed: [u8]) {
   spec places = places_in(typed)
-  spec marks = marks_in(typed)
+  spec tokens = tokens_in(typed)
 
   require decode(typed) succeeds, places.size == word_size
 
   spec code = encode(details_in(decode(typed)))
-  claim marks.size == word_size
-    and repair.find_codeword(marks) is some(word)
+  claim tokens.size == word_size
+    and repair.find_codeword(tokens) is some(word)
     and code == print(word)
     and every place in 0..word_size {
-      is_as_printed(places, code.text, place) == (marks[place] == :symbol(word[place]))
-        and (places[place] == '?') == (marks[place] is :unreadable)
+      is_as_printed(places, code.text, place) == (tokens[place] == :symbol(word[place]))
+        and (places[place] == '?') == (tokens[place] is :unreadable)
     }
 
-  if repair.find_codeword(marks) is some(word) {
+  if repair.find_codeword(tokens) is some(word) {
     details.pack_undoes_unpack(reed_solomon.payload_of(word))
     reed_solomon.payload_decides_checks(word)
 
     // So the code of the details returned is the codeword that was found.
-    characters_match_symbols(places, marks, print(word), word)
+    characters_match_symbols(places, tokens, print(word), word)
   }
 }
 
 proof fn symbol_reads_back(symbol: alphabet.Symbol) {
   spec char = Char(alphabet.printed(symbol))
   claim alphabet.printed(symbol) < 128 and not char.is_space() and not is_sign(char)
-  claim alphabet.mark_of(char) == :symbol(symbol)
+  claim alphabet.token_of(char) == :symbol(symbol)
 }
 
 spec fn spells(characters: [Char], word: Word, at: Int) -> Bool {
@@ -132,7 +132,9 @@ spec fn spells(characters: [Char], word: Word, at: Int) -> Bool {
 
   char = characters[at]
   if at % 5 == 4 { return char == ' ' }
-  not char.is_space() and not is_sign(char) and alphabet.mark_of(char) == :symbol(word[at - at / 5])
+  not char.is_space()
+    and not is_sign(char)
+    and alphabet.token_of(char) == :symbol(word[at - at / 5])
 }
 
 proof fn groups_read_back(characters: [Char], word: Word, end: Int) {
@@ -141,7 +143,7 @@ proof fn groups_read_back(characters: [Char], word: Word, end: Int) {
 
   spec places = without_separators(characters[..end])
   claim places.size == end - end / 5
-  claim every place in 0..places.size { alphabet.mark_of(places[place]) == :symbol(word[place]) }
+  claim every place in 0..places.size { alphabet.token_of(places[place]) == :symbol(word[place]) }
 
   if end > 0 { groups_read_back(characters, word, end - 1) }
 }
@@ -149,9 +151,9 @@ proof fn groups_read_back(characters: [Char], word: Word, end: Int) {
 proof fn printed_code_reads_back(code: Code, word: Word) {
   require shows(code, word)
 
-  spec marks = marks_in(code.text[..19])
-  claim marks.size == word_size
-  claim every place in 0..word_size { marks[place] == :symbol(word[place]) }
+  spec tokens = tokens_in(code.text[..19])
+  claim tokens.size == word_size
+  claim every place in 0..word_size { tokens[place] == :symbol(word[place]) }
 
   prove every i in 0..19 {
     code.text[i] < 128 and spells(code.text[..19].map(byte => Char(byte)), word, i)
@@ -162,23 +164,23 @@ proof fn printed_code_reads_back(code: Code, word: Word) {
   groups_read_back(characters_of(code.text[..19]), word, 19)
 }
 
-proof fn clean_marks_are_exact(marks: [Mark], computer: Details) {
-  require details.fits(computer), marks.size == word_size
+proof fn clean_tokens_are_exact(tokens: [Token], computer: Details) {
+  require details.fits(computer), tokens.size == word_size
 
   spec word = reed_solomon.add_checks(details.pack(computer))
 
-  require every place in 0..word_size { marks[place] == :symbol(word[place]) }
+  require every place in 0..word_size { tokens[place] == :symbol(word[place]) }
 
-  claim read_marks(marks) == :exact(computer)
+  claim read_tokens(tokens) == :exact(computer)
 
   // The codeword is found, and no place differs from it.
-  prove repair.find_codeword(marks) == some(word)
-  prove list_repairs(marks, word).first() is none
+  prove repair.find_codeword(tokens) == some(word)
+  prove list_repairs(tokens, word).first() is none
 }
 
-proof fn alike_character_gives_same_mark(a: Char, b: Char) {
+proof fn alike_character_gives_same_token(a: Char, b: Char) {
   require are_alike(a, b)
-  claim alphabet.mark_of(a) == alphabet.mark_of(b)
+  claim alphabet.token_of(a) == alphabet.token_of(b)
 }
 
 spec fn are_all_alike(a: [Char], b: [Char]) -> Bool {
@@ -196,27 +198,27 @@ proof fn alike_characters_have_same_separators(a: [Char], b: [Char]) {
   }
 }
 
-proof fn alike_characters_give_same_marks(a: [Char], b: [Char]) {
+proof fn alike_characters_give_same_tokens(a: [Char], b: [Char]) {
   require are_all_alike(a, b)
-  claim marks_of(a) == marks_of(b)
+  claim tokens_of(a) == tokens_of(b)
 
-  prove every i in 0..a.size { marks_of(a)[i] == marks_of(b)[i] } by {
-    alike_character_gives_same_mark(a[i], b[i])
+  prove every i in 0..a.size { tokens_of(a)[i] == tokens_of(b)[i] } by {
+    alike_character_gives_same_token(a[i], b[i])
   }
 }
 
-proof fn alike_places_give_same_marks(a: [u8], b: [u8]) {
+proof fn alike_places_give_same_tokens(a: [u8], b: [u8]) {
   require are_all_alike(without_separators(characters_in(a)), without_separators(characters_in(b)))
   require are_all_alike(without_spaces(characters_in(a)), without_spaces(characters_in(b)))
 
-  claim marks_in(a) == marks_in(b)
+  claim tokens_in(a) == tokens_in(b)
 
   spec first = separators.remove(characters_of(a))
   spec second = separators.remove(characters_of(b))
   prove are_all_alike(as_it_stands(a), as_it_stands(b))
-  alike_characters_give_same_marks(first.characters, second.characters)
+  alike_characters_give_same_tokens(first.characters, second.characters)
   if first.as_it_stands is some(one) and second.as_it_stands is some(other) {
-    alike_characters_give_same_marks(one, other)
+    alike_characters_give_same_tokens(one, other)
   }
 }
 

@@ -2,21 +2,21 @@
 part of repair
 
 // The one wrong place, or the first place if none is wrong.
-spec fn culprit(marks: [Mark], word: Word) -> Place {
-  claim if wrong_count(marks, word) <= 1 {
-    every place in 0..word_size { place == result or not is_wrong(marks, word, place) }
+spec fn culprit(tokens: [Token], word: Word) -> Place {
+  claim if wrong_count(tokens, word) <= 1 {
+    every place in 0..word_size { place == result or not is_wrong(tokens, word, place) }
   }
 
-  range_list(0, word_size).find_where(place => is_wrong(marks, word, place)) else 0
+  range_list(0, word_size).find_where(place => is_wrong(tokens, word, place)) else 0
 }
 
 // The second of two wrong places, or the first place if no other is wrong.
-pub spec fn other_culprit(marks: [Mark], word: Word, first: Place) -> Place {
-  claim if wrong_count(marks, word) <= 2 and is_wrong(marks, word, first) {
-    is_wrong_only_at(marks, word, first, result)
+pub spec fn other_culprit(tokens: [Token], word: Word, first: Place) -> Place {
+  claim if wrong_count(tokens, word) <= 2 and is_wrong(tokens, word, first) {
+    is_wrong_only_at(tokens, word, first, result)
   }
 
-  range_list(0, word_size).find_where(at => at != first and is_wrong(marks, word, at)) else 0
+  range_list(0, word_size).find_where(at => at != first and is_wrong(tokens, word, at)) else 0
 }
 
 // The places before `end` in which two words differ.
@@ -33,22 +33,22 @@ spec fn differences(a: Word, b: Word, end: Int) -> [Place] {
   }
 }
 
-// Where two words differ, the mark is unreadable or is wrong for one of them.
-proof fn differences_are_damage(marks: [Mark], a: Word, b: Word, end: Int) {
-  require marks.size == word_size, 0 <= end <= word_size
+// Where two words differ, the token is unreadable or is wrong for one of them.
+proof fn differences_are_damage(tokens: [Token], a: Word, b: Word, end: Int) {
+  require tokens.size == word_size, 0 <= end <= word_size
   claim differences(a, b, end).size
-    <= unreadable_count(marks[..end])
-      + range_list(0, end).count(place => is_wrong(marks, a, place))
-      + range_list(0, end).count(place => is_wrong(marks, b, place))
+    <= unreadable_count(tokens[..end])
+      + range_list(0, end).count(place => is_wrong(tokens, a, place))
+      + range_list(0, end).count(place => is_wrong(tokens, b, place))
 
-  if end > 0 { differences_are_damage(marks, a, b, end - 1) }
+  if end > 0 { differences_are_damage(tokens, a, b, end - 1) }
 }
 
-proof fn no_other_is_near(marks: [Mark], found: Word, meant: Word) {
-  require marks.size == word_size, passes_checks(found), passes_checks(meant)
-  require is_repairable(marks, found), wrong_count(marks, meant) <= 2
+proof fn no_other_is_near(tokens: [Token], found: Word, meant: Word) {
+  require tokens.size == word_size, passes_checks(found), passes_checks(meant)
+  require is_repairable(tokens, found), wrong_count(tokens, meant) <= 2
   claim found == meant
 
-  differences_are_damage(marks, found, meant, word_size)
+  differences_are_damage(tokens, found, meant, word_size)
   reed_solomon.close_codewords_are_equal(found, meant, differences(found, meant, word_size))
 }

@@ -73,55 +73,56 @@ proof fn word_is_its_computers(word: Word, computer: Details) {
   reed_solomon.payload_decides_checks(word)
 }
 
-spec fn are_marks_of(marks: [Mark], places: [Char]) -> Bool {
-  marks.size == places.size
-    and every place in 0..places.size { alphabet.mark_of(places[place]) == marks[place] }
+spec fn are_tokens_of(tokens: [Token], places: [Char]) -> Bool {
+  tokens.size == places.size
+    and every place in 0..places.size { alphabet.token_of(places[place]) == tokens[place] }
 }
 
-proof fn near_code_is_near_word(places: [Char], marks: [Mark], computer: Details) {
-  require places.size == word_size, are_marks_of(marks, places), details.fits(computer)
+proof fn near_code_is_near_word(places: [Char], tokens: [Token], computer: Details) {
+  require places.size == word_size, are_tokens_of(tokens, places), details.fits(computer)
 
   spec word = reed_solomon.add_checks(details.pack(computer))
-  claim is_within_two(places, computer) == signs.is_near(marks, word)
+  claim is_within_two(places, computer) == signs.is_near(tokens, word)
 
-  characters_match_symbols(places, marks, encode(computer), word)
+  characters_match_symbols(places, tokens, encode(computer), word)
 }
 
-proof fn near_word_is_near_code(places: [Char], marks: [Mark], word: Word) {
-  require places.size == word_size, are_marks_of(marks, places), signs.is_near(marks, word)
+proof fn near_word_is_near_code(places: [Char], tokens: [Token], word: Word) {
+  require places.size == word_size, are_tokens_of(tokens, places), signs.is_near(tokens, word)
   claim details.unpack(reed_solomon.payload_of(word)) is some(computer)
     and is_within_two(places, computer)
     and reed_solomon.add_checks(details.pack(computer)) == word
 
   if details.unpack(reed_solomon.payload_of(word)) is some(computer) {
     word_is_its_computers(word, computer)
-    near_code_is_near_word(places, marks, computer)
+    near_code_is_near_word(places, tokens, computer)
   }
 }
 
-proof fn step_a_is_recognized(typed: [u8], marks: [Mark]) {
+proof fn step_a_is_recognized(typed: [u8], tokens: [Token]) {
   spec standing = as_it_stands(typed)
 
   require without_separators(characters_in(typed)).size < word_size, standing.size == word_size
-  require are_marks_of(marks, standing), repair.unreadable_count(marks) == question_marks(standing)
+  require are_tokens_of(tokens, standing),
+    repair.unreadable_count(tokens) == question_marks(standing)
 
-  claim signs.are_wrong_characters(marks) == is_in_step_a(typed)
+  claim signs.are_wrong_characters(tokens) == is_in_step_a(typed)
 
   other_characters_are_kept(typed)
   prove every computer: Details {
     if is_within_two(standing, computer) {
-      any word: Word { signs.is_near(marks, word) }
+      any word: Word { signs.is_near(tokens, word) }
     }
   } by {
-    near_code_is_near_word(standing, marks, computer)
+    near_code_is_near_word(standing, tokens, computer)
   }
 
   prove every word: Word {
-    if signs.is_near(marks, word) {
+    if signs.is_near(tokens, word) {
       any computer: Details { is_within_two(standing, computer) }
     }
   } by {
-    near_word_is_near_code(standing, marks, word)
+    near_word_is_near_code(standing, tokens, word)
   }
 }
 
