@@ -30,7 +30,7 @@ export const code_size = word_size + word_size / group_size
 pub data Code { text: [u8; code_size] }
 
 // Which character of the sticker, from 1 to 16, or which of those typed, from 1 to 20, if it's
-// extra. Spaces, hyphens and punctuation between characters aren't counted.
+// extra. Spaces and signs, such as hyphens, between characters aren't counted.
 pub type Position = Int where 1 <= it <= runs.max_size
 
 // Why a character was repaired. C knows these by their numbers, so a new one goes at the end.
@@ -75,13 +75,13 @@ export fn decode(typed: [u8]) -> Reading fails Refusal {
   claim never panics
   claim terminates
 
-  places = separators.remove(characters_of(typed))
-  if places.characters.size > runs.max_size { fail :wrong_length(places.characters.size) }
+  text = separators.scan(characters_of(typed))
+  if text.others.size > runs.max_size { fail :wrong_length(text.others.size) }
 
-  tokens = tokens_to_read(places)
+  tokens = tokens_to_read(text)
   if tokens.size == word_size { return read_tokens(tokens) }
 
-  :repaired(repair_run(tokens, places.sign_counts))
+  :repaired(repair_run(tokens, text.sign_counts))
 }
 
 fn characters_of(typed: [u8]) -> List<Char> {
@@ -99,13 +99,13 @@ fn tokens_of(places: [Char]) -> List<Token> {
 }
 
 // The text as it stands if README.md's step A applies, and otherwise without its signs.
-fn tokens_to_read(places: separators.Places) -> List<Token> {
-  if places.characters.size < word_size and places.as_it_stands is some(characters) {
+fn tokens_to_read(text: separators.ScannedText) -> List<Token> {
+  if text.others.size < word_size and text.as_it_stands is some(characters) {
     with_signs = tokens_of(characters)
-    if signs.are_wrong_characters(with_signs) { return with_signs }
+    if signs.step_a_applies(with_signs) { return with_signs }
   }
 
-  tokens_of(places.characters)
+  tokens_of(text.others)
 }
 
 fn read_tokens(tokens: [Token]) -> Reading fails Refusal {

@@ -48,7 +48,7 @@ pub fn find_codeword(tokens: [Token]) -> Word? {
     }
   }
 
-  (word, unreadable) = symbols_and_gaps(tokens)
+  (word, unreadable) = symbols_and_unreadable(tokens)
   if unreadable.size > max_repairs { return none }
 
   // Each place is suspected in turn. If none is wrong, the first suspect comes back as it was.
@@ -92,14 +92,14 @@ pub fn fill_in_unreadable(tokens: [Token]) -> Word? {
     if passes_checks(meant) and has_none_wrong(tokens, meant) { result == some(meant) }
   }
 
-  (word, unreadable) = symbols_and_gaps(tokens)
+  (word, unreadable) = symbols_and_unreadable(tokens)
   candidate = fill_in(word, unreadable)
   if count_wrong(tokens, candidate) == 0 and is_codeword(candidate) { candidate } else { none }
 }
 
 // Returns the codeword that `tokens` show with at most these two places wrong, if there is one. Two
-// are too many to repair, as other places may give other codewords.
-pub fn correct_two(tokens: [Token], first: Place, second: Place) -> Word? {
+// are too many to repair, as other places may give other codewords, so this only shows what's near.
+pub fn codeword_apart_from(tokens: [Token], first: Place, second: Place) -> Word? {
   require tokens.size == word_size, tokens.count(token => token is :unreadable) < max_repairs
   claim if result is some(found) { passes_checks(found) and wrong_count(tokens, found) <= 2 }
   claim every meant: Word {
@@ -108,13 +108,13 @@ pub fn correct_two(tokens: [Token], first: Place, second: Place) -> Word? {
     }
   }
 
-  (word, unreadable) = symbols_and_gaps(tokens)
+  (word, unreadable) = symbols_and_unreadable(tokens)
   candidate = fill_in(word, [first, second] + unreadable)
   if count_wrong(tokens, candidate) <= 2 and is_codeword(candidate) { candidate } else { none }
 }
 
 // Returns the symbols that were typed, with 0 in the other places, and the unreadable places.
-fn symbols_and_gaps(tokens: [Token]) -> (Word, List<Place>) {
+fn symbols_and_unreadable(tokens: [Token]) -> (Word, List<Place>) {
   require tokens.size == word_size
   claim result.1.size == unreadable_count(tokens)
   claim every place in 0..word_size {

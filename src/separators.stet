@@ -1,5 +1,4 @@
-// Tells the characters of a code from the spaces and signs around them. A sign is a hyphen or
-// punctuation.
+// Tells the characters of a code from the separators around them, which are spaces and signs.
 import ./reed_solomon { word_size }
 import ./signs { Counts, max_kept }
 import ./typed_text { signs_in_gap, without_joins, without_separators, without_spaces }
@@ -9,18 +8,21 @@ const hyphenated_size = 19
 
 pub type WholeCode = List<Char> where it.size == word_size
 
-pub data Places {
-  // All but the spaces and signs.
-  characters: List<Char>,
+// What `decode` needs to know of a text, to read it with its signs or without them.
+pub data ScannedText {
+  // The characters other than spaces and signs.
+  others: List<Char>,
+  // For step B: where the signs were among those.
   sign_counts: Counts,
-  // The text with its signs, apart from three hyphens that join its groups, if that comes to 16.
+  // For step A: the text without its spaces or three hyphens that join its groups, if that comes
+  // to 16 characters.
   as_it_stands: WholeCode?,
 }
 
-pub fn remove(typed: [Char]) -> Places {
+pub fn scan(typed: [Char]) -> ScannedText {
   spec whole = without_joins(without_spaces(typed))
 
-  claim result.characters == without_separators(typed)
+  claim result.others == without_separators(typed)
   claim every gap in 0..word_size {
     result.sign_counts[gap] == min(signs_in_gap(typed, gap), max_kept)
   }
@@ -50,9 +52,9 @@ pub fn remove(typed: [Char]) -> Places {
     }
   }
 
-  standing = join_groups(written)
-  Places {
-    characters: others,
+  standing = drop_joining_hyphens(written)
+  ScannedText {
+    others,
     sign_counts,
     as_it_stands: if standing.size == word_size { standing } else { none },
   }
@@ -68,7 +70,7 @@ fn room_for_code() -> List<Char> {
 fn is_sign(char: Char) -> Bool { char is '-' | ',' | '.' | '/' | '\u{2013}' | '\u{2014}' }
 
 // Takes the three hyphens out of "16X1-30J7-7MG2-3XRH", and leaves any other layout as it is.
-fn join_groups(written: [Char]) -> List<Char> {
+fn drop_joining_hyphens(written: [Char]) -> List<Char> {
   if written.size != hyphenated_size or [4, 9, 14].any(at => written[at] != '-') { return written }
 
   written[..4] + written[5..9] + written[10..14] + written[15..]

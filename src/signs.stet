@@ -1,4 +1,4 @@
-// A sign, which is a hyphen or punctuation, may have been typed in place of a character. This tells
+// A sign, such as a hyphen or a full stop, may have been typed in place of a character. This tells
 // when it could have been, in a text with fewer than 16 other characters.
 part proofs/signs
 
@@ -43,9 +43,9 @@ spec fn is_doubt_of_two(short: [Token], counts: Counts, doubt: Doubt) -> Bool {
     and is_near(with_stray(with_stray(short, doubt.first), doubt.second), doubt.word)
 }
 
-// Step A in README.md. Whether 16 tokens, with the signs among them as strays, are read as they
-// are.
-pub fn are_wrong_characters(tokens: [Token]) -> Bool {
+// Whether a text is read as it stands, as README.md's step A says. Its signs are among these 16
+// tokens, as strays.
+pub fn step_a_applies(tokens: [Token]) -> Bool {
   require tokens.size == word_size
   claim result
     == (tokens.has(:stray)
@@ -109,7 +109,7 @@ fn two_give_a_code(short: [Token], counts: Counts) -> Bool {
 
       whole = with_stray(with_stray(short, first), second)
       proof two_strays_are_all_that_is_wrong(whole, first, second)
-      word = code_apart_from(whole, first, second) else continue
+      word = issued_code_apart_from(whole, first, second) else continue
       prove is_doubt_of_two(short, counts, Doubt { first, second, word })
       return true
     }
@@ -147,7 +147,7 @@ fn is_near_a_code(tokens: [Token], sign: Place, other_than: Word?) -> Bool {
       }
     }
 
-    word = code_apart_from(tokens, sign, suspect) else continue
+    word = issued_code_apart_from(tokens, sign, suspect) else continue
     if some(word) != other_than { return true }
   }
 
@@ -160,8 +160,8 @@ fn is_near_a_code(tokens: [Token], sign: Place, other_than: Word?) -> Bool {
   false
 }
 
-// Returns the computer's code that the tokens show if these two places are corrected.
-fn code_apart_from(tokens: [Token], first: Place, second: Place) -> Word? {
+// Returns the computer's code that the tokens show with at most these two places wrong.
+fn issued_code_apart_from(tokens: [Token], first: Place, second: Place) -> Word? {
   require tokens.size == word_size, tokens.count(token => token is :unreadable) < repair.max_repairs
   claim if result is some(found) { is_near(tokens, found) }
   claim every meant: Word {
@@ -170,6 +170,6 @@ fn code_apart_from(tokens: [Token], first: Place, second: Place) -> Word? {
     }
   }
 
-  word = try repair.correct_two(tokens, first, second)
+  word = try repair.codeword_apart_from(tokens, first, second)
   if details.unpack(payload_of(word)) is none { none } else { word }
 }

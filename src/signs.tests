@@ -3,12 +3,12 @@ import ./helpers { tokenize }
 
 test "step A applies within two wrong characters of a computer's code" {
   typed = each("16X130J7.MG23XRH", "-6X130J77MG23XR-", "16X130J7.MG23XRA", "???130J7.MG23XRA")
-  expect are_wrong_characters(tokenize(typed))
+  expect step_a_applies(tokenize(typed))
 }
 
 test "step A doesn't apply to three wrong characters, four question marks or a code never issued" {
   typed = each("16X1...77MG23XRH", "16X13J77MG23XRH.", "????30J7.MG23XRH", "16X130J7007KCEF.")
-  expect not are_wrong_characters(tokenize(typed))
+  expect not step_a_applies(tokenize(typed))
 }
 
 // Each of `gaps` is a sign, as the number of other characters before it.

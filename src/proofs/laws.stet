@@ -8,12 +8,12 @@ fn tokens_in(typed: [u8]) -> List<Token> {
   claim result.size == places.size and repair.unreadable_count(result) == question_marks(places)
   claim every place in 0..places.size { alphabet.token_of(places[place]) == result[place] }
 
-  parts = separators.remove(characters_of(typed))
-  proof if parts.characters.size < word_size and parts.as_it_stands is some(characters) {
+  text = separators.scan(characters_of(typed))
+  proof if text.others.size < word_size and text.as_it_stands is some(characters) {
     step_a_is_recognized(typed, tokens_of(characters))
   }
 
-  tokens_to_read(parts)
+  tokens_to_read(text)
 }
 
 fn counts_in(typed: [u8]) -> signs.Counts {
@@ -21,7 +21,7 @@ fn counts_in(typed: [u8]) -> signs.Counts {
     result[gap] == min(signs_in_gap(characters_in(typed), gap), 2)
   }
 
-  separators.remove(characters_of(typed)).sign_counts
+  separators.scan(characters_of(typed)).sign_counts
 }
 
 // What `decode` does once it has the tokens and the counts of signs.
@@ -213,10 +213,10 @@ proof fn alike_places_give_same_tokens(a: [u8], b: [u8]) {
 
   claim tokens_in(a) == tokens_in(b)
 
-  spec first = separators.remove(characters_of(a))
-  spec second = separators.remove(characters_of(b))
+  spec first = separators.scan(characters_of(a))
+  spec second = separators.scan(characters_of(b))
   prove are_all_alike(as_it_stands(a), as_it_stands(b))
-  alike_characters_give_same_tokens(first.characters, second.characters)
+  alike_characters_give_same_tokens(first.others, second.others)
   if first.as_it_stands is some(one) and second.as_it_stands is some(other) {
     alike_characters_give_same_tokens(one, other)
   }

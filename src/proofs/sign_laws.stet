@@ -106,7 +106,7 @@ proof fn step_a_is_recognized(typed: [u8], tokens: [Token]) {
   require are_tokens_of(tokens, standing),
     repair.unreadable_count(tokens) == question_marks(standing)
 
-  claim signs.are_wrong_characters(tokens) == is_in_step_a(typed)
+  claim signs.step_a_applies(tokens) == is_in_step_a(typed)
 
   other_characters_are_kept(typed)
   prove every computer: Details {
