@@ -100,7 +100,7 @@ pub fn fill_in_unreadable(tokens: [Token]) -> Word? {
 // Returns the codeword that `tokens` show with at most these two places wrong, if there is one. Two
 // are too many to repair, as other places may give other codewords, so this only shows what's near.
 pub fn codeword_apart_from(tokens: [Token], first: Place, second: Place) -> Word? {
-  require tokens.size == word_size, tokens.count(token => token is :unreadable) < max_repairs
+  require tokens.size == word_size, tokens.count(token => token is :unreadable) <= max_repairs
   claim if result is some(found) { passes_checks(found) and wrong_count(tokens, found) <= 2 }
   claim every meant: Word {
     if passes_checks(meant) and is_wrong_only_at(tokens, meant, first, second) {

@@ -10,6 +10,10 @@ import ./repair
 // Three signs would be three wrong characters, so step B never keeps more than this.
 pub const max_kept = 2
 
+// A sign in place of a character takes one of the four repairs, which leaves three for question
+// marks. Step A tests for that. Step B needn't, as a run is never repaired beside more than three.
+const max_question_marks = repair.max_repairs - 1
+
 // How many signs were typed before the first of the other characters, before the second, and so on.
 // Each count stops at `max_kept`.
 pub type Counts = [Size; word_size]
@@ -53,14 +57,13 @@ pub fn step_a_applies(tokens: [Token]) -> Bool {
       and any word: Word { is_near(tokens, word) })
 
   sign = tokens.find(:stray) else return false
-  tokens.count(token => token is :unreadable) < repair.max_repairs
-    and is_near_a_code(tokens, sign, none)
+  has_room_for_sign(tokens) and is_near_a_code(tokens, sign, none)
 }
 
 // Step B in README.md. Whether keeping some of the signs gives a reason not to repair the tokens to
 // `word`.
 pub fn cast_doubt(tokens: [Token], counts: Counts, word: Word) -> Bool {
-  proved require tokens.count(token => token is :unreadable) < repair.max_repairs
+  proved require has_room_for_sign(tokens)
   claim result == any doubt: Doubt { is_doubt(tokens, counts, word, doubt) }
 
   match word_size - tokens.size {
@@ -70,9 +73,12 @@ pub fn cast_doubt(tokens: [Token], counts: Counts, word: Word) -> Bool {
   }
 }
 
+fn has_room_for_sign(tokens: [Token]) -> Bool {
+  tokens.count(token => token is :unreadable) <= max_question_marks
+}
+
 fn one_gives_another_code(short: [Token], counts: Counts, word: Word) -> Bool {
-  require short.size == word_size - 1,
-    short.count(token => token is :unreadable) < repair.max_repairs
+  require short.size == word_size - 1, has_room_for_sign(short)
   claim result == any doubt: Doubt { is_doubt_of_one(short, counts, word, doubt) }
 
   for sign in 0..word_size {
@@ -89,8 +95,7 @@ fn one_gives_another_code(short: [Token], counts: Counts, word: Word) -> Bool {
 }
 
 fn two_give_a_code(short: [Token], counts: Counts) -> Bool {
-  require short.size == word_size - 2,
-    short.count(token => token is :unreadable) < repair.max_repairs
+  require short.size == word_size - 2, has_room_for_sign(short)
   claim result == any doubt: Doubt { is_doubt_of_two(short, counts, doubt) }
 
   for second in 1..word_size {
@@ -136,8 +141,7 @@ pub fn with_stray(tokens: [Token], at: Size) -> List<Token> {
 
 // The sign is one wrong character, so each place is suspected in turn of being the other.
 fn is_near_a_code(tokens: [Token], sign: Place, other_than: Word?) -> Bool {
-  require tokens.size == word_size, tokens[sign] is :stray
-  require tokens.count(token => token is :unreadable) < repair.max_repairs
+  require tokens.size == word_size, tokens[sign] is :stray, has_room_for_sign(tokens)
   claim result == any word: Word { is_near(tokens, word) and some(word) != other_than }
 
   for suspect in 0..word_size {
@@ -162,7 +166,7 @@ fn is_near_a_code(tokens: [Token], sign: Place, other_than: Word?) -> Bool {
 
 // Returns the computer's code that the tokens show with at most these two places wrong.
 fn issued_code_apart_from(tokens: [Token], first: Place, second: Place) -> Word? {
-  require tokens.size == word_size, tokens.count(token => token is :unreadable) < repair.max_repairs
+  require tokens.size == word_size, has_room_for_sign(tokens)
   claim if result is some(found) { is_near(tokens, found) }
   claim every meant: Word {
     if is_near(tokens, meant) and repair.is_wrong_only_at(tokens, meant, first, second) {

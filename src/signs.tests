@@ -13,7 +13,7 @@ test "step A doesn't apply to three wrong characters, four question marks or a c
 
 // Each of `gaps` is a sign, as the number of other characters before it.
 fn is_doubted(short: Str, gaps: [Place]) -> Bool {
-  require short.count("?") < repair.max_repairs
+  require short.count("?") <= max_question_marks
 
   var counts: Counts = [0; 16]
   for gap in gaps { counts[gap] += 1 }
