@@ -67,32 +67,18 @@ pub proof fn two_slips_are_refused(computer: Details, typed: [u8]) {
   compare_as_symbols(typed, computer)
 }
 
-// Rule 3 as SPEC.md has it, where only spaces are ignored.
+// Rule 3 as SPEC.md has it, where only spaces and the three hyphens that join the groups are
+// ignored.
 pub proof fn any_two_characters_are_refused(computer: Details, typed: [u8]) {
-  spec written = without_spaces(characters_in(typed))
+  spec written = as_it_stands(typed)
 
   require details.fits(computer), written.size == 16
   require wrong_characters(written, encode(computer).text) == 2
 
   claim decode(typed) fails _
 
-  whole_layout_is_refused(computer, typed)
-}
-
-// Rule 3 where hyphens join the four groups.
-pub proof fn two_slips_among_hyphens_are_refused(computer: Details, typed: [u8]) {
-  spec written = without_spaces(characters_in(typed))
-
-  require details.fits(computer), written.size == 19
-  require written[4] == '-' and written[9] == '-' and written[14] == '-'
-
-  spec groups = written[..4] + written[5..9] + written[10..14] + written[15..]
-
-  require wrong_characters(groups, encode(computer).text) == 2
-
-  claim decode(typed) fails _
-
-  whole_layout_is_refused(computer, typed)
+  whole_layout_is_counted(computer, typed)
+  if places_in(typed).size == 16 { two_slips_are_refused(computer, typed) }
 }
 
 // The harm behind rules 2 and 3: a slip or two never gives another computer's details.

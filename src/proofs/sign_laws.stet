@@ -153,13 +153,3 @@ proof fn whole_layout_is_counted(computer: Details, typed: [u8]) {
 
   other_characters_are_kept(typed)
 }
-
-proof fn whole_layout_is_refused(computer: Details, typed: [u8]) {
-  require details.fits(computer), as_it_stands(typed).size == word_size
-  require wrong_characters(as_it_stands(typed), encode(computer).text) == 2
-
-  claim decode(typed) fails _
-
-  whole_layout_is_counted(computer, typed)
-  if places_in(typed).size == 16 { two_slips_are_refused(computer, typed) }
-}
