@@ -155,29 +155,19 @@ pub proof fn case_and_look_alikes_are_ignored(a: [u8], b: [u8]) {
   decode_in_steps(b)
 }
 
-// Rule 4. Nor does a space, wherever it's put, or a sign unless the code is one or two characters
-// short. `other_signs_are_ignored` covers that.
+// Rule 4. A space never changes the result, wherever it's put.
 pub proof fn spaces_are_ignored(spaced: [u8], plain: [u8], at: Size) {
   spec characters = characters_in(spaced)
-  spec signs_matter = 14 <= without_separators(characters).size <= 15
 
-  require characters.get(at) is some(extra)
-    and (extra.is_space() or is_sign(extra) and not signs_matter)
+  require characters.get(at) is some(extra) and extra.is_space()
   require characters_in(plain) == characters.without(at)
 
   claim if decode(plain) returns reading { decode(spaced) == reading }
   claim if decode(plain) fails refusal { decode(spaced) fails refusal }
 
   separator_is_dropped(characters, characters_in(plain), at)
-  if characters[at].is_space() {
-    alike_places_give_same_tokens(spaced, plain)
-    prove counts_in(spaced) == counts_in(plain)
-  } else {
-    step_a_has_at_most_two_signs(spaced)
-    step_a_has_at_most_two_signs(plain)
-    prove tokens_in(spaced) == tokens_in(plain)
-  }
-
+  alike_places_give_same_tokens(spaced, plain)
+  prove counts_in(spaced) == counts_in(plain)
   decode_in_steps(spaced)
   decode_in_steps(plain)
 }
@@ -384,6 +374,17 @@ pub proof fn other_signs_are_ignored(typed: [u8], plain: [u8]) {
   if tokens_in(typed).size != 16 and runs.search(tokens_in(typed)) is :one_fits(fit) {
     doubt_is_recognized(typed, fit)
   }
+}
+
+// The two exceptions in `other_signs_are_ignored` need a code that's one or two characters short.
+// So at any other length, signs never change the result.
+pub proof fn signs_matter_only_if_one_or_two_short(typed: [u8], computer: Details) {
+  require is_in_step_a(typed) or signs_cast_doubt(typed, computer)
+
+  claim 14 <= without_separators(characters_in(typed)).size <= 15
+
+  step_a_has_at_most_two_signs(typed)
+  doubt_keeps_at_most_two_signs(typed, computer)
 }
 
 // Rule 7. Every code is printed in the format that README.md describes.

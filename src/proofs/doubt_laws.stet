@@ -125,6 +125,27 @@ proof fn at_most_two_signs(copied: [Char], computer: Details) {
   }
 }
 
+proof fn doubt_keeps_at_most_two_signs(typed: [u8], computer: Details) {
+  spec characters = characters_in(typed)
+  claim if signs_cast_doubt(typed, computer) { without_separators(characters).size >= 14 }
+
+  prove every copied: List<Char> {
+    every meant: Details {
+      if copied.size == 16 and can_be_read_as(characters, copied) and is_within_two(copied, meant) {
+        without_separators(characters).size >= 14
+      }
+    }
+  } by {
+    only_separators_are_dropped(characters, copied)
+    if without_separators(characters).size < 16 {
+      at_most_two_signs(copied, meant)
+      kept_signs_were_typed(characters, copied, first_sign(copied), last_sign(copied))
+    }
+  }
+
+  unfold signs_cast_doubt(typed, computer)
+}
+
 proof fn reading_gives_a_doubt(typed: [u8], computer: Details, copied: [Char], meant: Details) {
   spec characters = characters_in(typed)
   spec others = without_separators(characters)
