@@ -6,9 +6,14 @@
 //
 // Signs take up places only in README.md's step A. So the laws about 16 places cover that step, and
 // the laws about runs cover step B.
+//
+// The laws are in the order of the rules. Rule 6, that nothing crashes, has none here. It's
+// `must not panic` in equipcode.stet, and the claims on `encode` and `decode`.
 part of equipcode
 
-// Rule 1. The text of a code, up to its zero byte, gives back its details.
+// ---- Rule 1: a right copy gives back its details ----
+
+// The text of a code, up to its zero byte, gives back its details.
 pub proof fn a_code_reads_back(computer: Details) {
   require details.fits(computer)
 
@@ -19,8 +24,58 @@ pub proof fn a_code_reads_back(computer: Details) {
   clean_tokens_are_exact(tokens_in(encode(computer).text[..19]), computer)
 }
 
-// Rule 2. Any one wrong character is corrected, and question marks are filled in, up to four
-// repairs in all.
+// A copy with nothing wrong or unreadable is exact, whatever its spaces, signs and look-alikes.
+pub proof fn a_right_copy_is_exact(computer: Details, typed: [u8]) {
+  spec places = places_in(typed)
+
+  require details.fits(computer), places.size == 16
+  require wrong_characters(places, encode(computer).text) == 0, question_marks(places) == 0
+
+  claim decode(typed) == :exact(computer)
+
+  // No token differs from its symbol, so there's nothing to repair.
+  compare_as_symbols(typed, computer)
+  clean_tokens_are_exact(tokens_in(typed), computer)
+}
+
+// ---- Rule 1, and step B: when signs are ignored ----
+
+// Outside step A, signs change nothing but to refuse a repair that they cast doubt on.
+pub proof fn other_signs_are_ignored(typed: [u8], plain: [u8]) {
+  require characters_in(plain) == without_signs(characters_in(typed)), not is_in_step_a(typed)
+
+  claim if decode(plain) fails refusal { decode(typed) fails refusal }
+  claim if decode(plain) returns reading {
+    if signs_cast_doubt(typed, details_in(reading)) {
+      decode(typed) fails :wrong_length(_)
+    } else {
+      decode(typed) == reading
+    }
+  }
+
+  signs_are_dropped(typed, plain)
+  decode_in_steps(typed)
+  decode_in_steps(plain)
+  if tokens_in(typed).size != 16 and runs.search(tokens_in(typed)) is :one_fits(fit) {
+    doubt_is_recognized(typed, fit)
+  }
+}
+
+// The two exceptions in `other_signs_are_ignored` need a code that's one or two characters short.
+// So at any other length, signs never change the result.
+pub proof fn signs_matter_only_if_one_or_two_short(typed: [u8], computer: Details) {
+  require is_in_step_a(typed) or signs_cast_doubt(typed, computer)
+
+  claim 14 <= without_separators(characters_in(typed)).size <= 15
+
+  step_a_has_at_most_two_signs(typed)
+  doubt_keeps_at_most_two_signs(typed, computer)
+}
+
+// ---- Rule 2: one wrong character is corrected ----
+
+// Any one wrong character is corrected, and question marks are filled in, up to four repairs in
+// all.
 pub proof fn a_slip_is_repaired(computer: Details, typed: [u8]) {
   spec places = places_in(typed)
 
@@ -55,7 +110,9 @@ pub proof fn any_character_can_be_the_slip(computer: Details, typed: [u8]) {
   a_slip_is_repaired(computer, typed)
 }
 
-// Rule 3. Any two wrong characters are refused, however many question marks there are.
+// ---- Rule 3: two wrong characters are refused ----
+
+// Any two wrong characters are refused, however many question marks there are.
 pub proof fn two_slips_are_refused(computer: Details, typed: [u8]) {
   spec places = places_in(typed)
 
@@ -81,63 +138,43 @@ pub proof fn any_two_characters_are_refused(computer: Details, typed: [u8]) {
   if places_in(typed).size == 16 { two_slips_are_refused(computer, typed) }
 }
 
-// The harm behind rules 2 and 3: a slip or two never gives another computer's details.
-pub proof fn never_another_computer(computer: Details, typed: [u8]) {
+// Two wrong characters, or one beside four question marks, are called too many mistakes.
+pub proof fn too_many_mistakes_are_named(computer: Details, typed: [u8]) {
   spec places = places_in(typed)
 
-  require details.fits(computer), places.size == 16
-  require wrong_characters(places, encode(computer).text) <= 2
+  require details.fits(computer), places.size == 16, question_marks(places) <= 4
 
-  claim if decode(typed) returns reading { details_in(reading) == computer }
+  spec wrong = wrong_characters(places, encode(computer).text)
+
+  require wrong == 2 or wrong == 1 and question_marks(places) == 4
+
+  claim decode(typed) fails :too_many_mistakes
 
   compare_as_symbols(typed, computer)
 }
 
-// Rule 10. The same harm, whichever of the signs were slips and whichever were added. `copied` is
-// the 16 characters that were meant as the code, and the library isn't told which those are.
-pub proof fn added_signs_never_give_another_computer(
-  computer: Details,
-  typed: [u8],
-  copied: [Char],
-) {
-  require details.fits(computer), copied.size == 16, can_be_read_as(characters_in(typed), copied)
-  require wrong_characters(copied, encode(computer).text) <= 2, not is_in_step_a(typed)
+// The harm behind a repair that goes too far. Whatever 16 characters are typed, the details
+// returned are those of a code that they differ from by at most one wrong character, and by four
+// places in all.
+pub proof fn no_repair_goes_further(typed: [u8], reading: Reading) {
+  spec places = places_in(typed)
 
-  claim if decode(typed) returns reading { details_in(reading) == computer }
+  require places.size == 16
+  require decode(typed) returns found and found == reading
 
-  only_separators_are_dropped(characters_in(typed), copied)
-  if places_in(typed).size == 16 {
-    // No sign was a slip, so the places are just what was copied.
-    kept_signs_were_typed(characters_in(typed), copied, 16, 16)
-    prove places_in(typed) == copied
-    never_another_computer(computer, typed)
-  } else {
-    // What was copied casts doubt on a repair to any other code.
-    prove is_within_two(copied, computer)
-    decode_in_steps(typed)
-    if runs.search(tokens_in(typed)) is :one_fits(fit) {
-      doubt_is_recognized(typed, fit)
-      unfold signs_cast_doubt(typed, fit.details)
-    }
+  claim details.fits(details_in(reading))
+  claim wrong_characters(places, encode(details_in(reading)).text) <= 1
+  claim wrong_characters(places, encode(details_in(reading)).text) + question_marks(places) <= 4
+
+  reading_is_of_a_codeword(typed)
+  if repair.find_codeword(tokens_in(typed)) is some(word) {
+    characters_match_symbols(places, tokens_in(typed), print(word), word)
   }
 }
 
-// Rules 1 and 5. A copy with nothing wrong or unreadable is exact, however it's spaced,
-// punctuated or spelled.
-pub proof fn a_right_copy_is_exact(computer: Details, typed: [u8]) {
-  spec places = places_in(typed)
+// ---- Rule 4: case, spaces and look-alikes never change the result ----
 
-  require details.fits(computer), places.size == 16
-  require wrong_characters(places, encode(computer).text) == 0, question_marks(places) == 0
-
-  claim decode(typed) == :exact(computer)
-
-  // No token differs from its symbol, so there's nothing to repair.
-  compare_as_symbols(typed, computer)
-  clean_tokens_are_exact(tokens_in(typed), computer)
-}
-
-// Rule 4. Changing the case of letters, or swapping look-alikes, never changes the result.
+// Changing the case of letters, or swapping look-alikes, never changes the result.
 pub proof fn case_and_look_alikes_are_ignored(a: [u8], b: [u8]) {
   spec first = characters_in(a)
   spec second = characters_in(b)
@@ -155,7 +192,7 @@ pub proof fn case_and_look_alikes_are_ignored(a: [u8], b: [u8]) {
   decode_in_steps(b)
 }
 
-// Rule 4. A space never changes the result, wherever it's put.
+// A space never changes the result, wherever it's put.
 pub proof fn spaces_are_ignored(spaced: [u8], plain: [u8], at: Size) {
   spec characters = characters_in(spaced)
 
@@ -172,7 +209,10 @@ pub proof fn spaces_are_ignored(spaced: [u8], plain: [u8], at: Size) {
   decode_in_steps(plain)
 }
 
-// Rule 5. Whatever is typed, it's called exact only if it's the very code of the details returned.
+// ---- Rule 5: every repair is reported ----
+
+// Whatever is typed, it's called exact only if it's the very code of the details returned.
+// `a_right_copy_is_exact` says that such a copy is never called repaired.
 pub proof fn exact_means_unchanged(typed: [u8], computer: Details) {
   spec places = places_in(typed)
 
@@ -184,8 +224,8 @@ pub proof fn exact_means_unchanged(typed: [u8], computer: Details) {
   reading_is_of_a_codeword(typed)
 }
 
-// Rule 5. Otherwise, with 16 characters, the repairs are just the places that differ from that
-// code, in order.
+// With 16 characters, the repairs are just the places that differ from the code that's shown, in
+// order.
 pub proof fn repairs_are_all_reported(typed: [u8], repaired: Repaired) {
   spec places = places_in(typed)
   spec repairs = repaired.repairs
@@ -211,59 +251,57 @@ pub proof fn repairs_are_all_reported(typed: [u8], repaired: Repaired) {
   reading_is_of_a_codeword(typed)
 }
 
-// The harm behind a repair that goes too far. Whatever 16 characters are typed, the details
-// returned are those of a code that they differ from by at most one wrong character, and by four
-// places in all.
-pub proof fn no_repair_goes_further(typed: [u8], reading: Reading) {
+// Making the listed repairs to a short or long code gives just the code that's shown.
+// `only_a_run_is_repaired` says that it's never called exact.
+pub proof fn the_repairs_give_the_code(typed: [u8], repaired: Repaired) {
   spec places = places_in(typed)
 
-  require places.size == 16
-  require decode(typed) returns found and found == reading
+  require places.size != 16, decode(typed) returns :repaired(found) and found == repaired
 
-  claim details.fits(details_in(reading))
-  claim wrong_characters(places, encode(details_in(reading)).text) <= 1
-  claim wrong_characters(places, encode(details_in(reading)).text) + question_marks(places) <= 4
+  claim with_repairs(places, repaired.repairs) is some(mended)
+    and mended.size == 16
+    and every place in 0..16 { is_as_printed(mended, repaired.code.text, place) }
 
-  reading_is_of_a_codeword(typed)
-  if repair.find_codeword(tokens_in(typed)) is some(word) {
-    characters_match_symbols(places, tokens_in(typed), print(word), word)
+  spec tokens = tokens_in(typed)
+  if runs.search(tokens) is :one_fits(fit) {
+    prove shows(repaired.code, fit.word)
+    repairs_mend_so_far(places, tokens, fit.word, fit.start, max(places.size, 16))
+    if with_repairs(places, repaired.repairs) is some(text) {
+      characters_match_symbols(
+        text,
+        fit.word.map(symbol => Token.symbol(symbol)),
+        repaired.code,
+        fit.word,
+      )
+    }
   }
 }
 
-// A code is refused for its length or its question marks only when those are at fault. Rule 9: one
-// with 16 characters gets none of the refusals that a short or long one does.
-pub proof fn a_refusal_says_why(typed: [u8]) {
-  spec places = places_in(typed)
+// ---- Rule 7: a sticker keeps its meaning ----
 
-  claim if decode(typed) fails refusal {
-    (refusal is :wrong_length(_) | :several_fit) == (places.size != 16)
-  }
+// Every code is printed in the format that README.md describes.
+pub proof fn a_code_is_in_the_format(computer: Details) {
+  require details.fits(computer)
 
-  claim if places.size < 13 or places.size > 20 { decode(typed) fails :wrong_length(_) }
-  claim if decode(typed) fails :wrong_length(size) { size == places.size }
-  claim (decode(typed) fails :too_many_unreadable)
-    == (places.size == 16 and question_marks(places) > 4)
+  claim is_sticker_for(encode(computer).text[..19], computer) and encode(computer).text[19] == 0
 
-  decode_in_steps(typed)
+  text_holds_word(encode(computer), reed_solomon.add_checks(details.pack(computer)))
 }
 
-// Two wrong characters, or one beside four question marks, are called too many mistakes.
-pub proof fn too_many_mistakes_are_named(computer: Details, typed: [u8]) {
-  spec places = places_in(typed)
+// A sticker in that format gives its details, whichever version printed it.
+pub proof fn a_sticker_keeps_its_meaning(sticker: [u8], computer: Details) {
+  require is_sticker_for(sticker, computer)
 
-  require details.fits(computer), places.size == 16, question_marks(places) <= 4
+  claim decode(sticker) == :exact(computer)
 
-  spec wrong = wrong_characters(places, encode(computer).text)
-
-  require wrong == 2 or wrong == 1 and question_marks(places) == 4
-
-  claim decode(typed) fails :too_many_mistakes
-
-  compare_as_symbols(typed, computer)
+  only_one_sticker(sticker, computer)
+  a_code_reads_back(computer)
 }
 
-// Rule 8, and the harm behind repairing runs. However long the run is, and however many question
-// marks there are, it never gives another computer's details.
+// ---- Rule 8: one run is repaired, and never gives another computer ----
+
+// The harm behind repairing runs. However long the run is, and however many question marks there
+// are, it never gives another computer's details.
 pub proof fn a_run_never_gives_another_computer(computer: Details, typed: [u8]) {
   require details.fits(computer), has_one_run(places_in(typed), encode(computer).text)
 
@@ -272,7 +310,7 @@ pub proof fn a_run_never_gives_another_computer(computer: Details, typed: [u8]) 
   own_code_fits(typed, tokens_in(typed), computer)
 }
 
-// Rule 8. Within the limits, it's repaired or else refused because more than one code fits.
+// Within the limits, it's repaired or else refused because more than one code fits.
 pub proof fn a_run_is_repaired(computer: Details, typed: [u8]) {
   require details.fits(computer), has_one_run(places_in(typed), encode(computer).text)
   require is_within_run_limits(places_in(typed)), not signs_cast_doubt(typed, computer)
@@ -329,82 +367,71 @@ pub proof fn only_a_run_is_repaired(typed: [u8], reading: Reading) {
   if runs.search(tokens_in(typed)) is :one_fits(fit) { fit_is_a_run(typed, fit) }
 }
 
-// Rule 5. Making the listed repairs to a short or long code gives just the code that's shown.
-// `only_a_run_is_repaired` says that it's never called exact.
-pub proof fn the_repairs_give_the_code(typed: [u8], repaired: Repaired) {
+// ---- Rule 9: a code of 16 characters is never searched for a run ----
+
+// A code is refused for its length or its question marks only when those are at fault. So one with
+// 16 characters gets none of the refusals that a short or long one does. `repairs_are_all_reported`
+// says that it gets none of their repairs.
+pub proof fn a_refusal_says_why(typed: [u8]) {
   spec places = places_in(typed)
 
-  require places.size != 16, decode(typed) returns :repaired(found) and found == repaired
-
-  claim with_repairs(places, repaired.repairs) is some(mended)
-    and mended.size == 16
-    and every place in 0..16 { is_as_printed(mended, repaired.code.text, place) }
-
-  spec tokens = tokens_in(typed)
-  if runs.search(tokens) is :one_fits(fit) {
-    prove shows(repaired.code, fit.word)
-    repairs_mend_so_far(places, tokens, fit.word, fit.start, max(places.size, 16))
-    if with_repairs(places, repaired.repairs) is some(text) {
-      characters_match_symbols(
-        text,
-        fit.word.map(symbol => Token.symbol(symbol)),
-        repaired.code,
-        fit.word,
-      )
-    }
-  }
-}
-
-// Outside step A, signs change nothing but to refuse a repair that they cast doubt on.
-pub proof fn other_signs_are_ignored(typed: [u8], plain: [u8]) {
-  require characters_in(plain) == without_signs(characters_in(typed)), not is_in_step_a(typed)
-
-  claim if decode(plain) fails refusal { decode(typed) fails refusal }
-  claim if decode(plain) returns reading {
-    if signs_cast_doubt(typed, details_in(reading)) {
-      decode(typed) fails :wrong_length(_)
-    } else {
-      decode(typed) == reading
-    }
+  claim if decode(typed) fails refusal {
+    (refusal is :wrong_length(_) | :several_fit) == (places.size != 16)
   }
 
-  signs_are_dropped(typed, plain)
+  claim if places.size < 13 or places.size > 20 { decode(typed) fails :wrong_length(_) }
+  claim if decode(typed) fails :wrong_length(size) { size == places.size }
+  claim (decode(typed) fails :too_many_unreadable)
+    == (places.size == 16 and question_marks(places) > 4)
+
   decode_in_steps(typed)
-  decode_in_steps(plain)
-  if tokens_in(typed).size != 16 and runs.search(tokens_in(typed)) is :one_fits(fit) {
-    doubt_is_recognized(typed, fit)
+}
+
+// ---- Rule 10: one or two wrong characters never give another computer ----
+
+// In a code of 16 places, a slip or two never gives another computer's details.
+pub proof fn never_another_computer(computer: Details, typed: [u8]) {
+  spec places = places_in(typed)
+
+  require details.fits(computer), places.size == 16
+  require wrong_characters(places, encode(computer).text) <= 2
+
+  claim if decode(typed) returns reading { details_in(reading) == computer }
+
+  compare_as_symbols(typed, computer)
+}
+
+// The same holds outside step A, whichever of the signs were slips and whichever were added.
+// `copied` is the 16 characters that were meant as the code, and the library isn't told which those
+// are.
+pub proof fn added_signs_never_give_another_computer(
+  computer: Details,
+  typed: [u8],
+  copied: [Char],
+) {
+  require details.fits(computer), copied.size == 16, can_be_read_as(characters_in(typed), copied)
+  require wrong_characters(copied, encode(computer).text) <= 2, not is_in_step_a(typed)
+
+  claim if decode(typed) returns reading { details_in(reading) == computer }
+
+  only_separators_are_dropped(characters_in(typed), copied)
+  if places_in(typed).size == 16 {
+    // No sign was a slip, so the places are just what was copied.
+    kept_signs_were_typed(characters_in(typed), copied, 16, 16)
+    prove places_in(typed) == copied
+    never_another_computer(computer, typed)
+  } else {
+    // What was copied casts doubt on a repair to any other code.
+    prove is_within_two(copied, computer)
+    decode_in_steps(typed)
+    if runs.search(tokens_in(typed)) is :one_fits(fit) {
+      doubt_is_recognized(typed, fit)
+      unfold signs_cast_doubt(typed, fit.details)
+    }
   }
 }
 
-// The two exceptions in `other_signs_are_ignored` need a code that's one or two characters short.
-// So at any other length, signs never change the result.
-pub proof fn signs_matter_only_if_one_or_two_short(typed: [u8], computer: Details) {
-  require is_in_step_a(typed) or signs_cast_doubt(typed, computer)
-
-  claim 14 <= without_separators(characters_in(typed)).size <= 15
-
-  step_a_has_at_most_two_signs(typed)
-  doubt_keeps_at_most_two_signs(typed, computer)
-}
-
-// Rule 7. Every code is printed in the format that README.md describes.
-pub proof fn a_code_is_in_the_format(computer: Details) {
-  require details.fits(computer)
-
-  claim is_sticker_for(encode(computer).text[..19], computer) and encode(computer).text[19] == 0
-
-  text_holds_word(encode(computer), reed_solomon.add_checks(details.pack(computer)))
-}
-
-// Rule 7. A sticker in that format gives its details, whichever version printed it.
-pub proof fn a_sticker_keeps_its_meaning(sticker: [u8], computer: Details) {
-  require is_sticker_for(sticker, computer)
-
-  claim decode(sticker) == :exact(computer)
-
-  only_one_sticker(sticker, computer)
-  a_code_reads_back(computer)
-}
+// ---- The terms that the laws use ----
 
 // The characters that take up a place in a code.
 spec fn places_in(typed: [u8]) -> [Char] {
