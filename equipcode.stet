@@ -92,8 +92,7 @@ fn characters_of(typed: [u8]) -> List<Char> {
 }
 
 fn tokens_of(places: [Char]) -> List<Token> {
-  claim result.size == places.size and repair.unreadable_count(result) == question_marks(places)
-  claim every place in 0..places.size { alphabet.token_of(places[place]) == result[place] }
+  claim are_tokens_of(result, places) and repair.unreadable_count(result) == question_marks(places)
 
   places.map(char => alphabet.token_of(char))
 }

@@ -5,8 +5,7 @@ part of equipcode
 fn tokens_in(typed: [u8]) -> List<Token> {
   spec places = places_in(typed)
 
-  claim result.size == places.size and repair.unreadable_count(result) == question_marks(places)
-  claim every place in 0..places.size { alphabet.token_of(places[place]) == result[place] }
+  claim are_tokens_of(result, places) and repair.unreadable_count(result) == question_marks(places)
 
   text = separators.scan(characters_of(typed))
   proof if text.others.size < word_size and text.as_it_stands is some(characters) {
@@ -35,6 +34,21 @@ proof fn decode_in_steps(typed: [u8]) {
 
   claim if answer_to(tokens, counts) returns reading { decode(typed) == reading }
   claim if answer_to(tokens, counts) fails refusal { decode(typed) fails refusal }
+}
+
+// A codeword that holds a computer's details is the one that's printed for that computer.
+proof fn word_is_its_computers(word: Word, computer: Details) {
+  require reed_solomon.passes_checks(word)
+  require details.unpack(reed_solomon.payload_of(word)) == some(computer)
+  claim details.fits(computer) and reed_solomon.add_checks(details.pack(computer)) == word
+
+  details.pack_undoes_unpack(reed_solomon.payload_of(word))
+  reed_solomon.payload_decides_checks(word)
+}
+
+spec fn are_tokens_of(tokens: [Token], places: [Char]) -> Bool {
+  tokens.size == places.size
+    and every place in 0..places.size { alphabet.token_of(places[place]) == tokens[place] }
 }
 
 spec fn shows(code: Code, word: Word) -> Bool {
@@ -67,8 +81,7 @@ spec fn lists_damage(repairs: [Repair], tokens: [Token], word: Word) -> Bool {
 }
 
 proof fn characters_match_symbols(places: [Char], tokens: [Token], code: Code, word: Word) {
-  require places.size == word_size, tokens.size == word_size, shows(code, word)
-  require every place in 0..word_size { alphabet.token_of(places[place]) == tokens[place] }
+  require places.size == word_size, are_tokens_of(tokens, places), shows(code, word)
 
   claim every place in 0..word_size {
     is_as_printed(places, code.text, place) == (tokens[place] == :symbol(word[place]))
@@ -113,10 +126,7 @@ proof fn reading_is_of_a_codeword(typed: [u8]) {
     }
 
   if repair.find_codeword(tokens) is some(word) {
-    details.pack_undoes_unpack(reed_solomon.payload_of(word))
-    reed_solomon.payload_decides_checks(word)
-
-    // So the code of the details returned is the codeword that was found.
+    word_is_its_computers(word, details_in(decode(typed)))
     characters_match_symbols(places, tokens, print(word), word)
   }
 }

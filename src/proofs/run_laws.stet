@@ -31,8 +31,7 @@ proof fn fit_is_a_run(typed: [u8], fit: runs.Fit) {
   claim encode(fit.details) == print(fit.word)
   claim has_one_run(places_in(typed), encode(fit.details).text)
 
-  details.pack_undoes_unpack(reed_solomon.payload_of(fit.word))
-  reed_solomon.payload_decides_checks(fit.word)
+  word_is_its_computers(fit.word, fit.details)
   run_matches_symbols(typed, print(fit.word), fit.word, fit.start)
 }
 
@@ -46,8 +45,7 @@ spec fn run_repairs_before(tokens: [Token], word: Word, start: Size, end: Int) -
 
 // After the repairs before `end`, the text begins as the sticker does, and ends as it was typed.
 proof fn repairs_mend_so_far(places: [Char], tokens: [Token], word: Word, start: Size, end: Int) {
-  require tokens.size == places.size, tokens.size <= runs.max_size
-  require every i in 0..places.size { alphabet.token_of(places[i]) == tokens[i] }
+  require are_tokens_of(tokens, places), tokens.size <= runs.max_size
   require runs.matches_at(tokens, word, start), 0 <= end <= max(tokens.size, word_size)
 
   spec repairs = run_repairs_before(tokens, word, start, end)

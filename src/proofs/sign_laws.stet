@@ -64,20 +64,6 @@ proof fn separators_are_wrong(places: [Char], computer: Details, end: Int) {
   }
 }
 
-proof fn word_is_its_computers(word: Word, computer: Details) {
-  require reed_solomon.passes_checks(word)
-  require details.unpack(reed_solomon.payload_of(word)) == some(computer)
-  claim details.fits(computer) and reed_solomon.add_checks(details.pack(computer)) == word
-
-  details.pack_undoes_unpack(reed_solomon.payload_of(word))
-  reed_solomon.payload_decides_checks(word)
-}
-
-spec fn are_tokens_of(tokens: [Token], places: [Char]) -> Bool {
-  tokens.size == places.size
-    and every place in 0..places.size { alphabet.token_of(places[place]) == tokens[place] }
-}
-
 proof fn near_code_is_near_word(places: [Char], tokens: [Token], computer: Details) {
   require places.size == word_size, are_tokens_of(tokens, places), details.fits(computer)
 

@@ -31,9 +31,8 @@ proof fn only_one_sticker(text: [u8], computer: Details) {
 
   spec word = word_in(text, word_size)
   prove details.unpack(reed_solomon.payload_of(word)) == some(computer)
-  details.pack_undoes_unpack(reed_solomon.payload_of(word))
   reed_solomon.checks_are_the_formats(word, text)
-  reed_solomon.payload_decides_checks(word)
+  word_is_its_computers(word, computer)
   prove every i in 0..19 { text[i] == print(word).text[i] } by {
     if i % 5 != 4 {
       prove character_at(print(word).text, i - i / 5) == print(word).text[i]
