@@ -19,8 +19,7 @@ pub proof fn a_code_reads_back(computer: Details) {
 
   claim decode(encode(computer).text[..19]) == :exact(computer)
 
-  word = reed_solomon.add_checks(details.pack(computer))
-  printed_code_reads_back(encode(computer), word)
+  printed_code_reads_back(encode(computer), codeword_of(computer))
   clean_tokens_are_exact(tokens_in(encode(computer).text[..19]), computer)
 }
 
@@ -90,7 +89,7 @@ pub proof fn a_slip_is_repaired(computer: Details, typed: [u8]) {
   compare_as_symbols(typed, computer)
 
   // The codeword is found, and a place differs from it, so it's reported as repaired.
-  spec word = reed_solomon.add_checks(details.pack(computer))
+  spec word = codeword_of(computer)
   prove repair.find_codeword(tokens_in(typed)) == some(word)
   some_place_is_damaged(tokens_in(typed), word)
 }
@@ -285,7 +284,7 @@ pub proof fn a_code_is_in_the_format(computer: Details) {
 
   claim is_sticker_for(encode(computer).text[..19], computer) and encode(computer).text[19] == 0
 
-  text_holds_word(encode(computer), reed_solomon.add_checks(details.pack(computer)))
+  text_holds_word(encode(computer), codeword_of(computer))
 }
 
 // A sticker in that format gives its details, whichever version printed it.
@@ -345,7 +344,7 @@ pub proof fn several_fit_only_if_they_do(typed: [u8]) {
     if runs.is_fit(tokens_in(typed), a) {
       details.fits(a.details)
         and has_one_run(places, encode(a.details).text)
-        and reed_solomon.add_checks(details.pack(a.details)) == a.word
+        and codeword_of(a.details) == a.word
     }
   } by {
     fit_is_a_run(typed, a)

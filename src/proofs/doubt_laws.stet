@@ -155,7 +155,7 @@ proof fn reading_gives_a_doubt(typed: [u8], computer: Details, copied: [Char], m
   require copied.size == word_size, can_be_read_as(characters, copied), is_within_two(copied, meant)
   require meant != computer or others.size == 14
 
-  spec word = reed_solomon.add_checks(details.pack(computer))
+  spec word = codeword_of(computer)
   claim any doubt: signs.Doubt { signs.is_doubt(tokens, counts_in(typed), word, doubt) }
 
   spec first = first_sign(copied)
@@ -166,7 +166,7 @@ proof fn reading_gives_a_doubt(typed: [u8], computer: Details, copied: [Char], m
   kept_signs_are_strays(copied, others, tokens, first, second)
   near_code_is_near_word(copied, tokens_keeping(tokens, first, second), meant)
 
-  spec found = signs.Doubt { first, second, word: reed_solomon.add_checks(details.pack(meant)) }
+  spec found = signs.Doubt { first, second, word: codeword_of(meant) }
   prove signs.is_doubt(tokens, counts_in(typed), word, found)
 }
 
@@ -176,7 +176,7 @@ proof fn doubt_gives_a_reading(typed: [u8], computer: Details, doubt: signs.Doub
 
   require not is_in_step_a(typed), details.fits(computer)
 
-  spec word = reed_solomon.add_checks(details.pack(computer))
+  spec word = codeword_of(computer)
 
   require signs.is_doubt(tokens, counts_in(typed), word, doubt)
 

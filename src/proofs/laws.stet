@@ -36,11 +36,16 @@ proof fn decode_in_steps(typed: [u8]) {
   claim if answer_to(tokens, counts) fails refusal { decode(typed) fails refusal }
 }
 
+// The symbols that `encode` prints for a computer.
+spec fn codeword_of(computer: Details) -> Word fails BadDetail {
+  reed_solomon.add_checks(details.pack(computer))
+}
+
 // A codeword that holds a computer's details is the one that's printed for that computer.
 proof fn word_is_its_computers(word: Word, computer: Details) {
   require reed_solomon.passes_checks(word)
   require details.unpack(reed_solomon.payload_of(word)) == some(computer)
-  claim details.fits(computer) and reed_solomon.add_checks(details.pack(computer)) == word
+  claim details.fits(computer) and codeword_of(computer) == word
 
   details.pack_undoes_unpack(reed_solomon.payload_of(word))
   reed_solomon.payload_decides_checks(word)
@@ -97,7 +102,7 @@ proof fn compare_as_symbols(typed: [u8], computer: Details) {
 
   require details.fits(computer), places.size == word_size
 
-  spec word = reed_solomon.add_checks(details.pack(computer))
+  spec word = codeword_of(computer)
   claim tokens.size == word_size and question_marks(places) == repair.unreadable_count(tokens)
   claim wrong_characters(places, encode(computer).text) == repair.wrong_count(tokens, word)
 
@@ -177,7 +182,7 @@ proof fn printed_code_reads_back(code: Code, word: Word) {
 proof fn clean_tokens_are_exact(tokens: [Token], computer: Details) {
   require details.fits(computer), tokens.size == word_size
 
-  spec word = reed_solomon.add_checks(details.pack(computer))
+  spec word = codeword_of(computer)
 
   require every place in 0..word_size { tokens[place] == :symbol(word[place]) }
 

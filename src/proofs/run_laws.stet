@@ -11,7 +11,7 @@ proof fn own_code_fits(typed: [u8], tokens: [Token], computer: Details) {
   require tokens == tokens_in(typed)
   require details.fits(computer), has_one_run(places_in(typed), encode(computer).text)
 
-  spec word = reed_solomon.add_checks(details.pack(computer))
+  spec word = codeword_of(computer)
   claim any fit: runs.Fit {
     fit.word == word and fit.details == computer and runs.is_fit(tokens, fit)
   }
@@ -27,7 +27,7 @@ proof fn own_code_fits(typed: [u8], tokens: [Token], computer: Details) {
 
 proof fn fit_is_a_run(typed: [u8], fit: runs.Fit) {
   require places_in(typed).size != word_size, runs.is_fit(tokens_in(typed), fit)
-  claim details.fits(fit.details) and reed_solomon.add_checks(details.pack(fit.details)) == fit.word
+  claim details.fits(fit.details) and codeword_of(fit.details) == fit.word
   claim encode(fit.details) == print(fit.word)
   claim has_one_run(places_in(typed), encode(fit.details).text)
 

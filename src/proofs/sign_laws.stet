@@ -59,7 +59,7 @@ proof fn separators_are_wrong(places: [Char], computer: Details, end: Int) {
     .count(place => places.get(place) != some('?') and not is_as_printed(places, code.text, place))
 
   if end > 0 {
-    prove shows(code, reed_solomon.add_checks(details.pack(computer)))
+    prove shows(code, codeword_of(computer))
     separators_are_wrong(places, computer, end - 1)
   }
 }
@@ -67,7 +67,7 @@ proof fn separators_are_wrong(places: [Char], computer: Details, end: Int) {
 proof fn near_code_is_near_word(places: [Char], tokens: [Token], computer: Details) {
   require places.size == word_size, are_tokens_of(tokens, places), details.fits(computer)
 
-  spec word = reed_solomon.add_checks(details.pack(computer))
+  spec word = codeword_of(computer)
   claim is_within_two(places, computer) == signs.is_near(tokens, word)
 
   characters_match_symbols(places, tokens, encode(computer), word)
@@ -77,7 +77,7 @@ proof fn near_word_is_near_code(places: [Char], tokens: [Token], word: Word) {
   require places.size == word_size, are_tokens_of(tokens, places), signs.is_near(tokens, word)
   claim details.unpack(reed_solomon.payload_of(word)) is some(computer)
     and is_within_two(places, computer)
-    and reed_solomon.add_checks(details.pack(computer)) == word
+    and codeword_of(computer) == word
 
   if details.unpack(reed_solomon.payload_of(word)) is some(computer) {
     word_is_its_computers(word, computer)
