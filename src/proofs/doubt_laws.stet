@@ -88,7 +88,7 @@ proof fn typed_signs_can_be_kept(characters: [Char], first: Int, second: Int) {
 }
 
 // The tokens that signs.stet tries for signs in these places.
-fn tokens_keeping(short: [Token], first: Place, second: Place) -> List<Token> {
+spec fn tokens_keeping(short: [Token], first: Place, second: Place) -> List<Token> {
   require first <= second, short.size == if first == second { 15 } else { 14 }
 
   with_first = signs.with_stray(short, first)

@@ -2,6 +2,9 @@
 // which speak of symbols.
 part of equipcode
 
+// The tokens that `decode` reads. Only proofs use this, but it has to be an ordinary function. It
+// builds lists, which could run out of memory, and the prover supposes that such code returns only
+// if it isn't called through a spec function.
 fn tokens_in(typed: [u8]) -> List<Token> {
   spec places = places_in(typed)
 
@@ -15,7 +18,7 @@ fn tokens_in(typed: [u8]) -> List<Token> {
   tokens_to_read(text)
 }
 
-fn counts_in(typed: [u8]) -> signs.Counts {
+spec fn counts_in(typed: [u8]) -> signs.Counts {
   claim every gap in 0..word_size {
     result[gap] == min(signs_in_gap(characters_in(typed), gap), 2)
   }
@@ -24,7 +27,7 @@ fn counts_in(typed: [u8]) -> signs.Counts {
 }
 
 // What `decode` does once it has the tokens and the counts of signs.
-fn answer_to(tokens: [Token], counts: signs.Counts) -> Reading fails Refusal {
+spec fn answer_to(tokens: [Token], counts: signs.Counts) -> Reading fails Refusal {
   if tokens.size == word_size { read_tokens(tokens) } else { :repaired(repair_run(tokens, counts)) }
 }
 

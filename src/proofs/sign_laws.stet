@@ -1,4 +1,5 @@
-// The steps behind the laws about step A, where a text is read as it stands.
+// The steps behind the laws about step A, where a text is read as it stands. doubt_laws.stet builds
+// on them for step B.
 part of equipcode
 
 // Dropping some separators first makes no difference to dropping more.
