@@ -5,7 +5,7 @@
 
 #include "equipcode.h"
 
-enum { PLACES = 16, MAX_REPAIRS = 4 };
+enum { PLACES = 16, MAX_REPAIRS = 4, HUGE_SIZE = 10 * 1000 * 1000 };
 
 // The workshop program relies on these numbers.
 _Static_assert(equipcode_Damage_unreadable == 0 && equipcode_Damage_wrong == 1 &&
@@ -36,6 +36,19 @@ static bool is_laptop(const equipcode_Details *details) {
   return memcmp(details, &laptop, sizeof laptop) == 0;
 }
 
+static void expect_wrong_length(equipcode_ReadingOrRefusal result, int64_t length,
+                                const char *typed) {
+  expect(result.kind == equipcode_ReadingOrRefusal_failed &&
+         result.failed.kind == equipcode_Refusal_wrong_length, "refused for its length", typed);
+  expect(result.failed.wrong_length == length, "the length", typed);
+}
+
+static void expect_laptop_exact(equipcode_ReadingOrRefusal result, const char *typed) {
+  expect(result.kind == equipcode_ReadingOrRefusal_ok &&
+         result.ok.kind == equipcode_Reading_exact, "reported as exact", typed);
+  expect(is_laptop(&result.ok.exact), "the details", typed);
+}
+
 // Frees the result too.
 static void expect_laptop_repaired(equipcode_ReadingOrRefusal result, size_t repairs,
                                    const char *typed) {
@@ -59,14 +72,13 @@ static void check_copy(const char *typed) {
   bool is_refused = result.kind == equipcode_ReadingOrRefusal_failed;
   expect(is_refused == (wrong > 1 || unreadable + wrong > MAX_REPAIRS), "what's refused", typed);
   if (signs > 0 && unreadable >= MAX_REPAIRS) {
-    expect(result.failed.kind == equipcode_Refusal_wrong_length &&
-           result.failed.wrong_length == PLACES - (int)signs, "too short", typed);
+    expect_wrong_length(result, PLACES - (int)signs, typed);
   } else if (is_refused) {
     int reason = unreadable > MAX_REPAIRS ? equipcode_Refusal_too_many_unreadable
                                           : equipcode_Refusal_too_many_mistakes;
     expect(result.failed.kind == reason, "the reason", typed);
   } else if (unreadable + wrong == 0) {
-    expect(result.ok.kind == equipcode_Reading_exact && is_laptop(&result.ok.exact), "exact", typed);
+    expect_laptop_exact(result, typed);
   } else {
     const equipcode_Repaired *repaired = &result.ok.repaired;
     expect(result.ok.kind == equipcode_Reading_repaired, "reported as repaired", typed);
@@ -168,9 +180,7 @@ static void check_run(unsigned unreadable, int start, int missing, const char *e
 
   equipcode_ReadingOrRefusal result = decode(typed, size);
   if (size > 20 || unknown > 3) {
-    expect(result.kind == equipcode_ReadingOrRefusal_failed &&
-           result.failed.kind == equipcode_Refusal_wrong_length &&
-           result.failed.wrong_length == size, "refused for its length", typed);
+    expect_wrong_length(result, size, typed);
   } else if (result.kind == equipcode_ReadingOrRefusal_failed) {
     expect(result.failed.kind == equipcode_Refusal_several_fit, "the reason", typed);
   } else {
@@ -197,62 +207,62 @@ static void check_runs(void) {
   }
 }
 
-static void check_odd_input(void) {
-  equipcode_ReadingOrRefusal result = decode(NULL, 0);
-  expect(result.kind == equipcode_ReadingOrRefusal_failed && result.failed.wrong_length == 0,
-         "refused", "nothing");
+static void check_null_text(void) { expect_wrong_length(decode(NULL, 0), 0, "nothing"); }
 
-  check_copy("16\xff" "130J77MG23XRH");
+// Returns HUGE_SIZE bytes that repeat `pattern`, for the caller to free.
+static char *huge_text(const char *pattern) {
+  size_t period = strlen(pattern);
+  char *text = malloc(HUGE_SIZE);
+  for (size_t i = 0; i < HUGE_SIZE; i++) text[i] = pattern[i % period];
+  return text;
+}
 
-  size_t size = 10 * 1000 * 1000;
-  char *huge = malloc(size);
-  memset(huge, '7', size);
-  result = decode(huge, size);
-  expect(result.kind == equipcode_ReadingOrRefusal_failed &&
-         result.failed.wrong_length == (int64_t)size, "refused", "10 MB of sevens");
+static void check_huge_length(const char *pattern, int64_t length, const char *name) {
+  char *text = huge_text(pattern);
+  expect_wrong_length(decode(text, HUGE_SIZE), length, name);
+  free(text);
+}
 
-  memset(huge, ' ', size);
-  memcpy(huge + size / 2, laptop_code, PLACES);
-  result = decode(huge, size);
-  expect(result.kind == equipcode_ReadingOrRefusal_ok && is_laptop(&result.ok.exact),
-         "read", "a code in 10 MB of spaces");
+static void check_code_among_spaces(void) {
+  char *text = huge_text(" ");
+  memcpy(text + HUGE_SIZE / 2, laptop_code, PLACES);
+  expect_laptop_exact(decode(text, HUGE_SIZE), "a code in 10 MB of spaces");
+  free(text);
+}
 
-  huge[size / 2] = ' ';
-  expect_laptop_repaired(decode(huge, size), 1, "a short code in 10 MB of spaces");
+static void check_short_code_among_spaces(void) {
+  char *text = huge_text(" ");
+  memcpy(text + HUGE_SIZE / 2, laptop_code + 1, PLACES - 1);
+  expect_laptop_repaired(decode(text, HUGE_SIZE), 1, "a short code in 10 MB of spaces");
+  free(text);
+}
 
-  static const char punctuation[] = ",./–— ";
-  for (size_t i = 0; i < size; i++) huge[i] = punctuation[i % strlen(punctuation)];
-  result = decode(huge, size);
-  expect(result.kind == equipcode_ReadingOrRefusal_failed &&
-         result.failed.kind == equipcode_Refusal_wrong_length && result.failed.wrong_length == 0,
-         "refused", "10 MB of punctuation");
+static void check_code_among_signs(void) {
+  char *text = huge_text(",./–— ");
+  for (int i = 0; i < PLACES; i++) text[HUGE_SIZE / PLACES * i] = laptop_code[i];
+  expect_laptop_exact(decode(text, HUGE_SIZE), "a code spread through 10 MB of signs");
+  free(text);
+}
 
-  for (int i = 0; i < PLACES; i++) huge[size / PLACES * i] = laptop_code[i];
-  result = decode(huge, size);
-  expect(result.kind == equipcode_ReadingOrRefusal_ok &&
-         result.ok.kind == equipcode_Reading_exact && is_laptop(&result.ok.exact),
-         "exact", "a code spread through 10 MB of punctuation");
-  free(huge);
-
-  equipcode_Details absurd = laptop;
-  absurd.warranty_year = INT64_MIN;
-  expect(equipcode_encode(&absurd).kind == equipcode_CodeOrBadDetail_failed, "refused", "a year");
+// Reads the first `count` characters of the laptop's code, with signs before and after each.
+static equipcode_ReadingOrRefusal decode_short_among_signs(int count) {
+  char *text = huge_text("-,./");
+  for (int i = 0; i < count; i++) text[HUGE_SIZE / PLACES * (i + 1)] = laptop_code[i];
+  equipcode_ReadingOrRefusal result = decode(text, HUGE_SIZE);
+  free(text);
+  return result;
 }
 
 // Signs in every gap can be kept in more ways than could ever be tried one at a time.
 static void check_short_code_among_signs(void) {
-  size_t size = 10 * 1000 * 1000, step = size / PLACES;
-  char *huge = malloc(size);
-  for (size_t i = 0; i < size; i++) huge[i] = "-,./"[i % 4];
-  for (int i = 0; i < PLACES - 2; i++) huge[step * (i + 1)] = laptop_code[i];
-  equipcode_ReadingOrRefusal result = decode(huge, size);
-  expect(result.kind == equipcode_ReadingOrRefusal_failed &&
-         result.failed.kind == equipcode_Refusal_wrong_length &&
-         result.failed.wrong_length == PLACES - 2, "refused", "14 characters in 10 MB of signs");
+  expect_wrong_length(decode_short_among_signs(14), 14, "14 characters in 10 MB of signs");
+  expect_laptop_repaired(decode_short_among_signs(15), 1, "15 characters in 10 MB of signs");
+}
 
-  huge[step * (PLACES - 1)] = laptop_code[PLACES - 2];
-  expect_laptop_repaired(decode(huge, size), 1, "15 characters in 10 MB of signs");
-  free(huge);
+static void check_lowest_year(void) {
+  equipcode_Details absurd = laptop;
+  absurd.warranty_year = INT64_MIN;
+  expect(equipcode_encode(&absurd).kind == equipcode_CodeOrBadDetail_failed, "refused", "a year");
 }
 
 // Counts the library's blocks, since a leak would in time crash a program that's left running.
@@ -285,7 +295,13 @@ int main(void) {
   equipcode_use_allocator(&counting);
 
   expect(equipcode_encode(&laptop).kind == equipcode_CodeOrBadDetail_ok, "a code", "the laptop");
-  check_odd_input();
+  check_lowest_year();
+  check_null_text();
+  check_huge_length("7", HUGE_SIZE, "10 MB of sevens");
+  check_huge_length(",./–— ", 0, "10 MB of signs");
+  check_code_among_spaces();
+  check_short_code_among_spaces();
+  check_code_among_signs();
   check_short_code_among_signs();
   check_high_bytes();
   check_runs();
