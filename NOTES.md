@@ -31,10 +31,9 @@ by their numbers.
 - A very long text takes time in proportion to its size, however many signs it has.
 - In a list of repairs, positions can repeat or go down after extra characters.
 - Two characters that are swapped are two wrong characters, so the code is refused.
-- A code whose ninth and tenth characters are both 0, such as a row of zeros, is never issued. It's
-  refused even if its check characters are right, or would be after a repair. But if a slip in a
-  real code put a 0 there, that's repaired like any other. It doesn't count as a computer's code in
-  step A or B.
+- A code that's never issued is refused even if its check characters are right, or would be after a
+  repair. But a slip that leaves 00 in a real code's ninth and tenth places is repaired like any
+  other. A code that's never issued doesn't count as a computer's code in step A or B.
 - If several details don't fit, the first is named, in the order batch, memory, disk, year, month.
 - The kinds of repair and of refusal keep their numbers in C. New ones go at the end.
 - The sticker program shows repaired details only after an answer of just `y` or `yes`, in any case.

@@ -1,18 +1,55 @@
 # equipcode
 
-Turns a donated computer's batch, memory, disk and warranty month into a code such as
-`16X1 30J7 7MG2 3XRH`, for copying by hand or reading over the phone. Its check characters locate
-and repair a slip, or a run of characters that was left out or added. It's a library for a program
-in C.
+A charity in Uganda gives donated computers to schools. Its workshop puts a sticker on each one,
+with a code such as `16X1 30J7 7MG2 3XRH`. When a computer has a fault, someone at the school reads
+that sticker over the phone, and someone at the charity types it in.
 
-## Try it
+This library makes those codes and reads them back, for the workshop's program, which is written in
+C. A code holds the computer's batch, memory, disk and the month in which its warranty ends. It also
+has check characters, so that a slip in copying it can be found and repaired.
+
+## What you can count on
+
+- A code that's copied correctly gives back exactly the details that it was made from. You can add
+  hyphens, commas, full stops or slashes to it anywhere.
+- Case, spaces and look-alikes, such as `O` for `0`, never change the result.
+- You can type a `?` for a character that you can't read. Up to four are filled in.
+- Any one wrong character is located and corrected, and any two are refused.
+- Up to three characters in a row that were left out, or four that were added, can nearly always be
+  repaired.
+- Every repair is reported with its position. Have someone confirm it against the sticker, because a
+  code with several slips can pass for another computer's.
+- A sticker that has been printed keeps its meaning in every later version.
+
+The sections from "The code" on give the limits that apply when slips come together.
+
+## Make and read a code
+
+These commands build the library and `sticker`, a small program that calls it. Run them in this
+folder.
 
     stet release equipcode.stet --lib c -o out
     cc -O2 -iquote out hosts/c/sticker.c out/libequipcode.a -o out/sticker
 
+To make a code, give the batch number, the memory in MB, the disk in GB, and the year and month in
+which the warranty ends. This computer is from batch 1042, has 8192 MB of memory and a 500 GB disk,
+and is under warranty until June 2028.
+
 ```
 $ out/sticker make 1042 8192 500 2028 6
 16X1 30J7 7MG2 3XRH
+```
+
+To read a code, put it in quotes.
+
+```
+$ out/sticker read '16X1 30J7 7MG2 3XRH'
+Batch 1042, 8192 MB of memory, 500 GB disk, warranty until 2028-06
+```
+
+If the code needs repairs, the program lists them, and shows the details once you answer `y`.
+
+```
 $ out/sticker read 'l6?1 3oj7 7ng2 3xrh'
 Character 3 was unreadable, and should be X.
 Character 10 was wrong, and should be M.
@@ -22,9 +59,14 @@ Batch 1042, 8192 MB of memory, 500 GB disk, warranty until 2028-06
 $ out/sticker read '16X1 3J7 7MG2 3XRH'
 Character 6 was left out, and should be 0.
 Could the sticker say 16X1 30J7 7MG2 3XRH? [y/N]
+y
+Batch 1042, 8192 MB of memory, 500 GB disk, warranty until 2028-06
 ```
 
 ## Call it from C
+
+`equipcode_encode` makes a code, and `equipcode_decode` reads one. This program makes the code
+above, and then reads a copy that has an `N` for its `M`.
 
 ```c
 #include <stdio.h>
@@ -54,8 +96,17 @@ int main(void) {
 }
 ```
 
-Compile it as you would hosts/c/sticker.c, which is a complete caller. out/equipcode.h describes
-each type. A reading is the only thing to free, and the library keeps no state.
+Save it as out/example.c, and then compile and run it.
+
+```
+$ cc -O2 -iquote out out/example.c out/libequipcode.a -o out/example
+$ out/example
+16X1 30J7 7MG2 3XRH
+Did you mean 16X1 30J7 7MG2 3XRH?
+```
+
+out/equipcode.h describes each type, and hosts/c/sticker.c is a complete caller. A reading is the
+only thing to free, and the library keeps no state.
 
 ## The code
 
@@ -72,13 +123,16 @@ A code has 16 characters from `0123456789ACDEFGHJKMNPQRTVWXY`, which are the dig
 Each detail is a number with its highest digit first, and January 2010 is month 1. The checks make
 the sum of `digit * position^(3k)` over positions 1 to 16 a multiple of 29, for each k from 0 to 5.
 
-Details outside those ranges are refused, and never rounded.
+Details outside those ranges are refused, and never rounded. There's no month 0, so a code whose
+ninth and tenth characters are both 0, such as a row of zeros, is *never issued*.
 
-When a code is read, case and spaces are ignored. A *sign* is one of six characters: the hyphen,
-the comma `,`, the full stop `.`, the slash `/`, the en dash `–` (U+2013) and the em dash `—` (U+2014).
-With 16 or more other characters, signs are ignored too. There can be any number of them, anywhere,
-and they don't count toward a code's length or a repair's position. With fewer, see "Signs in a code
-that's short".
+## How a code is read
+
+Case and spaces are ignored. A *sign* is one of six characters: the hyphen `-`, the comma `,`, the
+full stop `.`, the slash `/`, the en dash `–` (U+2013) and the em dash `—` (U+2014). With 16 or more
+other characters, signs are ignored too. There can be any number of them, anywhere, and like spaces
+they don't count toward a code's length. With fewer, see "Signs in a code that's short". A repair's
+position never counts the spaces or signs between characters.
 
 These look-alikes are the same character, and aren't reported as repairs: `0 O`, `1 I L`, `2 Z`,
 `5 S`, `8 B` and `V U`. A `?` stands for one unreadable place. Any other character, such as `#` or
@@ -99,9 +153,10 @@ that happens about once in 70 times, which is why repairs are to be confirmed.
 
 ## A code that's short or long
 
-With 13 to 15 characters, one unbroken run is taken to have been left out. With 17 to 20, one is
-taken to be extra, and extras can be anything. The run can be anywhere, and spacing is never a hint
-of where. A space in place of a character is a character left out.
+A *run* is one or more characters in a row. With 13 to 15 characters, one run is taken to have been
+left out. With 17 to 20, one is taken to be extra, and extras can be anything. The run can be
+anywhere, and spacing is never a hint of where. A space in place of a character is a character left
+out.
 
 Question marks are filled in too, but no wrong character is corrected. All the question marks typed,
 even extra ones, and the characters left out may come to three at most. So don't pad a short code
@@ -114,6 +169,8 @@ A code fits if such a run gives it, unless it's one that's never issued.
 | One | Repaired, to be confirmed |
 | More than one | Refused as `several_fit` |
 | None, or a limit is passed | Refused as `wrong_length` |
+
+Each repair says what the damage was, where it is and which character belongs there.
 
 | A repair's `damage` | Its `position` | Its `character` |
 |-|-|-|
@@ -162,7 +219,7 @@ where they were typed, and dropping the rest, leaves 16 characters that are:
 | `16X1, 30J7, CMG?, 3XR/` | B | Refused for a length of 15 |
 | `- 16X1 3--7 7MG2 3XRH` | B | Refused for a length of 14 |
 
-This rule has limits:
+This rule has four limits:
 - **One character left out and one stray sign can fall under step A.** The code is then sometimes
   refused, as `16X1 30J7 7MG2 3XH.` is, or the sign is reported as a repair. Rarely, another
   computer's code is offered. In random trials that was about 1 in 1,000 beside three question
@@ -178,29 +235,31 @@ This rule has limits:
 ## What's proved
 
 These hold for every computer and every input, apart from the gaps under "Where the proofs stop".
-The laws are in proved.stet, and on `encode` and `decode` themselves.
+The laws are in proved.stet, under the numbers of the rules in NOTES.md, and on `encode` and
+`decode` themselves.
 
-Making a code:
+When a code is made:
 - All details in the ranges above get a code, no others do, and the code gives them back exactly.
   If some don't fit, the first of those is named.
 - Every code has the alphabet, layout and checks above, and any sticker that has them gives its
   details. So a change to the library can't alter what a printed sticker means and still be proved.
 
-Reading any code:
+When any code is read:
 - A copy with all 16 characters right is exact, whatever signs are added. Nothing else is called
   exact.
 - Case, spaces and the look-alikes never change the result.
 - Outside step A, a text gets just the answer that it would without its signs, unless they cast
   doubt on a repair. Then it's refused for its length.
+- Step A applies, or signs cast doubt, only if a text has 14 or 15 other characters.
 - Outside step A, one or two wrong characters never give another computer's details, whatever signs
   are added anywhere. The wrong characters can be signs too.
 - Neither call panics or hangs.
 
-A code whose groups are joined by spaces, nothing or three hyphens, with nothing added:
+When a code's groups are joined by spaces, nothing or three hyphens, and nothing is added:
 - Any one wrong character is corrected beside up to three question marks, and any two are refused.
   They can be anything but spaces.
 
-A code that has 16 characters without its signs, or with them in step A:
+When a code has 16 characters without its signs, or with them in step A:
 - One wrong character is corrected and question marks are filled in, up to four repairs in all. It's
   never repaired further than that.
 - Two wrong characters are refused, however many question marks there are.
@@ -208,7 +267,7 @@ A code that has 16 characters without its signs, or with them in step A:
 - It's refused for its question marks just when it has more than four. The other refusals in its
   table are for too many mistakes. It's never refused for its length, or because several codes fit.
 
-A short or long code, outside step A:
+When a code is short or long, outside step A:
 - If its only slip besides question marks is one run, however long, it never gives another
   computer's details, whatever signs are added.
 - Within the limits above, it then gives its own, unless more than one computer's code fits, or its
@@ -239,15 +298,25 @@ The proofs also rest on these:
 
 ## What's only tested
 
-- That 29 fixed stickers, with every character in every place, keep their meaning. They were worked
-  out apart from the library, and would catch a change made to both the code and its description.
-- When a code is refused as never issued.
-- That a run's repairs are listed from left to right, and that of several places for it, the one
-  with the fewest repairs and then the earliest is taken. These are compared with a plain model.
-- How many characters invalid UTF-8 counts as.
-- That 40 sample codes are refused when shifted, backward or with their first two groups swapped.
-- The C interface and the sticker program. test/hosts.sh runs both. Through the built library, it
-  tries every one or two wrong characters of one code, every run of up to four left out of it, and
-  some runs added in every place. It reads codes of 14 to 16 characters among 10 MB of signs. It
-  checks that no memory leaks, that the kinds of repair and refusal keep their numbers, that only a
-  yes confirms a repair and that lost output is reported.
+- Twenty-nine fixed stickers, with every character in every place, keep their meaning. They were
+  worked out apart from the library, and would catch a change made to both the code and its
+  description.
+- A code that's never issued is refused for that reason.
+- A run's repairs are listed from left to right. Of several places for the run, the one with
+  the fewest repairs and then the earliest is taken. These are compared with a plain model.
+- An invalid byte, or a UTF-8 character that's cut short, counts as one character.
+- Forty sample codes are refused when shifted, backward or with their first two groups swapped.
+- The C interface and the sticker program work as described. test/hosts.sh runs both. Through the
+  built library, it tries every one or two wrong characters of one code, every run of up to four
+  left out of it, and some runs added in every place. It reads codes of 14 to 16 characters among
+  10 MB of signs. It checks that no memory leaks, that the kinds of repair and refusal keep their
+  numbers, that only a yes confirms a repair and that lost output is reported.
+
+## Changing the library
+
+Read NOTES.md first, for the rules that have to stay true. equipcode.stet has `encode` and `decode`,
+and src/ has the modules that they call. The steps that prove the laws are in src/proofs/. After a
+change, both of these commands have to pass.
+
+    stet prove --thorough
+    stet test --thorough --scripts
