@@ -201,6 +201,7 @@ pub proof fn spaces_are_ignored(spaced: [u8], plain: [u8], at: Size) {
   claim if decode(plain) returns reading { decode(spaced) == reading }
   claim if decode(plain) fails refusal { decode(spaced) fails refusal }
 
+  // Both texts give the same tokens and the same counts of signs, and those decide the answer.
   separator_is_dropped(characters, characters_in(plain), at)
   alike_places_give_same_tokens(spaced, plain)
   prove counts_in(spaced) == counts_in(plain)
@@ -417,16 +418,12 @@ pub proof fn added_signs_never_give_another_computer(
   if places_in(typed).size == 16 {
     // No sign was a slip, so the places are just what was copied.
     kept_signs_were_typed(characters_in(typed), copied, 16, 16)
-    prove places_in(typed) == copied
     never_another_computer(computer, typed)
   } else {
     // What was copied casts doubt on a repair to any other code.
     prove is_within_two(copied, computer)
     decode_in_steps(typed)
-    if runs.search(tokens_in(typed)) is :one_fits(fit) {
-      doubt_is_recognized(typed, fit)
-      unfold signs_cast_doubt(typed, fit.details)
-    }
+    if runs.search(tokens_in(typed)) is :one_fits(fit) { doubt_is_recognized(typed, fit) }
   }
 }
 

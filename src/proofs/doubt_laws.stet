@@ -137,13 +137,8 @@ proof fn doubt_keeps_at_most_two_signs(typed: [u8], computer: Details) {
     }
   } by {
     only_separators_are_dropped(characters, copied)
-    if without_separators(characters).size < 16 {
-      at_most_two_signs(copied, meant)
-      kept_signs_were_typed(characters, copied, first_sign(copied), last_sign(copied))
-    }
+    if without_separators(characters).size < 16 { at_most_two_signs(copied, meant) }
   }
-
-  unfold signs_cast_doubt(typed, computer)
 }
 
 proof fn reading_gives_a_doubt(typed: [u8], computer: Details, copied: [Char], meant: Details) {

@@ -13,10 +13,8 @@ proof fn some_suspect_is_guilty(tokens: [Token], word: Word, sign: Place) {
 }
 
 pub proof fn two_strays_are_all_that_is_wrong(tokens: [Token], first: Place, second: Place) {
-  require tokens.size == word_size,
-    first != second,
-    tokens[first] is :stray,
-    tokens[second] is :stray
+  require tokens.size == word_size, first != second
+  require tokens[first] is :stray, tokens[second] is :stray
   claim every word: Word {
     if is_near(tokens, word) { repair.is_wrong_only_at(tokens, word, first, second) }
   } by {

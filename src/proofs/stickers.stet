@@ -30,7 +30,6 @@ proof fn only_one_sticker(text: [u8], computer: Details) {
   claim details.fits(computer) and text == encode(computer).text[..19]
 
   spec word = word_in(text, word_size)
-  prove details.unpack(reed_solomon.payload_of(word)) == some(computer)
   reed_solomon.checks_are_the_formats(word, text)
   word_is_its_computers(word, computer)
   prove every i in 0..19 { text[i] == print(word).text[i] } by {
