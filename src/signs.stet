@@ -73,7 +73,8 @@ pub fn cast_doubt(tokens: [Token], counts: Counts, word: Word) -> Bool {
   }
 }
 
-fn has_room_for_sign(tokens: [Token]) -> Bool {
+// Without `inline`, reading a code takes about 30 more instructions.
+inline fn has_room_for_sign(tokens: [Token]) -> Bool {
   tokens.count(token => token is :unreadable) <= max_question_marks
 }
 
